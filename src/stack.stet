@@ -1,0 +1,63 @@
+// The cards that are open. Every change to them goes through here, so the rules about groups and
+// parents hold whatever the timers decide.
+
+pub data Card { id: Text, group: Text, parent: Text? }
+
+// The cards are in the order they opened, and each is drawn over those before it.
+pub type Stack { pub readonly cards: List<Card> }
+  claim has_one_card_per_group(@cards)
+  claim has_parents_first(@cards)
+
+spec fn has_one_card_per_group(cards: [Card]) -> Bool {
+  every i in 0..cards.size {
+    every j in 0..i { cards[i].group != cards[j].group }
+  }
+}
+
+spec fn has_parents_first(cards: [Card]) -> Bool {
+  every i, card in cards {
+    if card.parent is some(parent) {
+      any j in 0..i { cards[j].id == parent }
+    }
+  }
+}
+
+pub fn Stack.new() -> Stack { Stack { cards: [] } }
+
+pub fn Stack.has(self, id: Str) -> Bool { @cards.any(card => card.id == id) }
+
+// Puts a card on top, and closes the one that its group had. It does nothing if the card is open
+// already, or its parent isn't.
+pub fn Stack.open(edit self, take card: Card) {
+  if @has(card.id) or is_orphan(card, @cards) { return }
+
+  @close_where(other => other.group == card.group)
+  if not is_orphan(card, @cards) { @cards.push(card) }
+}
+
+// Closes the chosen cards, and all that are nested in them.
+pub fn Stack.close_where(edit self, should_close: pure fn(Card) -> Bool) {
+  var kept = List<Card>()
+  for card in @cards {
+    if not should_close(card) and not is_orphan(card, kept) { kept.push(card) }
+  }
+
+  @cards = kept
+}
+
+// Lists an open card and the cards that it's nested in. It's empty for a card that's closed.
+pub fn Stack.lineage(self, id: Str) -> List<Text> {
+  var ids = List<Text>(), next: Text? = id
+  for card in reverse @cards {
+    if next == card.id {
+      ids.push(card.id)
+      next = card.parent
+    }
+  }
+
+  ids
+}
+
+fn is_orphan(card: Card, open: [Card]) -> Bool {
+  card.parent is some(parent) and not open.any(other => other.id == parent)
+}
