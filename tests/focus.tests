@@ -1,0 +1,55 @@
+import hovercards { Settings, View }
+import ./page { idle, page }
+
+test "the focus opens a card at once, and holds it until a while after it leaves" {
+  var hover = page()
+  expect hover.handle(0s, :focus("bold")) == View { open: ["bold"], next_check: none }
+  expect hover.handle(9s, :blur) == View { open: ["bold"], next_check: 9150ms }
+  expect hover.handle(9149ms, :tick) == View { open: ["bold"], next_check: 9150ms }
+  expect hover.handle(9150ms, :tick) == idle
+}
+
+test "with no close delay, a card closes at once" {
+  var hover = page(Settings { close_delay: 0s })
+  _ = hover.handle(0s, :focus("bold"))
+  expect hover.handle(1s, :blur) == idle
+}
+
+test "tabbing along a group shows one card at a time" {
+  var hover = page()
+  _ = hover.handle(0s, :focus("bold"))
+  expect hover.handle(1ms, :focus("italic")) == View { open: ["italic"], next_check: none }
+}
+
+test "the focus holds every card that it's inside, and they close together" {
+  var hover = page()
+  _ = hover.handle(0s, :focus("ada"))
+  _ = hover.handle(1s, :blur)
+  expect hover.handle(1s, :focus_in_card("ada")) == View { open: ["ada"], next_check: none }
+  _ = hover.handle(2s, :focus("team"))
+  expect hover.handle(3s, :focus("badge"))
+    == View { open: ["ada", "team", "badge"], next_check: none }
+  _ = hover.handle(4s, :blur)
+  expect hover.handle(4150ms, :tick) == idle
+}
+
+test "focusing something unknown or hidden counts as a blur" {
+  var hover = page()
+  _ = hover.handle(0s, :focus("bold"))
+  view = hover.handle(1s, :focus(each("search box", "team")))
+  expect view == View { open: ["bold"], next_check: 1150ms }
+}
+
+test "an event that's stamped too early counts as happening at the latest time" {
+  var hover = page()
+  _ = hover.handle(5s, :focus("bold"))
+  expect hover.handle(4s, :blur).next_check == 5150ms
+}
+
+test "removing a trigger closes its card and those inside it" {
+  var hover = page()
+  for id in ["ada", "team", "badge"] { _ = hover.handle(0s, :focus(id)) }
+  hover.remove("team")
+  expect hover.handle(1s, :tick) == View { open: ["ada"], next_check: 1150ms }
+  expect hover.remove("badge") fails :unknown_id("badge")
+}
