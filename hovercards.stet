@@ -8,6 +8,7 @@ pub module
 
 import ./src/geometry
 import ./src/layout { Layout }
+import ./src/speed { Speedometer }
 import ./src/stack { Card, Stack }
 
 pub type Coordinate = geometry.Coordinate
@@ -21,14 +22,28 @@ pub type LayoutError = layout.LayoutError
 pub type Time = Duration where it >= 0s
 pub type Delay = Duration where it >= 0s
 
+// With no delay at all, the first sample of a fast pass would open the card.
+pub type OpenDelay = Duration where it > 0s
+
+// In pixels a second.
+pub type Speed = F64 where it.is_finite() and it >= 0.0
+
 pub data Settings {
+  // How long the pointer has to pause on a cold trigger.
+  open_delay: OpenDelay = 500ms,
   // How long a card stays once nothing is holding it open.
   close_delay: Delay = 150ms,
+  // A pointer that's no faster than this counts as pausing.
+  slow_speed: Speed = 250.0,
+  // How many pixels an unsteady hand may stray without that counting as a move.
+  jitter: Length = 4.0,
 }
 
 pub type Event =
-  // The focus moved to the trigger with this id. Any other id counts as a blur, so the caller can
-  // pass on every change of focus.
+  | pointer_moved(Point)
+  // The pointer left the window.
+  | pointer_left
+  // The keyboard's focus moved to the trigger with this id. Any other id counts as a blur.
   | focus(Text)
   // The focus moved to something in this trigger's card that isn't itself a trigger.
   | focus_in_card(Text)
@@ -46,17 +61,25 @@ pub data View {
 // What the pointer or the focus is on. Both cases hold a trigger's id.
 type Target = trigger(Text) | card(Text)
 
+// The pointer is pausing on this trigger, whose card opens if the pause lasts until it's due.
+type Pause { id: Text, due: Duration }
+
 pub type Hover {
   settings: Settings,
+  speedometer: Speedometer,
   layout: Layout = Layout(),
   stack: Stack = Stack(),
   now: Time = 0s,
+  pointer: Point? = none,
   focus: Target? = none,
+  pause: Pause? = none,
   // The open cards that nothing is holding, and when each will close.
   closing: Map<Text, Duration> = Map(),
 }
 
-pub fn Hover.new(settings: Settings = Settings {}) -> Hover { Hover { settings } }
+pub fn Hover.new(settings: Settings = Settings {}) -> Hover {
+  Hover { settings, speedometer: Speedometer(settings.jitter, settings.slow_speed) }
+}
 
 // Adds a trigger. A nested one has to come after its parent, and can't be in the group of any card
 // that it's inside. Send a :tick after a batch of calls to `register`, `place` and `remove`.
@@ -83,6 +106,8 @@ pub fn Hover.handle(edit self, at: Time, event: Event) -> View {
   @now = max(@now, at)
 
   match event {
+    :pointer_moved(point) => @move_pointer(point)
+    :pointer_left => @pointer = none
     :focus(id) => {
       @focus = :trigger(id)
       @open(id)
@@ -92,14 +117,53 @@ pub fn Hover.handle(edit self, at: Time, event: Event) -> View {
     :tick => {}
   }
 
+  @finish_pause()
   @close_abandoned_cards()
   @drop_hidden_focus()
   View { open: @stack.cards.map(card => card.id), next_check: @next_check() }
 }
 
+// A card hides whatever is under it, and a nested trigger is cut off at its parent card's edges.
+fn Hover.pointer_target(self) -> Target? {
+  point = try @pointer
+  top: Text? = @stack.cards.last_where(card => @trigger(card.id).card.contains(point))?.id
+  if @layout.trigger_at(point, top) is some(id) { :trigger(id) } else { :card(try top) }
+}
+
+fn Hover.trigger(self, id: Str) -> read Trigger {
+  @layout.triggers.get(id) else panic("an open card's trigger is registered")
+}
+
+// Only a move starts a pause. A trigger that scrolls under a resting pointer wasn't asked for.
+fn Hover.move_pointer(edit self, point: Point) {
+  previous = @pointer_target()
+  @pointer = point
+  pace = @speedometer.record(point, @now)
+
+  some(:trigger(id)) = @pointer_target() else return
+  if previous != :trigger(id) or pace is :fast or (pace is :slow and @pause is none) {
+    @pause = Pause { id, due: @now + @settings.open_delay }
+  }
+}
+
+// Drops a pause that can no longer open anything, and opens the card of one that's due.
+fn Hover.finish_pause(edit self) {
+  pause = @pause else return
+  if @pointer_target() != :trigger(pause.id) or @stack.has(pause.id) {
+    @pause = none
+  } else if pause.due <= @now {
+    @open(pause.id)
+  }
+}
+
 fn Hover.open(edit self, id: Str) {
-  trigger = @layout.triggers.get(id) else return
+  if not @is_showing(:trigger(id)) { return }
+
+  trigger = @trigger(id)
   @stack.open(Card { id, group: trigger.group, parent: trigger.parent })
+
+  // The latest request wins, so a pause that began earlier mustn't go on to replace this card.
+  @pause = none
 }
 
 fn Hover.close_abandoned_cards(edit self) {
@@ -116,7 +180,9 @@ fn Hover.close_abandoned_cards(edit self) {
 }
 
 // Whatever holds a card open holds its ancestors too.
-fn Hover.held_cards(self) -> List<Text> { @cards_held_by(@focus) }
+fn Hover.held_cards(self) -> List<Text> {
+  @cards_held_by(@pointer_target()) + @cards_held_by(@focus)
+}
 
 fn Hover.cards_held_by(self, target: Target?) -> List<Text> {
   match target {
@@ -147,4 +213,8 @@ fn Hover.is_showing(self, target: Target) -> Bool {
   }
 }
 
-fn Hover.next_check(self) -> Duration? { @closing.values().min() }
+fn Hover.next_check(self) -> Duration? {
+  var times = @closing.values()
+  if @pause is some(pause) { times.push(pause.due) }
+  times.min()
+}

@@ -18,3 +18,5 @@ pub fn Rect.new(x: Coordinate, y: Coordinate, width: Length, height: Length) -> 
 pub fn Rect.contains(self, point: Point) -> Bool {
   @x <= point.x < @x + @width and @y <= point.y < @y + @height
 }
+
+pub fn Point.distance_to(self, other: Point) -> F64 { (@x - other.x).hypot(@y - other.y) }

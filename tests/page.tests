@@ -1,5 +1,5 @@
 // The page that the tests share.
-import hovercards { Hover, Rect, Settings, Trigger, View }
+import hovercards { Event, Hover, Point, Rect, Settings, Trigger, View }
 
 pub const buttons: List<Text> = ["bold", "italic", "underline", "strike", "code", "quote"]
 
@@ -48,3 +48,35 @@ pub fn page(settings: Settings = Settings {}) -> Hover {
 }
 
 pub const idle = View { open: [], next_check: none }
+
+pub fn point_at(x: F64, y: F64) -> Event { :pointer_moved(Point(x, y)) }
+
+// Moves the pointer steadily along a line, and lists what was open each time that changed.
+pub fn glide(
+  edit hover: Hover,
+  from: Point,
+  to: Point,
+  start: Duration,
+  lasting: Duration,
+  interval: Duration = 8ms,
+) -> List<List<Text>> {
+  var seen = List<List<Text>>()
+  steps = lasting / interval
+  for step in 0..=steps {
+    part = F64(step) / F64(steps)
+
+    // Most mice report whole pixels, which makes a slow diagonal a staircase.
+    x = (from.x + (to.x - from.x) * part).round()
+    y = (from.y + (to.y - from.y) * part).round()
+    seen.push(hover.handle(start + interval * step, point_at(x, y)).open)
+  }
+
+  seen.dedup()
+  seen
+}
+
+// Rests the pointer at a point for half a second, and returns what's open then.
+pub fn rest(edit hover: Hover, point: Point, start: Duration) -> List<Text> {
+  _ = hover.handle(start, :pointer_moved(point))
+  hover.handle(start + 500ms, :tick).open
+}

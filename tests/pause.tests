@@ -1,0 +1,82 @@
+import hovercards { Point, Rect, Trigger, View }
+import ./page { glide, idle, page, point_at, rest }
+
+test "a pause opens a card, and leaving closes it" {
+  var hover = page()
+  expect hover.handle(0s, point_at(16.0, 16.0)) == View { open: [], next_check: 500ms }
+  expect hover.handle(499ms, :tick).open.is_empty()
+  expect hover.handle(500ms, :tick) == View { open: ["bold"], next_check: none }
+  left = hover.handle(2s, each(point_at(16.0, -50.0), :pointer_left))
+  expect left == View { open: ["bold"], next_check: 2150ms }
+  expect hover.handle(2150ms, :tick) == idle
+}
+
+test "a sweep across the toolbar opens nothing, however often the mouse reports" {
+  var hover = page()
+  seen = glide(edit hover, Point(-10.0, 16.0), Point(230.0, 16.0), 0s, 320ms, each(1ms, 8ms, 32ms))
+  expect seen == [[]] and hover.handle(9s, :tick) == idle
+}
+
+test "it's speed that counts, and not the time spent over a long trigger" {
+  var hover = page()
+  row = Rect(0.0, 500.0, 2000.0, 20.0)
+  hover.register("row", Trigger { area: row, card: Rect(0.0, 530.0, 99.0, 20.0), group: "rows" })
+  interval = each(1ms, 8ms, 100ms)
+  expect glide(edit hover, Point(0.0, 510.0), Point(1800.0, 510.0), 0s, 6s, interval) == [[]]
+  expect glide(edit hover, Point(1800.0, 510.0), Point(1900.0, 510.0), 6s, 1s, interval)
+    == [[], ["row"]]
+}
+
+test "a tremor doesn't restart the pause" {
+  var hover = page()
+  for step in 0..500 {
+    _ = hover.handle(step * 1ms, point_at(16.0 + F64(step % 2) * 3.0, 16.0))
+  }
+
+  expect hover.handle(500ms, :tick).open == ["bold"]
+}
+
+test "a tremor onto another trigger starts a pause of its own" {
+  var hover = page()
+  _ = hover.handle(0s, point_at(31.0, 16.0))
+  expect hover.handle(400ms, point_at(32.0, 16.0)).next_check == 900ms
+}
+
+test "a caller that stalls doesn't flash a card that the pointer has already left" {
+  var hover = page()
+  _ = hover.handle(0s, point_at(16.0, 16.0))
+  expect hover.handle(2s, point_at(16.0, 150.0)) == idle
+}
+
+test "a nested trigger works only while its parent's card is open" {
+  var hover = page()
+  expect rest(edit hover, Point(310.0, 310.0), 0s).is_empty()
+  expect rest(edit hover, Point(50.0, 210.0), 1s) == ["ada"]
+  expect rest(edit hover, Point(310.0, 310.0), 2s) == ["ada", "team"]
+  expect rest(edit hover, Point(500.0, 350.0), 3s) == ["ada", "team"]
+}
+
+test "a card hides the triggers under it" {
+  var hover = page()
+  hover.place("ada", Rect(0.0, 200.0, 100.0, 20.0), Rect(0.0, 220.0, 200.0, 200.0))
+  _ = rest(edit hover, Point(50.0, 210.0), 0s)
+  expect rest(edit hover, Point(50.0, 230.0), 1s) == ["ada"]
+}
+
+test "scrolling under a resting pointer closes one card, and opens no other" {
+  var hover = page()
+  _ = rest(edit hover, Point(50.0, 210.0), 0s)
+  card = Rect(200.0, 180.0, 200.0, 200.0)
+  hover.place("ada", Rect(0.0, 180.0, 100.0, 20.0), card)
+  hover.place("bo", Rect(0.0, 200.0, 100.0, 20.0), card)
+  expect hover.handle(1s, :tick).next_check == 1150ms
+  expect hover.handle(1150ms, :tick) == idle
+}
+
+test "a resting pointer doesn't take the group back from the keyboard until it moves" {
+  var hover = page()
+  _ = hover.handle(0s, point_at(16.0, 16.0))
+  _ = hover.handle(100ms, :focus("italic"))
+  expect rest(edit hover, Point(17.0, 16.0), 1s) == ["italic"]
+  expect rest(edit hover, Point(24.0, 16.0), 2s) == ["bold"]
+}
