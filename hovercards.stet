@@ -31,6 +31,10 @@ pub type Speed = F64 where it.is_finite() and it >= 0.0
 pub data Settings {
   // How long the pointer has to pause on a cold trigger.
   open_delay: OpenDelay = 500ms,
+  // The same for a warm one. If `open_delay` is shorter, that applies instead.
+  warm_delay: Delay = 60ms,
+  // How long a group stays warm after its card closes.
+  warm_period: Delay = 500ms,
   // How long a card stays once nothing is holding it open.
   close_delay: Delay = 150ms,
   // A pointer that's no faster than this counts as pausing.
@@ -75,6 +79,8 @@ pub type Hover {
   pause: Pause? = none,
   // The open cards that nothing is holding, and when each will close.
   closing: Map<Text, Duration> = Map(),
+  // The groups that are warm, and the last moment at which each still is.
+  warm_groups: Map<Text, Duration> = Map(),
 }
 
 pub fn Hover.new(settings: Settings = Settings {}) -> Hover {
@@ -96,6 +102,10 @@ pub fn Hover.place(edit self, id: Str, area: Rect, card: Rect) fails LayoutError
 // Removes a trigger and all that are nested in its card, and closes their cards.
 pub fn Hover.remove(edit self, id: Str) fails LayoutError {
   @layout.remove(id)
+  for card in @stack.cards {
+    if not @layout.triggers.has(card.id) { @warm_groups.swap_remove(card.group) }
+  }
+
   @stack.close_where(card => not @layout.triggers.has(card.id))
 }
 
@@ -104,6 +114,7 @@ pub fn Hover.remove(edit self, id: Str) fails LayoutError {
 pub fn Hover.handle(edit self, at: Time, event: Event) -> View {
   // An input event is often stamped a little before a timer that was delivered ahead of it.
   @now = max(@now, at)
+  @update_warmth()
 
   match event {
     :pointer_moved(point) => @move_pointer(point)
@@ -131,7 +142,7 @@ fn Hover.pointer_target(self) -> Target? {
 }
 
 fn Hover.trigger(self, id: Str) -> read Trigger {
-  @layout.triggers.get(id) else panic("an open card's trigger is registered")
+  @layout.triggers.get(id) else panic("whatever is showing is registered")
 }
 
 // Only a move starts a pause. A trigger that scrolls under a resting pointer wasn't asked for.
@@ -142,8 +153,19 @@ fn Hover.move_pointer(edit self, point: Point) {
 
   some(:trigger(id)) = @pointer_target() else return
   if previous != :trigger(id) or pace is :fast or (pace is :slow and @pause is none) {
-    @pause = Pause { id, due: @now + @settings.open_delay }
+    @pause = Pause { id, due: @now + @open_delay(@trigger(id).group) }
   }
+}
+
+// This runs before an event closes anything, since the open cards have been showing until now.
+fn Hover.update_warmth(edit self) {
+  for card in @stack.cards { @warm_groups[card.group] = @now + @settings.warm_period }
+  @warm_groups.retain((_, until) => @now <= until)
+}
+
+fn Hover.open_delay(self, group: Str) -> Duration {
+  cold = @settings.open_delay
+  if @warm_groups.has(group) { min(@settings.warm_delay, cold) } else { cold }
 }
 
 // Drops a pause that can no longer open anything, and opens the card of one that's due.

@@ -1,0 +1,52 @@
+import hovercards { Hover, Point, Settings, View }
+import ./page { buttons, glide, page, point_at, rest }
+
+fn reading_bold(settings: Settings = Settings {}) -> Hover {
+  var hover = page(settings)
+  _ = rest(edit hover, Point(16.0, 16.0), 0s)
+  hover
+}
+
+test "a neighbor takes over quickly, however long the first card was open" {
+  var hover = reading_bold()
+  expect hover.handle(60s, point_at(48.0, 16.0)) == View { open: ["bold"], next_check: 60060ms }
+  expect hover.handle(60060ms, :tick) == View { open: ["italic"], next_check: none }
+}
+
+test "browsing the toolbar slowly shows every tooltip, with no gap" {
+  var hover = reading_bold()
+  seen = glide(edit hover, Point(16.0, 16.0), Point(180.0, 16.0), 1s, 1200ms, each(1ms, 8ms, 30ms))
+  expect seen == buttons.map(id => List.filled(1, id))
+}
+
+test "a sweep that starts at an open tooltip opens no others" {
+  var hover = reading_bold()
+  seen = glide(edit hover, Point(16.0, 16.0), Point(230.0, 16.0), 1s, 480ms, each(1ms, 8ms, 30ms))
+  expect seen == [["bold"], []]
+}
+
+test "a group stays warm for a while after its card closes" {
+  var hover = reading_bold()
+  _ = hover.handle(1s, :pointer_left)
+  expect hover.handle(1150ms, :tick).open.is_empty()
+  (back, delay) = each((1650ms, 60ms), (1651ms, 500ms))
+  expect hover.handle(back, point_at(48.0, 16.0)).next_check == back + delay
+}
+
+test "other groups stay cold" {
+  var hover = reading_bold()
+  _ = hover.handle(1s, point_at(50.0, 210.0))
+  expect hover.handle(1150ms, :tick) == View { open: [], next_check: 1500ms }
+}
+
+test "removing an open card's trigger cools its group" {
+  var hover = reading_bold()
+  _ = hover.handle(1s, :tick)
+  hover.remove("bold")
+  expect hover.handle(1s, point_at(48.0, 16.0)).next_check == 1500ms
+}
+
+test "being warm never makes the wait longer" {
+  var hover = reading_bold(Settings { open_delay: 20ms })
+  expect hover.handle(1s, point_at(48.0, 16.0)).next_check == 1020ms
+}
