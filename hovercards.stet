@@ -6,6 +6,7 @@
 
 pub module
 
+import ./src/crossing { Crossing }
 import ./src/geometry
 import ./src/layout { Layout }
 import ./src/speed { Speedometer }
@@ -37,9 +38,12 @@ pub data Settings {
   warm_period: Delay = 500ms,
   // How long a card stays once nothing is holding it open.
   close_delay: Delay = 150ms,
+  // How long a pointer in a corridor may go without getting any closer.
+  corridor_timeout: Delay = 300ms,
   // A pointer that's no faster than this counts as pausing.
   slow_speed: Speed = 250.0,
-  // How many pixels an unsteady hand may stray without that counting as a move.
+  // How many pixels an unsteady hand may stray without that counting as a move. A corridor's far
+  // end is wider by this much too.
   jitter: Length = 4.0,
 }
 
@@ -77,6 +81,8 @@ pub type Hover {
   pointer: Point? = none,
   focus: Target? = none,
   pause: Pause? = none,
+  // The open cards that the pointer has moved off, and may be on its way back to.
+  crossings: Map<Text, Crossing> = Map(),
   // The open cards that nothing is holding, and when each will close.
   closing: Map<Text, Duration> = Map(),
   // The groups that are warm, and the last moment at which each still is.
@@ -107,6 +113,7 @@ pub fn Hover.remove(edit self, id: Str) fails LayoutError {
   }
 
   @stack.close_where(card => not @layout.triggers.has(card.id))
+  @forget_closed_cards()
 }
 
 // Takes in an event, and then does whatever has come due. In that order, a caller that's late with
@@ -118,7 +125,10 @@ pub fn Hover.handle(edit self, at: Time, event: Event) -> View {
 
   match event {
     :pointer_moved(point) => @move_pointer(point)
-    :pointer_left => @pointer = none
+    :pointer_left => {
+      @pointer = none
+      @crossings.clear()
+    }
     :focus(id) => {
       @focus = :trigger(id)
       @open(id)
@@ -137,24 +147,42 @@ pub fn Hover.handle(edit self, at: Time, event: Event) -> View {
 // A card hides whatever is under it, and a nested trigger is cut off at its parent card's edges.
 fn Hover.pointer_target(self) -> Target? {
   point = try @pointer
-  top: Text? = @stack.cards.last_where(card => @trigger(card.id).card.contains(point))?.id
+  top: Text? = @stack.cards.last_where(card => @layout.trigger(card.id).card.contains(point))?.id
   if @layout.trigger_at(point, top) is some(id) { :trigger(id) } else { :card(try top) }
-}
-
-fn Hover.trigger(self, id: Str) -> read Trigger {
-  @layout.triggers.get(id) else panic("whatever is showing is registered")
 }
 
 // Only a move starts a pause. A trigger that scrolls under a resting pointer wasn't asked for.
 fn Hover.move_pointer(edit self, point: Point) {
   previous = @pointer_target()
+  @start_crossings()
   @pointer = point
+  @follow_crossings(point)
   pace = @speedometer.record(point, @now)
 
   some(:trigger(id)) = @pointer_target() else return
   if previous != :trigger(id) or pace is :fast or (pace is :slow and @pause is none) {
-    @pause = Pause { id, due: @now + @open_delay(@trigger(id).group) }
+    @pause = Pause { id, due: @now + @open_delay(@layout.trigger(id).group) }
   }
+}
+
+// Any move may take the pointer off the cards that it's holding.
+fn Hover.start_crossings(edit self) {
+  origin = @pointer else return
+  for id in @cards_held_by(@pointer_target()) {
+    @crossings[id] = Crossing(@layout.trigger(id), origin)
+  }
+}
+
+fn Hover.follow_crossings(edit self, point: Point) {
+  reached = @cards_held_by(@pointer_target())
+  @crossings.retain((id, _) => not reached.has(id))
+  for id, edit crossing in @crossings {
+    crossing.follow(@layout.trigger(id), point, @settings.jitter, @now + @settings.corridor_timeout)
+  }
+}
+
+fn Hover.is_crossing(self) -> Bool {
+  @crossings.any((_, crossing) => crossing.under_way_until(@now) is not none)
 }
 
 // This runs before an event closes anything, since the open cards have been showing until now.
@@ -168,12 +196,13 @@ fn Hover.open_delay(self, group: Str) -> Duration {
   if @warm_groups.has(group) { min(@settings.warm_delay, cold) } else { cold }
 }
 
-// Drops a pause that can no longer open anything, and opens the card of one that's due.
+// Drops a pause that can no longer open anything, and opens the card of one that's due. A trigger
+// that the pointer is only crossing, on its way to a card, has to wait.
 fn Hover.finish_pause(edit self) {
   pause = @pause else return
   if @pointer_target() != :trigger(pause.id) or @stack.has(pause.id) {
     @pause = none
-  } else if pause.due <= @now {
+  } else if pause.due <= @now and not @is_crossing() {
     @open(pause.id)
   }
 }
@@ -181,8 +210,9 @@ fn Hover.finish_pause(edit self) {
 fn Hover.open(edit self, id: Str) {
   if not @is_showing(:trigger(id)) { return }
 
-  trigger = @trigger(id)
+  trigger = @layout.trigger(id)
   @stack.open(Card { id, group: trigger.group, parent: trigger.parent })
+  @forget_closed_cards()
 
   // The latest request wins, so a pause that began earlier mustn't go on to replace this card.
   @pause = none
@@ -198,12 +228,22 @@ fn Hover.close_abandoned_cards(edit self) {
   }
 
   @stack.close_where(card => @closing.get(card.id) is some(deadline) and deadline <= @now)
+  @forget_closed_cards()
+}
+
+fn Hover.forget_closed_cards(edit self) {
   @closing.retain((id, _) => @stack.has(id))
+  @crossings.retain((id, _) => @stack.has(id))
 }
 
 // Whatever holds a card open holds its ancestors too.
 fn Hover.held_cards(self) -> List<Text> {
-  @cards_held_by(@pointer_target()) + @cards_held_by(@focus)
+  var held = @cards_held_by(@pointer_target()) + @cards_held_by(@focus)
+  for id, crossing in @crossings {
+    if crossing.under_way_until(@now) is not none { held += @stack.lineage(id) }
+  }
+
+  held
 }
 
 fn Hover.cards_held_by(self, target: Target?) -> List<Text> {
@@ -237,6 +277,7 @@ fn Hover.is_showing(self, target: Target) -> Bool {
 
 fn Hover.next_check(self) -> Duration? {
   var times = @closing.values()
-  if @pause is some(pause) { times.push(pause.due) }
+  times += @crossings.filter_map((_, crossing) => crossing.under_way_until(@now))
+  if @pause is some(pause) and pause.due > @now { times.push(pause.due) }
   times.min()
 }

@@ -35,6 +35,11 @@ pub type Layout { pub readonly triggers: Map<Text, Trigger> }
 
 pub fn Layout.new() -> Layout { Layout { triggers: Map() } }
 
+pub fn Layout.trigger(self, id: Str) -> read Trigger {
+  @triggers.get(id)
+    else panic("only a trigger that's showing is looked up, and those are registered")
+}
+
 pub fn Layout.register(edit self, id: Str, take trigger: Trigger) fails LayoutError {
   if @triggers.has(id) { fail :duplicate_id(id) }
 

@@ -1,0 +1,46 @@
+// Follows the pointer over the gap between a trigger and its card.
+import ./geometry { Point, is_in_corridor }
+import ./layout { Trigger }
+
+type Goal = card | trigger
+
+pub type Crossing {
+  goal: Goal,
+  // The corridor fans out from here to the goal.
+  origin: Point,
+  // The closest that the pointer has come. Only beating this is progress, so a tremor isn't. It's
+  // a point and not a distance, because the goal may move.
+  nearest: Point,
+  // When the pointer will have stalled. It's none while the pointer isn't on course.
+  stalls_at: Duration? = none,
+}
+
+// The origin is the last point at which the pointer held the trigger's card open.
+pub fn Crossing.new(trigger: Trigger, origin: Point) -> Crossing {
+  Crossing {
+    goal: if trigger.card.contains(origin) { :trigger } else { :card },
+    origin,
+    nearest: origin,
+  }
+}
+
+// If this move makes progress, the pointer has until `deadline` to make more.
+pub fn Crossing.follow(edit self, trigger: Trigger, point: Point, margin: F64, deadline: Duration) {
+  goal = match @goal {
+    :card => trigger.card
+    :trigger => trigger.area
+  }
+
+  if not is_in_corridor(point, @origin, goal, margin) {
+    @stalls_at = none
+  } else if goal.distance_to(point) < goal.distance_to(@nearest) {
+    @nearest = point
+    @stalls_at = deadline
+  }
+}
+
+// Returns none unless the pointer is on its way now.
+pub fn Crossing.under_way_until(self, now: Duration) -> Duration? {
+  deadline = try @stalls_at
+  if now < deadline { deadline } else { none }
+}

@@ -1,0 +1,70 @@
+import hovercards { Hover, Point, View }
+import ./page { glide, idle, page, point_at, rest }
+
+const on_ada = Point(20.0, 210.0)
+
+// The straight path between Ada and here runs over Bo, and then over a wide gap.
+const low_in_card = Point(210.0, 300.0)
+
+fn reading_ada() -> Hover {
+  var hover = page()
+  _ = rest(edit hover, on_ada, 0s)
+  hover
+}
+
+test "the pointer can cross a neighbor to reach a card, and go back, at any speed" {
+  var hover = reading_ada()
+  lasting = each(200ms, 1s, 6s)
+  interval = each(1ms, 8ms, 40ms)
+  expect glide(edit hover, on_ada, low_in_card, 1s, lasting, interval) == [["ada"]]
+  expect hover.handle(1s + lasting, :tick) == View { open: ["ada"], next_check: none }
+  expect glide(edit hover, low_in_card, on_ada, 10s, lasting, interval) == [["ada"]]
+}
+
+test "crossing to a nested card holds all of its ancestors" {
+  var hover = reading_ada()
+  on_team = Point(340.0, 310.0)
+  on_badge = Point(550.0, 280.0)
+  _ = rest(edit hover, on_team, 1s)
+  expect glide(edit hover, on_team, Point(490.0, 280.0), 2s, 2s) == [["ada", "team"]]
+  _ = rest(edit hover, on_badge, 5s)
+  expect glide(edit hover, on_badge, Point(610.0, 285.0), 6s, 2s) == [["ada", "team", "badge"]]
+}
+
+test "going from a nested card to another part of its parent closes only the nested one" {
+  var hover = reading_ada()
+  _ = rest(edit hover, Point(340.0, 310.0), 1s)
+  seen = glide(edit hover, Point(490.0, 350.0), Point(390.0, 395.0), 2s, 2s)
+  expect seen == [["ada", "team"], ["ada"]]
+}
+
+test "stopping in the corridor lets the card close, even with a tremor" {
+  var hover = reading_ada()
+  expect hover.handle(1s, point_at(150.0, 260.0)).next_check == 1300ms
+  for step in 1..300 {
+    _ = hover.handle(1s + step * 1ms, point_at(150.0 - F64(step % 2), 260.0))
+  }
+
+  expect hover.handle(1300ms, :tick) == View { open: ["ada"], next_check: 1450ms }
+  expect hover.handle(1450ms, :tick) == idle
+}
+
+test "stopping on a neighbor in the corridor opens it" {
+  var hover = reading_ada()
+  _ = hover.handle(1s, point_at(70.0, 230.0))
+  expect hover.handle(1299ms, :tick) == View { open: ["ada"], next_check: 1300ms }
+  expect hover.handle(1300ms, :tick) == View { open: ["bo"], next_check: none }
+}
+
+test "leaving the corridor starts the close delay" {
+  var hover = reading_ada()
+  _ = hover.handle(1s, point_at(150.0, 260.0))
+  expect hover.handle(1010ms, each(point_at(160.0, 100.0), :pointer_left)).next_check == 1160ms
+  expect hover.handle(1160ms, :tick) == idle
+}
+
+test "a brief stray from the corridor is forgiven" {
+  var hover = reading_ada()
+  _ = hover.handle(1s, point_at(120.0, 195.0))
+  expect hover.handle(1100ms, point_at(140.0, 210.0)) == View { open: ["ada"], next_check: 1400ms }
+}
