@@ -7,6 +7,7 @@
 pub module
 
 import ./src/crossing { Crossing }
+import ./src/dismissal { Dismissal, Presence }
 import ./src/geometry
 import ./src/layout { Layout }
 import ./src/speed { Speedometer }
@@ -56,6 +57,8 @@ pub type Event =
   // The focus moved to something in this trigger's card that isn't itself a trigger.
   | focus_in_card(Text)
   | blur
+  // The Escape key was pressed. No other key affects a card, except by moving the focus.
+  | escape
   // Time has passed, or the layout has changed.
   | tick
 
@@ -87,6 +90,7 @@ pub type Hover {
   closing: Map<Text, Duration> = Map(),
   // The groups that are warm, and the last moment at which each still is.
   warm_groups: Map<Text, Duration> = Map(),
+  dismissals: Map<Text, Dismissal> = Map(),
 }
 
 pub fn Hover.new(settings: Settings = Settings {}) -> Hover {
@@ -129,15 +133,15 @@ pub fn Hover.handle(edit self, at: Time, event: Event) -> View {
       @pointer = none
       @crossings.clear()
     }
-    :focus(id) => {
-      @focus = :trigger(id)
-      @open(id)
-    }
+    :focus(id) => @focus = :trigger(id)
     :focus_in_card(id) => @focus = :card(id)
     :blur => @focus = none
+    :escape => @dismiss_top_card()
     :tick => {}
   }
 
+  @update_dismissals()
+  if event is :focus(id) and @can_open(id) { @open(id) }
   @finish_pause()
   @close_abandoned_cards()
   @drop_hidden_focus()
@@ -200,16 +204,46 @@ fn Hover.open_delay(self, group: Str) -> Duration {
 // that the pointer is only crossing, on its way to a card, has to wait.
 fn Hover.finish_pause(edit self) {
   pause = @pause else return
-  if @pointer_target() != :trigger(pause.id) or @stack.has(pause.id) {
+  if @pointer_target() != :trigger(pause.id) or not @can_open(pause.id) {
     @pause = none
   } else if pause.due <= @now and not @is_crossing() {
     @open(pause.id)
   }
 }
 
-fn Hover.open(edit self, id: Str) {
-  if not @is_showing(:trigger(id)) { return }
+fn Hover.dismiss_top_card(edit self) {
+  @pause = none
+  top = @stack.cards.last() else return
+  @dismissals[top.id] =
+    Dismissal(@presence(top.id), holds_focus: @cards_held_by(@focus).has(top.id))
+  @warm_groups.swap_remove(top.group)
+  @stack.close_where(card => card.id == top.id)
+}
 
+fn Hover.update_dismissals(edit self) {
+  var remaining = Map<Text, Dismissal>()
+  for id, dismissal in @dismissals {
+    if @layout.triggers.has(id) and dismissal.after(@presence(id)) is some(next) {
+      remaining[id] = next
+    }
+  }
+
+  @dismissals = remaining
+}
+
+// This ignores cards that cover the trigger, or else closing one would count as entering it.
+fn Hover.presence(self, id: Str) -> Presence {
+  Presence {
+    pointer: @pointer is some(point) and @layout.trigger(id).area.contains(point),
+    focus: @focus is some(:trigger(focused)) and focused == id,
+  }
+}
+
+fn Hover.can_open(self, id: Str) -> Bool {
+  @is_showing(:trigger(id)) and not @stack.has(id) and not @dismissals.has(id)
+}
+
+fn Hover.open(edit self, id: Str) {
   trigger = @layout.trigger(id)
   @stack.open(Card { id, group: trigger.group, parent: trigger.parent })
   @forget_closed_cards()
@@ -261,7 +295,10 @@ fn Hover.cards_held_by(self, target: Target?) -> List<Text> {
 // A browser sends no blur when the focused element is removed. If the focus were remembered, it
 // would hold the card open for good the next time that it opened.
 fn Hover.drop_hidden_focus(edit self) {
-  if @focus is some(target) and not @is_showing(target) { @focus = none }
+  if @focus is some(target) and not @is_showing(target) {
+    @focus = none
+    @update_dismissals()
+  }
 }
 
 fn Hover.is_showing(self, target: Target) -> Bool {

@@ -1,0 +1,89 @@
+import hovercards { Point, Rect, Trigger, View }
+import ./page { idle, page, point_at, rest }
+
+const on_bold = Point(16.0, 16.0)
+
+test "a dismissed card stays closed until the pointer leaves and comes back" {
+  var hover = page()
+  _ = rest(edit hover, on_bold, 0s)
+  expect hover.handle(1s, :escape) == idle
+  expect hover.handle(2s, point_at(25.0, 25.0)) == idle
+  expect hover.handle(3s, :focus("bold")) == idle
+  expect hover.handle(4s, each(point_at(16.0, 150.0), :pointer_left)) == idle
+  expect rest(edit hover, on_bold, 5s) == ["bold"]
+}
+
+test "a dismissed card stays closed until the focus leaves and comes back" {
+  var hover = page()
+  _ = hover.handle(0s, :focus("bold"))
+  expect hover.handle(1s, :escape) == idle
+  expect hover.handle(2s, :focus("bold")) == idle
+  expect rest(edit hover, on_bold, 3s).is_empty()
+  expect hover.handle(4s, :blur) == idle
+  expect rest(edit hover, Point(25.0, 25.0), 5s).is_empty()
+  expect hover.handle(6s, :focus("bold")).open == ["bold"]
+}
+
+test "a card that's dismissed from inside opens on the next visit to its trigger" {
+  var hover = page()
+  _ = rest(edit hover, on_bold, 0s)
+  expect rest(edit hover, Point(16.0, 50.0), 1s) == ["bold"]
+  expect hover.handle(2s, :escape) == idle
+  expect rest(edit hover, on_bold, 3s) == ["bold"]
+}
+
+test "each Escape closes the innermost card" {
+  var hover = page()
+  _ = rest(edit hover, Point(50.0, 210.0), 0s)
+  _ = rest(edit hover, Point(340.0, 310.0), 1s)
+  expect hover.handle(2s, :escape) == View { open: ["ada"], next_check: none }
+  expect hover.handle(3s, :escape) == idle
+}
+
+test "Escape cancels a pause, and cools the group" {
+  var hover = page()
+  _ = rest(edit hover, on_bold, 0s)
+  _ = hover.handle(1s, point_at(48.0, 16.0))
+  expect hover.handle(1010ms, :escape) == idle
+  expect hover.handle(1100ms, point_at(80.0, 16.0)).next_check == 1600ms
+}
+
+test "uncovering a trigger isn't entering it" {
+  var hover = page()
+  hover.place("bold", Rect(0.0, 0.0, 32.0, 32.0), Rect(0.0, 0.0, 200.0, 50.0))
+  _ = rest(edit hover, on_bold, 0s)
+  x = each(20.0, 48.0)  // The card's own trigger is under one, and a neighbor under the other.
+  expect rest(edit hover, Point(x, 16.0), 1s) == ["bold"]
+  expect hover.handle(2s, :escape) == idle
+  expect hover.handle(3s, point_at(x + 1.0, 16.0)) == idle
+}
+
+test "a dismissal survives its trigger being registered afresh" {
+  var hover = page()
+  _ = rest(edit hover, on_bold, 0s)
+  _ = hover.handle(1s, :escape)
+  hover.remove("bold")
+  area = Rect(0.0, 0.0, 32.0, 32.0)
+  hover.register("bold", Trigger { area, card: Rect(0.0, 40.0, 50.0, 20.0), group: "toolbar" })
+  expect hover.handle(2s, point_at(25.0, 25.0)) == idle
+}
+
+test "handing the focus back to the trigger doesn't reopen its card" {
+  var hover = page()
+  _ = hover.handle(0s, :focus("ada"))
+  _ = hover.handle(1s, :focus_in_card("ada"))
+  expect hover.handle(2s, :escape) == idle
+  expect hover.handle(2s, each(:tick, :blur)) == idle
+  expect hover.handle(2s, :focus("ada")) == idle
+}
+
+test "the focus that was in a dismissed card doesn't hold it the next time" {
+  var hover = page()
+  _ = hover.handle(0s, :focus("bold"))
+  _ = hover.handle(0s, :focus_in_card("bold"))
+  _ = hover.handle(0s, :pointer_moved(on_bold))
+  _ = hover.handle(1s, :escape)
+  _ = hover.handle(1s, :pointer_left)
+  expect rest(edit hover, on_bold, 2s) == ["bold"]
+  expect rest(edit hover, Point(16.0, -50.0), 3s).is_empty()
+}
