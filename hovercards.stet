@@ -92,6 +92,12 @@ pub type Hover {
   warm_groups: Map<Text, Duration> = Map(),
   dismissals: Map<Text, Dismissal> = Map(),
 }
+  // Each open card has the group and the parent that its trigger was registered with.
+  claim every card in @stack.cards {
+    @layout.triggers.get(card.id) is some(trigger)
+      and trigger.group == card.group
+      and trigger.parent == card.parent
+  }
 
 pub fn Hover.new(settings: Settings = Settings {}) -> Hover {
   Hover { settings, speedometer: Speedometer(settings.jitter, settings.slow_speed) }
@@ -123,6 +129,20 @@ pub fn Hover.remove(edit self, id: Str) fails LayoutError {
 // Takes in an event, and then does whatever has come due. In that order, a caller that's late with
 // a :tick has the event judged against the cards that its user could really see.
 pub fn Hover.handle(edit self, at: Time, event: Event) -> View {
+  // At most one card of each group is open.
+  claim every i in 0..result.open.size {
+    every j in 0..i {
+      @layout.triggers[result.open[i]].group != @layout.triggers[result.open[j]].group
+    }
+  }
+
+  // A card's parent is open too, and under it.
+  claim every i, id in result.open {
+    if @layout.triggers[id].parent is some(parent) {
+      any j in 0..i { result.open[j] == parent }
+    }
+  }
+
   // An input event is often stamped a little before a timer that was delivered ahead of it.
   @now = max(@now, at)
   @update_warmth()

@@ -41,6 +41,8 @@ pub fn Layout.trigger(self, id: Str) -> read Trigger {
 }
 
 pub fn Layout.register(edit self, id: Str, take trigger: Trigger) fails LayoutError {
+  claim every other, was in old @triggers { identical(@triggers.get(other), some(was)) }
+
   if @triggers.has(id) { fail :duplicate_id(id) }
 
   // No line of ancestors is longer than the list of triggers.
@@ -63,6 +65,9 @@ pub fn Layout.place(edit self, id: Str, area: Rect, card: Rect) fails LayoutErro
 
 // Removes a trigger, and all that are nested in its card.
 pub fn Layout.remove(edit self, id: Str) fails LayoutError {
+  claim if fails { identical(self, old self) }
+  claim every other, kept in @triggers { identical((old @triggers).get(other), some(kept)) }
+
   if not @triggers.has(id) { fail :unknown_id(id) }
 
   var removed = Set<Text>()

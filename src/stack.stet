@@ -29,6 +29,8 @@ pub fn Stack.has(self, id: Str) -> Bool { @cards.any(card => card.id == id) }
 // Puts a card on top, and closes the one that its group had. It does nothing if the card is open
 // already, or its parent isn't.
 pub fn Stack.open(edit self, take card: Card) {
+  claim every other in @cards { other == old card or (old @cards).has(other) }
+
   if @has(card.id) or is_orphan(card, @cards) { return }
 
   @close_where(other => other.group == card.group)
@@ -37,8 +39,13 @@ pub fn Stack.open(edit self, take card: Card) {
 
 // Closes the chosen cards, and all that are nested in them.
 pub fn Stack.close_where(edit self, should_close: pure fn(Card) -> Bool) {
+  claim every card in @cards { (old @cards).has(card) and not should_close(card) }
+
   var kept = List<Card>()
-  for card in @cards {
+  for at, card in @cards {
+    invariant has_one_card_per_group(kept) and has_parents_first(kept)
+    invariant every other in kept { @cards[..at].has(other) and not should_close(other) }
+
     if not should_close(card) and not is_orphan(card, kept) { kept.push(card) }
   }
 
