@@ -99,6 +99,9 @@ pub type Hover {
       and trigger.parent == card.parent
   }
 
+  // A dismissed card is never open.
+  claim every card in @stack.cards { not @dismissals.has(card.id) }
+
 pub fn Hover.new(settings: Settings = Settings {}) -> Hover {
   Hover { settings, speedometer: Speedometer(settings.jitter, settings.slow_speed) }
 }
@@ -140,6 +143,19 @@ pub fn Hover.handle(edit self, at: Time, event: Event) -> View {
   claim every i, id in result.open {
     if @layout.triggers[id].parent is some(parent) {
       any j in 0..i { result.open[j] == parent }
+    }
+  }
+
+  // Escape dismisses the top card, and a dismissed card isn't shown.
+  claim if event is :escape and (old @stack.cards).last() is some(top) { @dismissals.has(top.id) }
+  claim every id in result.open { not @dismissals.has(id) }
+
+  // A dismissal ends only when its trigger, having been left, is entered.
+  claim every id, was in old @dismissals {
+    if @layout.triggers.has(id) and not @dismissals.has(id) {
+      pointer_entered = not was.presence.pointer and @presence(id).pointer
+      focus_entered = not was.presence.focus and (event == :focus(id) or old @focus == :trigger(id))
+      was.was_left and (pointer_entered or focus_entered)
     }
   }
 
@@ -241,6 +257,15 @@ fn Hover.dismiss_top_card(edit self) {
 }
 
 fn Hover.update_dismissals(edit self) {
+  claim every id: Text {
+    @dismissals.get(id)
+      == if @layout.triggers.has(id) and (old @dismissals).get(id) is some(was) {
+        was.after(@presence(id))
+      } else {
+        none
+      }
+  }
+
   var remaining = Map<Text, Dismissal>()
   for id, dismissal in @dismissals {
     if @layout.triggers.has(id) and dismissal.after(@presence(id)) is some(next) {
@@ -264,6 +289,8 @@ fn Hover.can_open(self, id: Str) -> Bool {
 }
 
 fn Hover.open(edit self, id: Str) {
+  proved require not @dismissals.has(id)
+
   trigger = @layout.trigger(id)
   @stack.open(Card { id, group: trigger.group, parent: trigger.parent })
   @forget_closed_cards()
