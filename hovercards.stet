@@ -72,8 +72,12 @@ pub data View {
 // What the pointer or the focus is on. Both cases hold a trigger's id.
 type Target = trigger(Text) | card(Text)
 
-// The pointer is pausing on this trigger, whose card opens if the pause lasts until it's due.
-type Pause { id: Text, due: Duration }
+// The pointer is pausing on this trigger, whose card opens if the pause lasts for the delay. A
+// deadline wouldn't do in place of the two, since near the end of Duration's range it would come
+// early.
+type Pause { id: Text, since: Time, delay: Duration }
+
+fn Pause.is_due(self, now: Time) -> Bool { now - @since >= @delay }
 
 pub type Hover {
   settings: Settings,
@@ -132,6 +136,8 @@ pub fn Hover.remove(edit self, id: Str) fails LayoutError {
 // Takes in an event, and then does whatever has come due. In that order, a caller that's late with
 // a :tick has the event judged against the cards that its user could really see.
 pub fn Hover.handle(edit self, at: Time, event: Event) -> View {
+  claim result.open == @stack.cards.map(card => card.id)
+
   // At most one card of each group is open.
   claim every i in 0..result.open.size {
     every j in 0..i {
@@ -143,6 +149,16 @@ pub fn Hover.handle(edit self, at: Time, event: Event) -> View {
   claim every i, id in result.open {
     if @layout.triggers[id].parent is some(parent) {
       any j in 0..i { result.open[j] == parent }
+    }
+  }
+
+  // A card opens only for the focus, or when a pause that began earlier has run its time, and never
+  // on a fast move. A `warm_delay` of zero waives that for a warm group.
+  claim every card in @stack.cards {
+    is_instant = @settings.warm_delay == 0s and @warm_groups.has(card.group)
+    if not (old @stack.cards).has(card) and event != :focus(card.id) and not is_instant {
+      (old @pause is some(pause) and pause.id == card.id and @now - pause.since >= pause.delay)
+        and not (event is :pointer_moved(point) and (old @speedometer).pace(point, @now) is :fast)
     }
   }
 
@@ -193,15 +209,27 @@ fn Hover.pointer_target(self) -> Target? {
 
 // Only a move starts a pause. A trigger that scrolls under a resting pointer wasn't asked for.
 fn Hover.move_pointer(edit self, point: Point) {
+  // A pause either starts now, or carries on through a move that isn't fast.
+  claim if @pause is some(pause) {
+    (old @pause == pause and (old @speedometer).pace(point, @now) is not :fast)
+      or (pause.since == @now
+        and @layout.triggers.get(pause.id) is some(trigger)
+        and pause.delay == @open_delay(trigger.group))
+  }
+
   previous = @pointer_target()
   @start_crossings()
   @pointer = point
   @follow_crossings(point)
   pace = @speedometer.record(point, @now)
 
-  some(:trigger(id)) = @pointer_target() else return
+  some(:trigger(id)) = @pointer_target() else {
+    @pause = none
+    return
+  }
+
   if previous != :trigger(id) or pace is :fast or (pace is :slow and @pause is none) {
-    @pause = Pause { id, due: @now + @open_delay(@layout.trigger(id).group) }
+    @pause = Pause { id, since: @now, delay: @open_delay(@layout.trigger(id).group) }
   }
 }
 
@@ -239,10 +267,15 @@ fn Hover.open_delay(self, group: Str) -> Duration {
 // Drops a pause that can no longer open anything, and opens the card of one that's due. A trigger
 // that the pointer is only crossing, on its way to a card, has to wait.
 fn Hover.finish_pause(edit self) {
+  claim every card in @stack.cards {
+    (old @stack.cards).has(card)
+      or (old @pause is some(pause) and pause.id == card.id and pause.is_due(@now))
+  }
+
   pause = @pause else return
   if @pointer_target() != :trigger(pause.id) or not @can_open(pause.id) {
     @pause = none
-  } else if pause.due <= @now and not @is_crossing() {
+  } else if pause.is_due(@now) and not @is_crossing() {
     @open(pause.id)
   }
 }
@@ -290,6 +323,8 @@ fn Hover.can_open(self, id: Str) -> Bool {
 
 fn Hover.open(edit self, id: Str) {
   proved require not @dismissals.has(id)
+
+  claim every card in @stack.cards { (old @stack.cards).has(card) or card.id == id }
 
   trigger = @layout.trigger(id)
   @stack.open(Card { id, group: trigger.group, parent: trigger.parent })
@@ -362,6 +397,6 @@ fn Hover.is_showing(self, target: Target) -> Bool {
 fn Hover.next_check(self) -> Duration? {
   var times = @closing.values()
   times += @crossings.filter_map((_, crossing) => crossing.under_way_until(@now))
-  if @pause is some(pause) and pause.due > @now { times.push(pause.due) }
+  if @pause is some(pause) and not pause.is_due(@now) { times.push(pause.since + pause.delay) }
   times.min()
 }

@@ -80,3 +80,8 @@ test "a resting pointer doesn't take the group back from the keyboard until it m
   expect rest(edit hover, Point(17.0, 16.0), 1s) == ["italic"]
   expect rest(edit hover, Point(24.0, 16.0), 2s) == ["bold"]
 }
+
+test "the delay still applies at the latest time that there is" {
+  var hover = page()
+  expect hover.handle(Duration.from_seconds(Int.max_value()), point_at(16.0, 16.0)).open.is_empty()
+}
