@@ -14,3 +14,14 @@
 5. Pausing on a trigger opens its card, and sooner if I was just reading a neighbor's.
 6. A card doesn't vanish while I'm pointing at it or on my way to it, unless I ask for that by keyboard.
 7. A caller that checks at the time it was given misses nothing, and no card is left stuck open.
+
+## Other rules that a user would notice
+- Only moving the pointer starts a pause. A trigger that scrolls under a resting pointer, or is uncovered there, stays closed.
+- The latest request wins a group. When the focus takes it, a resting pointer doesn't take it back until it moves, and a card that the pointer replaced doesn't return just because its trigger is still focused.
+- Escape also cancels a pause that's under way. Escape, or removing the trigger of an open card, leaves that card's group cold.
+- A card that's dismissed with only the pointer inside it opens on the next pause on its trigger. If the focus was inside it, handing the focus back to the trigger doesn't reopen it.
+- A dismissal ends when its trigger is removed, unless the same id is registered again before the next event.
+- An open card hides the triggers under it, and cuts off its own nested triggers at its edges. Where triggers overlap, the one that was registered last wins.
+- The focus is forgotten when the card that it was in closes. Focusing an unknown or hidden trigger counts as a blur.
+- An event that's stamped earlier than the one before it counts as happening at that one's time.
+- If the caller is late, its event is applied before any overdue timer. So no card opens for a trigger that the pointer has since left, and a card that's still showing can still be reached.
