@@ -12,7 +12,7 @@
 3. Passing quickly over a cold trigger opens nothing.
 4. A card that I dismissed with Escape stays closed until I leave its trigger and enter it again.
 5. Pausing on a trigger opens its card, and sooner if I was just reading a neighbor's.
-6. A card doesn't vanish while I'm pointing at it or on my way to it, unless I ask for that by keyboard.
+6. A card doesn't vanish while I'm pointing at it or on my way to it, unless I ask for that by keyboard or the app removes it.
 7. A caller that checks at the time it was given misses nothing, and no card is left stuck open.
 
 ## Other rules that a user would notice

@@ -62,7 +62,7 @@ The events are `:pointer_moved(point)`, `:pointer_left`, `:focus(id)`, `:focus_i
 | `jitter` | 4.0 | The pixels that an unsteady hand may stray. |
 
 ## What's proved
-These hold for every answer that `handle` returns.
+These are proved of each call of `handle`.
 - At most one card of each group is open.
 - An open card's parent is open too, and comes before it.
 - A card opens only when its trigger is focused or an earlier pause on it has run its time, and never on a fast move. The exception is a warm group when `warm_delay` is zero. Measuring the speed, finding the trigger under the pointer, and choosing the cold or the warm delay are only tested.

@@ -43,6 +43,7 @@ pub fn Stack.close_where(edit self, should_close: pure fn(Card) -> Bool) {
 
   var kept = List<Card>()
   for at, card in @cards {
+    // The cards that have been kept so far make a valid stack by themselves.
     invariant has_one_card_per_group(kept) and has_parents_first(kept)
     invariant every other in kept { @cards[..at].has(other) and not should_close(other) }
 
