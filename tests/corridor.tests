@@ -68,3 +68,13 @@ test "a brief stray from the corridor is forgiven" {
   _ = hover.handle(1s, point_at(120.0, 195.0))
   expect hover.handle(1100ms, point_at(140.0, 210.0)) == View { open: ["ada"], next_check: 1400ms }
 }
+
+test "removing a trigger ends the crossing to its card" {
+  var hover = reading_ada()
+  _ = hover.handle(1s, point_at(70.0, 230.0))
+  hover.remove("ada")
+
+  // The pointer is on Bo, whose pause had been waiting for the crossing to end.
+  view = hover.handle(1100ms, each(:tick, point_at(71.0, 230.0)))
+  expect view == View { open: ["bo"], next_check: none }
+}

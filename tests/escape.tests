@@ -87,3 +87,16 @@ test "the focus that was in a dismissed card doesn't hold it the next time" {
   expect rest(edit hover, on_bold, 2s) == ["bold"]
   expect rest(edit hover, Point(16.0, -50.0), 3s).is_empty()
 }
+
+test "the focus leaves a dismissed trigger as soon as the card around it closes" {
+  var hover = page()
+  for id in ["ada", "team"] { _ = hover.handle(0s, :focus(id)) }
+  _ = hover.handle(1s, :escape)
+  expect hover.handle(2s, :escape) == idle
+
+  // The app moves the team onto the page, so the very next event can enter it.
+  hover.remove("team")
+  area = Rect(0.0, 500.0, 80.0, 20.0)
+  hover.register("team", Trigger { area, card: Rect(0.0, 530.0, 80.0, 20.0), group: "teams" })
+  expect hover.handle(3s, :focus("team")).open == ["team"]
+}

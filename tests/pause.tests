@@ -85,3 +85,16 @@ test "the delay still applies at the latest time that there is" {
   var hover = page()
   expect hover.handle(Duration.from_seconds(Int.max_value()), point_at(16.0, 16.0)).open.is_empty()
 }
+
+test "where two cards overlap, the pointer is on the top one" {
+  var hover = page()
+  _ = rest(edit hover, Point(50.0, 210.0), 0s)
+  hover.place("bold", Rect(0.0, 0.0, 32.0, 32.0), Rect(290.0, 290.0, 100.0, 40.0))
+  expect hover.handle(1s, :focus("bold")).open == ["ada", "bold"]
+  _ = hover.handle(1s, :blur)
+
+  // The team's trigger is here too, in Ada's card.
+  _ = hover.handle(1s, point_at(310.0, 310.0))
+  expect hover.handle(1300ms, :tick) == View { open: ["ada", "bold"], next_check: 1450ms }
+  expect hover.handle(1450ms, :tick) == View { open: ["bold"], next_check: none }
+}
