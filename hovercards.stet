@@ -185,8 +185,8 @@ pub fn Hover.handle(edit self, at: Time, event: Event) -> View {
       @pointer = none
       @crossings.clear()
     }
-    :focus(id) => @focus = :trigger(id)
-    :focus_in_card(id) => @focus = :card(id)
+    :focus(id) => @move_focus(:trigger(id))
+    :focus_in_card(id) => @move_focus(:card(id))
     :blur => @focus = none
     :escape => @dismiss_top_card()
     :tick => {}
@@ -198,6 +198,11 @@ pub fn Hover.handle(edit self, at: Time, event: Event) -> View {
   @close_abandoned_cards()
   @drop_hidden_focus()
   View { open: @stack.cards.map(card => card.id), next_check: @next_check() }
+}
+
+// What's hidden can't take the focus even for a moment, or a dismissal would count that as a visit.
+fn Hover.move_focus(edit self, take target: Target) {
+  @focus = if @is_showing(target) { target } else { none }
 }
 
 // A card hides whatever is under it, and a nested trigger is cut off at its parent card's edges.

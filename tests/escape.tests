@@ -100,3 +100,15 @@ test "the focus leaves a dismissed trigger as soon as the card around it closes"
   hover.register("team", Trigger { area, card: Rect(0.0, 530.0, 80.0, 20.0), group: "teams" })
   expect hover.handle(3s, :focus("team")).open == ["team"]
 }
+
+test "focusing a hidden trigger is neither entering it nor leaving it" {
+  var hover = page()
+  for id in ["ada", "team"] { _ = hover.handle(0s, :focus(id)) }
+  _ = hover.handle(0s, :focus("ada"))
+  _ = hover.handle(0s, point_at(310.0, 310.0))
+  _ = hover.handle(1s, :escape)
+  expect hover.handle(1s, :focus("bo")).open == ["bo"]
+  _ = hover.handle(2s, :focus("team"))
+  _ = hover.handle(3s, :focus("ada"))
+  expect hover.handle(4s, :focus("team")).open == ["ada"]
+}
