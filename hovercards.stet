@@ -74,8 +74,8 @@ type Target = trigger(Text) | card(Text)
 
 // The pointer is pausing on this trigger, whose card opens if the pause lasts for the delay. A
 // deadline wouldn't do in place of the two, since near the end of Duration's range it would come
-// early.
-type Pause { id: Text, since: Time, delay: Duration }
+// early. The delay is only right for this group, and the id may be registered again in another.
+type Pause { id: Text, group: Text, since: Time, delay: Duration }
 
 fn Pause.is_due(self, now: Time) -> Bool { now - @since >= @delay }
 
@@ -234,7 +234,8 @@ fn Hover.move_pointer(edit self, point: Point) {
   }
 
   if previous != :trigger(id) or pace is :fast or (pace is :slow and @pause is none) {
-    @pause = Pause { id, since: @now, delay: @open_delay(@layout.trigger(id).group) }
+    group = @layout.trigger(id).group
+    @pause = Pause { id, group, since: @now, delay: @open_delay(group) }
   }
 }
 
@@ -278,7 +279,9 @@ fn Hover.finish_pause(edit self) {
   }
 
   pause = @pause else return
-  if @pointer_target() != :trigger(pause.id) or not @can_open(pause.id) {
+  is_on_trigger =
+    @pointer_target() == :trigger(pause.id) and @layout.trigger(pause.id).group == pause.group
+  if not is_on_trigger or not @can_open(pause.id) {
     @pause = none
   } else if pause.is_due(@now) and not @is_crossing() {
     @open(pause.id)

@@ -1,4 +1,4 @@
-import hovercards { Hover, Point, Settings, View }
+import hovercards { Hover, Point, Rect, Settings, Trigger, View }
 import ./page { buttons, glide, page, point_at, rest }
 
 fn reading_bold(settings: Settings = Settings {}) -> Hover {
@@ -49,4 +49,14 @@ test "removing an open card's trigger cools its group" {
 test "being warm never makes the wait longer" {
   var hover = reading_bold(Settings { open_delay: 20ms })
   expect hover.handle(1s, point_at(48.0, 16.0)).next_check == 1020ms
+}
+
+test "a pause doesn't carry a warm delay over to a trigger in a cold group" {
+  var hover = reading_bold()
+  _ = hover.handle(1s, point_at(48.0, 16.0))
+  hover.remove("italic")
+  (group, open) = each(("toolbar", "italic"), ("menu", "bold"))
+  area = Rect(32.0, 0.0, 32.0, 32.0)
+  hover.register("italic", Trigger { area, card: Rect(0.0, 40.0, 50.0, 20.0), group })
+  expect hover.handle(1060ms, :tick).open == [open]
 }
