@@ -79,6 +79,12 @@ type Pause { id: Text, group: Text, since: Time, delay: Duration }
 
 fn Pause.is_due(self, now: Time) -> Bool { now - @since >= @delay }
 
+// Returns none if that would be past the end of Duration's range.
+fn Pause.due_at(self) -> Duration? {
+  at = @since + @delay
+  if @is_due(at) { at } else { none }
+}
+
 pub type Hover {
   settings: Settings,
   speedometer: Speedometer,
@@ -405,6 +411,9 @@ fn Hover.is_showing(self, target: Target) -> Bool {
 fn Hover.next_check(self) -> Duration? {
   var times = @closing.values()
   times += @crossings.filter_map((_, crossing) => crossing.under_way_until(@now))
-  if @pause is some(pause) and not pause.is_due(@now) { times.push(pause.since + pause.delay) }
+  if @pause is some(pause) and not pause.is_due(@now) and pause.due_at() is some(at) {
+    times.push(at)
+  }
+
   times.min()
 }

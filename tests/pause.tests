@@ -1,4 +1,4 @@
-import hovercards { Point, Rect, Trigger, View }
+import hovercards { Point, Rect, Settings, Trigger, View }
 import ./page { glide, idle, page, point_at, rest }
 
 test "a pause opens a card, and leaving closes it" {
@@ -97,4 +97,9 @@ test "where two cards overlap, the pointer is on the top one" {
   _ = hover.handle(1s, point_at(310.0, 310.0))
   expect hover.handle(1300ms, :tick) == View { open: ["ada", "bold"], next_check: 1450ms }
   expect hover.handle(1450ms, :tick) == View { open: ["bold"], next_check: none }
+}
+
+test "a pause that can never finish asks for no check" {
+  var hover = page(Settings { open_delay: Duration.from_seconds(Int.max_value()) })
+  expect hover.handle(1s, point_at(16.0, 16.0)) == idle
 }
