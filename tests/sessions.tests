@@ -1,12 +1,14 @@
-// Plays long random sessions on random pages, and checks the rules in NOTES.md from the outside.
-// The observer knows only what a user would: the layout, the events and what was shown.
-import hovercards { Event, Hover, Point, Rect, Trigger, View }
+// Plays long random sessions on random pages with random settings, and checks the rules in
+// NOTES.md from the outside. The observer knows only the settings, the layout, the events and what
+// was shown.
+import hovercards { Event, Hover, Point, Rect, Settings, Trigger, View }
 import random { Rng }
 import ./page { idle }
 
 type Progress = not_left | left
 
 type Observer {
+  settings: Settings,
   triggers: Map<Text, Trigger> = Map(),
   now: Duration = 0s,
   open: List<Text> = [],
@@ -57,9 +59,17 @@ fn Observer.watch(edit self, at: Duration, event: Event, view: View) {
 fn Observer.check_pause(edit self, id: Str) {
   entered = @entered.get(id) else panic("a card opened with the pointer elsewhere")
   began = max(entered, @rushed_at)
-  is_warm = @group_seen_at.get(@triggers[id].group) is some(seen) and began - seen <= 500ms
-  expect @now - began >= if is_warm { 60ms } else { 500ms }
+  is_warm = @was_seen_lately(@triggers[id].group, began)
+  expect @now - began >= @delay(is_warm)
   @met.add(if is_warm { "warm" } else { "cold" })
+}
+
+fn Observer.was_seen_lately(self, group: Str, at: Duration) -> Bool {
+  @group_seen_at.get(group) is some(seen) and at - seen <= @settings.warm_period
+}
+
+fn Observer.delay(self, is_warm: Bool) -> Duration {
+  if is_warm { min(@settings.warm_delay, @settings.open_delay) } else { @settings.open_delay }
 }
 
 fn Observer.follow(edit self, event: Event) {
@@ -86,7 +96,8 @@ fn Observer.follow(edit self, event: Event) {
 // A step's speed is beyond doubt if neither it nor the one before could be a tremor.
 fn Observer.move_pointer(edit self, point: Point) {
   stride = if @pointer is some(from) { (point.x - from.x).hypot(point.y - from.y) } else { 0.0 }
-  if min(stride, @last_stride) > 8.0 and stride > 250.0 * (@now - @moved_at).float_seconds() {
+  slow_stride = @settings.slow_speed * (@now - @moved_at).float_seconds()
+  if min(stride, @last_stride) > 2.0 * @settings.jitter and stride > slow_stride {
     @rushed_at = @now
   }
 
@@ -171,8 +182,22 @@ fn Observer.forget(edit self, id: Str) {
   for child in @triggers.filter((_, trigger) => trigger.parent == id).keys() { @forget(child) }
 }
 
-fn play(seed: Int) -> Set<Text> {
-  var rng = random.new(seed), hover = Hover(), observer = Observer {}, view = idle
+fn random_settings(edit rng: Rng) -> Settings {
+  Settings {
+    open_delay: [1us, 30ms, 200ms, 900ms][rng.below(4)],
+    warm_delay: [0ms, 8ms, 100ms, 600ms][rng.below(4)],
+    warm_period: [0ms, 150ms, 2s][rng.below(3)],
+    close_delay: [0ms, 30ms, 700ms][rng.below(3)],
+    corridor_timeout: [0ms, 60ms, 1s][rng.below(3)],
+    slow_speed: [0.0, 50.0, 2000.0][rng.below(3)],
+    jitter: [0.0, 1.0, 10.0][rng.below(3)],
+  }
+}
+
+fn play(seed: Int, has_defaults: Bool) -> Set<Text> {
+  var rng = random.new(seed)
+  settings = if has_defaults { Settings {} } else { random_settings(edit rng) }
+  var hover = Hover(settings), observer = Observer { settings }, view = idle
   for id in ids { change_layout(edit rng, edit hover, edit observer, id) }
   for _ in 0..300 {
     at = observer.now + [0ms, 8ms, 8ms, 30ms, 60ms, 150ms, 600ms][rng.below(7)]
@@ -198,14 +223,17 @@ fn play(seed: Int) -> Set<Text> {
   // Nothing is left stuck open.
   _ = hover.handle(observer.now, :pointer_left)
   _ = hover.handle(observer.now, :blur)
-  expect hover.handle(observer.now + 150ms, :tick) == idle
+  expect hover.handle(observer.now + settings.close_delay, :tick) == idle
   observer.met
 }
 
-test "the rules hold in any session" (seed: Int) { _ = play(seed) }
+test "the rules hold in any session" (seed: Int) { _ = play(seed, has_defaults: true) }
+
+test "the rules hold with any settings" (seed: Int) { _ = play(seed, has_defaults: false) }
 
 test "sessions reach the cases that the rules are about" {
   var met = Set<Text>()
-  for seed in 0..10 { met.add_all(play(seed)) }
+  has_defaults = each(true, false)
+  for seed in 0..10 { met.add_all(play(seed, has_defaults)) }
   expect met.keys().sorted() == ["came back", "cold", "nested", "warm"]
 }
