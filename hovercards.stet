@@ -199,7 +199,7 @@ pub fn Hover.handle(edit self, at: Time, event: Event) -> View {
   }
 
   @update_dismissals()
-  if event is :focus(id) and @can_open(id) { @open(id) }
+  if event is :focus(id) { @open_for_focus(id) }
   @finish_pause()
   @close_abandoned_cards()
   @drop_hidden_focus()
@@ -276,6 +276,15 @@ fn Hover.open_delay(self, group: Str) -> Duration {
   if @warm_groups.has(group) { min(@settings.warm_delay, cold) } else { cold }
 }
 
+fn Hover.open_for_focus(edit self, id: Str) {
+  if @can_open(id) { @open(id) }
+
+  // The latest request wins, so a pause that began earlier mustn't go on to replace this card, or
+  // one that it's inside.
+  pause = @pause else return
+  if @stack.lineage(id).any(held => @layout.trigger(held).group == pause.group) { @pause = none }
+}
+
 // Drops a pause that can no longer open anything, and opens the card of one that's due. A trigger
 // that the pointer is only crossing, on its way to a card, has to wait.
 fn Hover.finish_pause(edit self) {
@@ -291,6 +300,7 @@ fn Hover.finish_pause(edit self) {
     @pause = none
   } else if pause.is_due(@now) and not @is_crossing() {
     @open(pause.id)
+    @pause = none
   }
 }
 
@@ -343,9 +353,6 @@ fn Hover.open(edit self, id: Str) {
   trigger = @layout.trigger(id)
   @stack.open(Card { id, group: trigger.group, parent: trigger.parent })
   @forget_closed_cards()
-
-  // The latest request wins, so a pause that began earlier mustn't go on to replace this card.
-  @pause = none
 }
 
 fn Hover.close_abandoned_cards(edit self) {

@@ -103,3 +103,21 @@ test "a pause that can never finish asks for no check" {
   var hover = page(Settings { open_delay: Duration.from_seconds(Int.max_value()) })
   expect hover.handle(1s, point_at(16.0, 16.0)) == idle
 }
+
+test "the keyboard takes a group even if its card is open already" {
+  var hover = page()
+  _ = hover.handle(0s, :focus("ada"))
+  _ = hover.handle(1s, point_at(50.0, 230.0))
+
+  // Bo's card would replace Ada's, and take the team's with it.
+  (id, open) = each(("ada", "ada"), ("team", "ada team"))
+  _ = hover.handle(1010ms, :focus(id))
+  expect hover.handle(2s, :tick).open.join(" ") == open
+}
+
+test "the keyboard doesn't cancel a pause in another group" {
+  var hover = page()
+  _ = hover.handle(0s, point_at(16.0, 16.0))
+  expect hover.handle(100ms, :focus("ada")) == View { open: ["ada"], next_check: 500ms }
+  expect hover.handle(500ms, :tick).open == ["ada", "bold"]
+}
