@@ -11,12 +11,21 @@ pub data Observer {
   open: List<Text> = [],
   pointer: Point? = none,
   focus: Text? = none,
+  focused_card: Text? = none,
   // When the pointer entered each trigger's area that it's in.
   entered: Map<Text, Duration> = Map(),
   moved_at: Duration = 0s,
   last_stride: F64 = 0.0,
   rushed_at: Duration = -1h,
   group_seen_at: Map<Text, Duration> = Map(),
+  // The groups whose card was last closed by Escape or a removal.
+  cooled: Set<Text> = Set(),
+  // The trigger that the pointer is pausing on, and when its card has to be open at the latest.
+  awaited: (Text, Duration)? = none,
+  // For each open card that the pointer and the focus are off, when that was first seen.
+  released_at: Map<Text, Duration> = Map(),
+  // The same, but once the pointer can't be on its way there either.
+  abandoned_at: Map<Text, Duration> = Map(),
   dismissed: Map<Text, Progress> = Map(),
   // What has come up, so that a test can show that the sessions aren't all quiet.
   met: Set<Text> = Set(),
@@ -24,8 +33,14 @@ pub data Observer {
 
 pub fn Observer.watch(edit self, at: Duration, event: Event, view: View) {
   @now = at
-  for id in @open { @group_seen_at[@triggers[id].group] = at }
+  for id in @open {
+    @group_seen_at[@triggers[id].group] = at
+    @cooled.swap_remove(@triggers[id].group)
+  }
+
+  was_on = @trigger_under_pointer()
   @follow(event)
+  @check_opening(event, was_on, view)
 
   expect Set.of(view.open.map(id => @triggers[id].group)).size == view.open.size
   for index, id in view.open {
@@ -40,17 +55,99 @@ pub fn Observer.watch(edit self, at: Duration, event: Event, view: View) {
 
   if event is :escape and @open.last() is some(top) {
     expect not view.open.has(top)
-    @dismissed[top] = if @entered.has(top) or @focus == top { :not_left } else { :left }
-  } else if event is not :focus(_) and @pointer is some(point) {
-    pointed_at = @open.last_where(id => @triggers[id].card.contains(point))
-    if pointed_at is some(id) { expect view.open.has(id) }
+    is_present = @entered.has(top) or @is_inside(top, @focus, @focused_card)
+    @dismissed[top] = if is_present { :not_left } else { :left }
+    @cooled.add(@triggers[top].group)
+  } else if event is not :focus(_) and @card_under_pointer() is some(id) {
+    expect view.open.has(id)
   }
 
   if view.next_check is some(next) { expect next > at }
+  @check_closing(event, view)
   @open = view.open
-  if @focus is some(id) and @triggers.get(id)?.parent is some(parent) and not @open.has(parent) {
-    @move_focus(none)
+  if @focus is some(id) and not @is_showing(id) { @move_focus(none) }
+  if @focused_card is some(id) and not @open.has(id) { @focused_card = none }
+  @check_lingering(view)
+}
+
+// The focus opens a card at once, and a pause does by the time that nothing could hold it up.
+fn Observer.check_opening(edit self, event: Event, was_on: Text?, view: View) {
+  if event is :focus(id) and @is_showing(id) and not @dismissed.has(id) { expect view.open.has(id) }
+
+  on = @trigger_under_pointer()
+  is_awaited = @awaited is some((id, _)) and on == id
+  if not is_awaited or event is :focus(_) | :escape { @awaited = none }
+  if event is :pointer_moved(_) and on is some(id) and (is_awaited or on != was_on) {
+    group = @triggers[id].group
+    delay = @delay(is_warm: @was_seen_lately(group, @now) and not @cooled.has(group))
+    crossing = if @open.is_empty() { 0s } else { @settings.corridor_timeout }
+    if not @dismissed.has(id) { @awaited = (id, @now + max(delay, crossing)) }
   }
+
+  (id, due) = @awaited else return
+  if view.open.has(id) {
+    @awaited = none
+  } else {
+    expect view.next_check is some(next) and next <= due
+    @met.add("awaited")
+  }
+}
+
+// Unless Escape or another card closes it, a card stays for close_delay after it was last held.
+fn Observer.check_closing(edit self, event: Event, view: View) {
+  if event is :escape or view.open.any(id => not @open.has(id)) { return }
+  for id in @open.filter(id => not view.open.has(id)) {
+    expect not @is_held(id) and @now - (@released_at.get(id) else @now) >= @settings.close_delay
+    @met.add("closed")
+  }
+}
+
+// A card that's been abandoned is gone after close_delay, and the caller is told to check by then.
+fn Observer.check_lingering(edit self, view: View) {
+  stalls_at = if @pointer is none { @now } else { @moved_at + @settings.corridor_timeout }
+  loose = @open.filter(id => not @is_held(id))
+  @released_at.retain((id, _) => loose.has(id))
+  @abandoned_at.retain((id, _) => loose.has(id) and @now >= stalls_at)
+  for id in loose {
+    if not @released_at.has(id) { @released_at[id] = @now }
+    if @now >= stalls_at and not @abandoned_at.has(id) { @abandoned_at[id] = @now }
+    gone_at = (@abandoned_at.get(id) else stalls_at) + @settings.close_delay
+    expect view.next_check is some(next) and next <= gone_at
+  }
+}
+
+pub fn Observer.card_under_pointer(self) -> Text? {
+  point = try @pointer
+  @open.last_where(id => @triggers[id].card.contains(point))
+}
+
+// The triggers are in the order they were registered.
+pub fn Observer.trigger_under_pointer(self) -> Text? {
+  point = try @pointer
+  surface = @card_under_pointer()
+  @triggers.keys()
+    .last_where(id => @triggers[id].parent == surface and @triggers[id].area.contains(point))
+}
+
+fn Observer.is_showing(self, id: Str) -> Bool {
+  trigger = @triggers.get(id) else return false
+  if trigger.parent is some(parent) { @open.has(parent) } else { true }
+}
+
+fn Observer.is_held(self, id: Str) -> Bool {
+  @is_inside(id, @trigger_under_pointer(), @card_under_pointer())
+    or @is_inside(id, @focus, @focused_card)
+}
+
+// Whether the trigger or the card is that of `id`, or is nested in its card at any depth.
+fn Observer.is_inside(self, id: Str, trigger: Text?, card: Text?) -> Bool {
+  var next = trigger else card
+  while next is some(inner) {
+    if inner == id { return true }
+    next = @triggers[inner].parent
+  }
+
+  false
 }
 
 fn Observer.check_pause(edit self, id: Str) {
@@ -73,8 +170,12 @@ fn Observer.follow(edit self, event: Event) {
   match event {
     :pointer_moved(point) => @move_pointer(point)
     :pointer_left => @pointer = none
-    :focus(id) => @move_focus(if @triggers.has(id) { id } else { none })
-    :focus_in_card(_) | :blur => @move_focus(none)
+    :focus(id) => @move_focus(if @is_showing(id) { id } else { none })
+    :focus_in_card(id) => {
+      @move_focus(none)
+      if @open.has(id) { @focused_card = id }
+    }
+    :blur => @move_focus(none)
     :escape | :tick => {}
   }
 
@@ -104,6 +205,7 @@ fn Observer.move_pointer(edit self, point: Point) {
 }
 
 fn Observer.move_focus(edit self, to: Text?) {
+  @focused_card = none
   if @focus == to { return }
   if @focus is some(id) { @leave(id) }
   if to is some(id) { @enter(id) }
@@ -122,10 +224,12 @@ fn Observer.enter(edit self, id: Str) {
 }
 
 pub fn Observer.forget(edit self, id: Str) {
-  @triggers.swap_remove(id)
+  if @open.has(id) { @cooled.add(@triggers[id].group) }
+  @triggers.retain((other, _) => other != id)
   @entered.swap_remove(id)
   @dismissed.swap_remove(id)
   @open.retain(other => other != id)
   if @focus == id { @focus = none }
+  if @focused_card == id { @focused_card = none }
   for child in @triggers.filter((_, trigger) => trigger.parent == id).keys() { @forget(child) }
 }

@@ -106,5 +106,5 @@ test "sessions reach the cases that the rules are about" {
   var met = Set<Text>()
   has_defaults = each(true, false)
   for seed in 0..10 { met.add_all(play(seed, has_defaults)) }
-  expect met.keys().sorted() == ["came back", "cold", "nested", "warm"]
+  expect met.keys().sorted() == ["awaited", "came back", "closed", "cold", "nested", "warm"]
 }
