@@ -134,7 +134,7 @@ fn Observer.is_showing(self, id: Str) -> Bool {
   if trigger.parent is some(parent) { @open.has(parent) } else { true }
 }
 
-fn Observer.is_held(self, id: Str) -> Bool {
+pub fn Observer.is_held(self, id: Str) -> Bool {
   @is_inside(id, @trigger_under_pointer(), @card_under_pointer())
     or @is_inside(id, @focus, @focused_card)
 }

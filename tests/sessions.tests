@@ -1,5 +1,5 @@
 // Plays long random sessions on random pages, with an observer watching.
-import hovercards { Event, Hover, Point, Rect, Settings, Trigger }
+import hovercards { Event, Hover, Point, Rect, Settings, Trigger, View }
 import random { Rng }
 import ./observer { Observer }
 import ./page { idle }
@@ -65,37 +65,93 @@ fn random_settings(edit rng: Rng) -> Settings {
   }
 }
 
+type Session { rng: Rng, hover: Hover, observer: Observer, view: View = idle }
+
+fn Session.send(edit self, at: Duration, event: Event) {
+  // A tick just before the next check shows nothing new, and makes no difference afterward.
+  var eager = copy @hover
+  quiet_until = if @view.next_check is some(next) { next - 1us } else { at }
+  expect eager.handle(min(at, quiet_until), :tick) == @view
+
+  @view = @hover.handle(at, event)
+  expect eager.handle(at, event) == @view
+  @observer.watch(at, event, @view)
+}
+
+// Sends a tick for each check that's asked for, up to a time.
+fn Session.wait_until(edit self, at: Duration) {
+  while @view.next_check is some(next) and next <= at { @send(next, :tick) }
+}
+
+// Goes straight from a trigger to its open card, or back, and never rests long enough to stall.
+fn Session.cross(edit self) {
+  from = @observer.pointer else return
+  id = @observer.trigger_under_pointer() else @observer.card_under_pointer() else return
+  timeout = @observer.settings.corridor_timeout
+  if not @view.open.has(id) or timeout == 0s { return }
+
+  trigger = copy @observer.triggers[id]
+  is_way_back = trigger.card.contains(from)
+  goal = if is_way_back { trigger.area } else { trigger.card }
+  to = random_point(edit @rng, goal)
+  if not goal.contains(to) { return }
+
+  steps = 1 + @rng.below(12)
+  for step in 1..=steps {
+    at = @observer.now + [0s, timeout / 3, timeout - 1us][@rng.below(3)]
+    @wait_until(at)
+
+    // From a card that's nested in this one, the corridor leads to this card and not its trigger.
+    over = @observer.card_under_pointer()
+    if is_way_back and over is not none and over != id { return }
+
+    part = F64(step) / F64(steps)
+    point = Point(from.x + (to.x - from.x) * part, from.y + (to.y - from.y) * part)
+    was_open = copy @view.open
+    @send(at, :pointer_moved(point))
+    if goal.contains(point) { return }
+
+    expect @view.open.has(id)
+    if not @observer.is_held(id) {
+      expect @view.open.all(other => was_open.has(other))
+      @observer.met.add(if is_way_back { "crossed back" } else { "crossed" })
+    }
+  }
+}
+
+fn Session.take_step(edit self) {
+  at = @observer.now + [0ms, 8ms, 8ms, 30ms, 60ms, 150ms, 600ms][@rng.below(7)]
+
+  // The rest of the time, the caller is late.
+  if @rng.chance(0.5) { @wait_until(at) }
+
+  if @rng.chance(0.04) {
+    change_layout(edit @rng, edit @hover, edit @observer, ids[@rng.below(ids.size)])
+    @view = @hover.handle(at, :tick)
+    @observer.watch(at, :tick, @view)
+  } else if @rng.chance(0.1) {
+    @cross()
+  } else {
+    @send(at, random_event(edit @rng, @observer))
+  }
+}
+
 fn play(seed: Int, has_defaults: Bool) -> Set<Text> {
   var rng = random.new(seed)
   settings = if has_defaults { Settings {} } else { random_settings(edit rng) }
-  var hover = Hover(settings), observer = Observer { settings }, view = idle
+  var hover = Hover(settings), observer = Observer { settings }
   for id in ids { change_layout(edit rng, edit hover, edit observer, id) }
-  for _ in 0..300 {
-    at = observer.now + [0ms, 8ms, 8ms, 30ms, 60ms, 150ms, 600ms][rng.below(7)]
-    var event = random_event(edit rng, observer)
 
-    // A tick just before the next check shows nothing new, and makes no difference afterward.
-    var eager = copy hover
-    quiet_until = if view.next_check is some(next) { next - 1us } else { at }
-    expect eager.handle(min(at, quiet_until), :tick) == view
-
-    if rng.chance(0.04) {
-      change_layout(edit rng, edit hover, edit observer, ids[rng.below(ids.size)])
-      event = :tick
-      view = hover.handle(at, event)
-    } else {
-      view = hover.handle(at, event)
-      expect eager.handle(at, event) == view
-    }
-
-    observer.watch(at, event, view)
-  }
+  var session = Session { rng, hover, observer }
+  for _ in 0..300 { session.take_step() }
 
   // Nothing is left stuck open.
-  _ = hover.handle(observer.now, :pointer_left)
-  _ = hover.handle(observer.now, :blur)
-  expect hover.handle(observer.now + settings.close_delay, :tick) == idle
-  observer.met
+  now = session.observer.now
+  session.send(now, :pointer_left)
+  session.send(now, :blur)
+  session.send(now + settings.close_delay, :tick)
+  expect session.view == idle
+  session.observer.met
 }
 
 test "the rules hold in any session" (seed: Int) { _ = play(seed, has_defaults: true) }
@@ -106,5 +162,6 @@ test "sessions reach the cases that the rules are about" {
   var met = Set<Text>()
   has_defaults = each(true, false)
   for seed in 0..10 { met.add_all(play(seed, has_defaults)) }
-  expect met.keys().sorted() == ["awaited", "came back", "closed", "cold", "nested", "warm"]
+  expect met.keys().sorted()
+    == ["awaited", "came back", "closed", "cold", "crossed", "crossed back", "nested", "warm"]
 }
