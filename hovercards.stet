@@ -6,6 +6,8 @@
 
 pub module
 
+must not panic
+
 import ./src/crossing { Crossing }
 import ./src/dismissal { Dismissal, Presence }
 import ./src/geometry
@@ -75,7 +77,7 @@ type Target = trigger(Text) | card(Text)
 // The pointer is pausing on this trigger, whose card opens if the pause lasts for the delay. A
 // deadline wouldn't do in place of the two, since near the end of Duration's range it would come
 // early. The delay is only right for this group, and the id may be registered again in another.
-type Pause { id: Text, group: Text, since: Time, delay: Duration }
+type Pause { id: Text, group: Text, since: Time, delay: Delay }
 
 fn Pause.is_due(self, now: Time) -> Bool { now - @since >= @delay }
 
@@ -112,6 +114,10 @@ pub type Hover {
   // A dismissed card is never open.
   claim every card in @stack.cards { not @dismissals.has(card.id) }
 
+  // Only an open card can be crossed to, or be about to close.
+  claim every id, _ in @crossings { @stack.has(id) }
+  claim every id, _ in @closing { @stack.has(id) }
+
 pub fn Hover.new(settings: Settings = Settings {}) -> Hover {
   Hover { settings, speedometer: Speedometer(settings.jitter, settings.slow_speed) }
 }
@@ -136,7 +142,7 @@ pub fn Hover.remove(edit self, id: Str) fails LayoutError {
   }
 
   @stack.close_where(card => not @layout.triggers.has(card.id))
-  @forget_closed_cards()
+  forget_closed_cards(@stack, edit @closing, edit @crossings)
 }
 
 // Takes in an event, and then does whatever has come due. In that order, a caller that's late with
@@ -271,7 +277,7 @@ fn Hover.update_warmth(edit self) {
   @warm_groups.retain((_, until) => @now <= until)
 }
 
-fn Hover.open_delay(self, group: Str) -> Duration {
+fn Hover.open_delay(self, group: Str) -> Delay {
   cold = @settings.open_delay
   if @warm_groups.has(group) { min(@settings.warm_delay, cold) } else { cold }
 }
@@ -311,6 +317,7 @@ fn Hover.dismiss_top_card(edit self) {
     Dismissal(@presence(top.id), holds_focus: @cards_held_by(@focus).has(top.id))
   @warm_groups.swap_remove(top.group)
   @stack.close_where(card => card.id == top.id)
+  forget_closed_cards(@stack, edit @closing, edit @crossings)
 }
 
 fn Hover.update_dismissals(edit self) {
@@ -335,6 +342,8 @@ fn Hover.update_dismissals(edit self) {
 
 // This ignores cards that cover the trigger, or else closing one would count as entering it.
 fn Hover.presence(self, id: Str) -> Presence {
+  require @layout.triggers.has(id)
+
   Presence {
     pointer: @pointer is some(point) and @layout.trigger(id).area.contains(point),
     focus: @focus is some(:trigger(focused)) and focused == id,
@@ -346,13 +355,13 @@ fn Hover.can_open(self, id: Str) -> Bool {
 }
 
 fn Hover.open(edit self, id: Str) {
-  proved require not @dismissals.has(id)
+  proved require @can_open(id)
 
   claim every card in @stack.cards { (old @stack.cards).has(card) or card.id == id }
 
   trigger = @layout.trigger(id)
   @stack.open(Card { id, group: trigger.group, parent: trigger.parent })
-  @forget_closed_cards()
+  forget_closed_cards(@stack, edit @closing, edit @crossings)
 }
 
 fn Hover.close_abandoned_cards(edit self) {
@@ -365,12 +374,17 @@ fn Hover.close_abandoned_cards(edit self) {
   }
 
   @stack.close_where(card => @closing.get(card.id) is some(deadline) and deadline <= @now)
-  @forget_closed_cards()
+  forget_closed_cards(@stack, edit @closing, edit @crossings)
 }
 
-fn Hover.forget_closed_cards(edit self) {
-  @closing.retain((id, _) => @stack.has(id))
-  @crossings.retain((id, _) => @stack.has(id))
+// This isn't a method, since a Hover's claims don't hold until it has run.
+fn forget_closed_cards(
+  stack: Stack,
+  edit closing: Map<Text, Duration>,
+  edit crossings: Map<Text, Crossing>,
+) {
+  closing.retain((id, _) => stack.has(id))
+  crossings.retain((id, _) => stack.has(id))
 }
 
 // Whatever holds a card open holds its ancestors too.
@@ -384,6 +398,8 @@ fn Hover.held_cards(self) -> List<Text> {
 }
 
 fn Hover.cards_held_by(self, target: Target?) -> List<Text> {
+  claim every id in result { @stack.has(id) }
+
   match target {
     some(:card(id)) => @stack.lineage(id)
     some(:trigger(id)) if @stack.has(id) => @stack.lineage(id)

@@ -36,8 +36,9 @@ pub type Layout { pub readonly triggers: Map<Text, Trigger> }
 pub fn Layout.new() -> Layout { Layout { triggers: Map() } }
 
 pub fn Layout.trigger(self, id: Str) -> read Trigger {
-  @triggers.get(id)
-    else panic("only a trigger that's showing is looked up, and those are registered")
+  require @triggers.has(id)
+
+  @triggers[id]
 }
 
 pub fn Layout.register(edit self, id: Str, take trigger: Trigger) fails LayoutError {
@@ -82,6 +83,10 @@ pub fn Layout.remove(edit self, id: Str) fails LayoutError {
 // Finds the trigger at a point in one card, or on the page if parent is none. Where triggers
 // overlap, the one that was registered last is on top.
 pub fn Layout.trigger_at(self, point: Point, parent: Text?) -> Text? {
+  claim if result is some(id) {
+    @triggers.get(id) is some(trigger) and trigger.area.contains(point) and trigger.parent == parent
+  }
+
   for index in reverse 0..@triggers.size {
     trigger = @triggers.value_at(index)
     if trigger.area.contains(point) and trigger.parent == parent { return @triggers.key_at(index) }

@@ -55,6 +55,8 @@ pub fn Stack.close_where(edit self, should_close: pure fn(Card) -> Bool) {
 
 // Lists an open card and the cards that it's nested in. It's empty for a card that's closed.
 pub fn Stack.lineage(self, id: Str) -> List<Text> {
+  claim every other in result { @has(other) }
+
   var ids = List<Text>(), next: Text? = id
   for card in reverse @cards {
     if next == card.id {
