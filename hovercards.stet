@@ -6,6 +6,8 @@
 
 pub module
 
+part proofs/laws
+
 must not panic
 
 import ./src/crossing { Crossing }
@@ -136,6 +138,8 @@ pub fn Hover.place(edit self, id: Str, area: Rect, card: Rect) fails LayoutError
 
 // Removes a trigger and all that are nested in its card, and closes their cards.
 pub fn Hover.remove(edit self, id: Str) fails LayoutError {
+  claim every group, until in @warm_groups { (old @warm_groups).get(group) == until }
+
   @layout.remove(id)
   for card in @stack.cards {
     if not @layout.triggers.has(card.id) { @warm_groups.swap_remove(card.group) }
@@ -164,15 +168,32 @@ pub fn Hover.handle(edit self, at: Time, event: Event) -> View {
     }
   }
 
-  // A card opens only for the focus, or when a pause that began earlier has run its time, and never
-  // on a fast move. A `warm_delay` of zero waives that for a warm group.
+  spec is_fast =
+    event is :pointer_moved(point) and (old @speedometer).pace(point, max(old @now, at)) is :fast
+
+  // A card opens only for the focus, or with the pointer on its trigger. Then either a pause has
+  // run its time and this is no fast move, or its group is warm and `warm_delay` is zero.
   claim every card in @stack.cards {
-    is_instant = @settings.warm_delay == 0s and @warm_groups.has(card.group)
-    if not (old @stack.cards).has(card) and event != :focus(card.id) and not is_instant {
-      (old @pause is some(pause) and pause.id == card.id and @now - pause.since >= pause.delay)
-        and not (event is :pointer_moved(point) and (old @speedometer).pace(point, @now) is :fast)
+    if not (old @stack.cards).has(card) and event != :focus(card.id) {
+      has_paused = old @pause is some(pause)
+        and (pause.id == card.id and pause.group == card.group)
+        and @now - pause.since >= pause.delay
+      is_instant = event is :pointer_moved(_) and (old self).delay_at(card.group, @now) == 0s
+      @is_pointer_on(card.id) and ((has_paused and not is_fast) or is_instant)
     }
   }
+
+  // A pause begins with a move, and is shorter only in a warm group. It lasts only while the
+  // pointer is on its trigger, and makes no fast move.
+  claim if @pause is some(pause) {
+    is_new = event is :pointer_moved(_) and pause.since == @now
+    @is_pointer_on(pause.id)
+      and ((old @pause == pause and not is_fast)
+        or (is_new and pause.delay == (old self).delay_at(pause.group, @now)))
+  }
+
+  // Only an open card warms its group.
+  claim every group, until in @warm_groups { (old self).warm_until(group, @now) == until }
 
   // Escape dismisses the top card, and a dismissed card isn't shown.
   claim if event is :escape and (old @stack.cards).last() is some(top) { @dismissals.has(top.id) }
@@ -212,6 +233,22 @@ pub fn Hover.handle(edit self, at: Time, event: Event) -> View {
   View { open: @stack.cards.map(card => card.id), next_check: @next_check() }
 }
 
+spec fn Hover.is_pointer_on(self, id: Str) -> Bool {
+  @pointer is some(point) and @layout.triggers.get(id) is some(found) and found.area.contains(point)
+}
+
+// How long a group is warm for, as an event comes in at this time. It's none for a cold one.
+spec fn Hover.warm_until(self, group: Str, at: Time) -> Duration? {
+  if @stack.cards.any(card => card.group == group) { return at + @settings.warm_period }
+  if @warm_groups.get(group) is some(until) and at <= until { until } else { none }
+}
+
+// The delay of a pause that begins with that event.
+spec fn Hover.delay_at(self, group: Str, at: Time) -> Duration {
+  cold = @settings.open_delay
+  if @warm_until(group, at) is none { cold } else { min(@settings.warm_delay, cold) }
+}
+
 // What's hidden can't take the focus even for a moment, or a dismissal would count that as a visit.
 fn Hover.move_focus(edit self, take target: Target) {
   @focus = if @is_showing(target) { target } else { none }
@@ -231,6 +268,7 @@ fn Hover.move_pointer(edit self, point: Point) {
     (old @pause == pause and (old @speedometer).pace(point, @now) is not :fast)
       or (pause.since == @now
         and @layout.triggers.get(pause.id) is some(trigger)
+        and pause.group == trigger.group
         and pause.delay == @open_delay(trigger.group))
   }
 
@@ -273,7 +311,20 @@ fn Hover.is_crossing(self) -> Bool {
 
 // This runs before an event closes anything, since the open cards have been showing until now.
 fn Hover.update_warmth(edit self) {
-  for card in @stack.cards { @warm_groups[card.group] = @now + @settings.warm_period }
+  claim every group: Text {
+    @warm_groups.get(group) == (old self).warm_until(group, @now)
+  }
+
+  for at, card in @stack.cards {
+    invariant every group: Text {
+      is_open = @stack.cards[..at].any(other => other.group == group)
+      @warm_groups.get(group)
+        == if is_open { @now + @settings.warm_period } else { (old @warm_groups).get(group) }
+    }
+
+    @warm_groups[card.group] = @now + @settings.warm_period
+  }
+
   @warm_groups.retain((_, until) => @now <= until)
 }
 
@@ -296,7 +347,9 @@ fn Hover.open_for_focus(edit self, id: Str) {
 fn Hover.finish_pause(edit self) {
   claim every card in @stack.cards {
     (old @stack.cards).has(card)
-      or (old @pause is some(pause) and pause.id == card.id and pause.is_due(@now))
+      or (old @pause is some(pause)
+        and (pause.id == card.id and pause.group == card.group)
+        and (pause.is_due(@now) and @is_pointer_on(card.id)))
   }
 
   pause = @pause else return

@@ -1,0 +1,65 @@
+// Rules that span several calls. Each function here makes the real calls, and is proved for every
+// input. Nothing runs them.
+part of hovercards
+
+// Everything that a caller can do.
+type Call = register(Text, Trigger) | place(Text, Rect, Rect) | remove(Text) | handle(Time, Event)
+
+// A card that wasn't focused opens only once the pointer has been on its trigger for the whole
+// delay, with no fast move. That's `open_delay` unless its group has shown a card lately. The times
+// are taken from the events and the answers, and not from the Hover's own records.
+fn opens_only_after_a_pause(settings: Settings, calls: [Call], id: Str, group: Str) -> Bool {
+  claim result
+
+  var hover = Hover(settings), speedometer = Speedometer(settings.jitter, settings.slow_speed)
+  var now: Time = 0s, pointer: Point? = none
+  var resting_since: Time? = none, shown_at: Time? = none
+  for call in calls {
+    invariant identical(hover.settings, settings) and identical(hover.speedometer, speedometer)
+    invariant hover.now == now and identical(hover.pointer, pointer)
+    invariant if resting_since is some(since) { since <= now }
+    invariant if shown_at is some(shown) { shown <= now }
+    invariant if hover.warm_groups.get(group) is some(until) {
+      shown_at is some(shown) and until <= shown + settings.warm_period
+    }
+
+    invariant if hover.pause is some(pause) and pause.id == id and pause.group == group {
+      resting_since is some(since)
+        and since <= pause.since
+        and pause.delay >= least_delay(settings, since, shown_at)
+    }
+
+    match call {
+      :register(other, trigger) => hover.register(other, trigger) catch _ {}
+      :place(other, area, card) => hover.place(other, area, card) catch _ {}
+      :remove(other) => hover.remove(other) catch _ {}
+      :handle(at, event) => {
+        now = max(now, at)
+        if hover.stack.cards.any(card => card.group == group) { shown_at = now }
+        if event is :pointer_left { pointer = none }
+        if event is :pointer_moved(point) {
+          pointer = point
+          if speedometer.record(point, now) is :fast { resting_since = none }
+        }
+
+        trigger = copy hover.layout.triggers.get(id)
+        is_on = pointer is some(point) and trigger is some(found) and found.area.contains(point)
+        resting_since = if is_on { resting_since else now } else { none }
+
+        was_open = hover.stack.has(id)
+        has_opened = hover.handle(at, event).open.has(id) and not was_open
+        if has_opened and event != :focus(id) and trigger?.group == group {
+          since = resting_since else return false
+          if now - since < least_delay(settings, since, shown_at) { return false }
+        }
+      }
+    }
+  }
+
+  true
+}
+
+fn least_delay(settings: Settings, since: Time, shown_at: Time?) -> Duration {
+  is_warm = shown_at is some(shown) and since <= shown + settings.warm_period
+  if is_warm { min(settings.warm_delay, settings.open_delay) } else { settings.open_delay }
+}
