@@ -1,4 +1,6 @@
 // The registered triggers: where they are, and how they're grouped and nested.
+part layout_proofs
+
 import ./geometry { Point, Rect }
 
 pub data Trigger {
@@ -30,8 +32,38 @@ pub LayoutError is Shown {
   }
 }
 
-// The triggers stay in the order they were registered, so a parent comes before its children.
+// The triggers stay in the order they were registered.
 pub type Layout { pub readonly triggers: Map<Text, Trigger> }
+  // A trigger's parent is registered too, and comes before it.
+  claim every id, trigger in @triggers {
+    if trigger.parent is some(parent) { comes_before(@triggers, parent, id) }
+  }
+
+  // No trigger shares a group with a card that it's inside.
+  claim every _, trigger in @triggers {
+    every levels: Int {
+      not reaches_group(@triggers, trigger.parent, trigger.group, levels)
+    }
+  }
+
+spec fn comes_before(triggers: Map<Text, Trigger>, first: Str, second: Str) -> Bool {
+  triggers.position(first) is some(i) and triggers.position(second) is some(j) and i < j
+}
+
+// Whether this trigger or one of its ancestors is in the group, looking at so many levels.
+pub spec fn reaches_group(
+  triggers: Map<Text, Trigger>,
+  start: Text?,
+  group: Str,
+  levels: Int,
+) -> Bool {
+  decreases max(levels, 0)
+
+  levels > 0
+    and start is some(id)
+    and triggers.get(id) is some(trigger)
+    and (trigger.group == group or reaches_group(triggers, trigger.parent, group, levels - 1))
+}
 
 pub fn Layout.new() -> Layout { Layout { triggers: Map() } }
 
@@ -43,12 +75,25 @@ pub fn Layout.trigger(self, id: Str) -> read Trigger {
 
 pub fn Layout.register(edit self, id: Str, take trigger: Trigger) fails LayoutError {
   claim every other, was in old @triggers { identical(@triggers.get(other), some(was)) }
+  claim if succeeds { identical(@triggers.get(id), some(old trigger)) }
 
   if @triggers.has(id) { fail :duplicate_id(id) }
 
   // No line of ancestors is longer than the list of triggers.
   var next = copy trigger.parent
-  for _ in 0..=@triggers.size {
+  for level in 0..=@triggers.size {
+    // Each ancestor comes before the last, and none so far was in the group.
+    invariant next == trigger.parent or (trigger.parent is some(parent) and @triggers.has(parent))
+    invariant if level > 0 and next is some(ahead) {
+      @triggers.position(ahead) is some(at) and at < @triggers.size - level
+    }
+
+    invariant every levels: Int {
+      if reaches_group(@triggers, trigger.parent, trigger.group, levels) {
+        reaches_group(@triggers, next, trigger.group, levels - level)
+      }
+    }
+
     ancestor_id = next else break
     ancestor = @triggers.get(ancestor_id) else fail :unknown_parent(ancestor_id)
     if ancestor.group == trigger.group { fail :same_group_as_ancestor(ancestor_id) }
@@ -56,28 +101,58 @@ pub fn Layout.register(edit self, id: Str, take trigger: Trigger) fails LayoutEr
   }
 
   @triggers[id] = trigger
+  prove is_part_of(old @triggers, @triggers)
 }
 
 pub fn Layout.place(edit self, id: Str, area: Rect, card: Rect) fails LayoutError {
   edit trigger = @triggers.get(id) else fail :unknown_id(id)
   trigger.area = area
   trigger.card = card
+  prove is_part_of(old @triggers, @triggers)
 }
 
 // Removes a trigger, and all that are nested in its card.
 pub fn Layout.remove(edit self, id: Str) fails LayoutError {
   claim if fails { identical(self, old self) }
   claim every other, kept in @triggers { identical((old @triggers).get(other), some(kept)) }
+  claim fails == not (old @triggers).has(id)
+
+  // The trigger goes, and another goes only if its parent does.
+  claim every other, was in old @triggers {
+    is_nested = was.parent is some(parent) and not @triggers.has(parent)
+    @triggers.has(other) == not (other == id or is_nested)
+  }
 
   if not @triggers.has(id) { fail :unknown_id(id) }
 
   var removed = Set<Text>()
   removed.add(id)
   for other, trigger in @triggers {
+    // Parents come first, so one pass finds everything that's nested in the trigger.
+    invariant removed.has(id)
+    invariant every gone in removed {
+      gone == id or (@triggers.get(gone)?.parent is some(parent) and removed.has(parent))
+    }
+
+    invariant every gone in removed { gone == id or not _rest.has(gone) }
+    invariant every done, nested in @triggers {
+      if not _rest.has(done) and nested.parent is some(parent) and removed.has(parent) {
+        removed.has(done)
+      }
+    }
+
     if trigger.parent is some(parent) and removed.has(parent) { removed.add(other) }
   }
 
   @triggers.retain((other, _) => not removed.has(other))
+  prove is_part_of(@triggers, old @triggers)
+  prove every _, trigger in @triggers {
+    every levels: Int {
+      not reaches_group(@triggers, trigger.parent, trigger.group, levels)
+    }
+  } by {
+    same_ancestors(@triggers, old @triggers, trigger.parent, trigger.group, levels)
+  }
 }
 
 // Finds the trigger at a point in one card, or on the page if parent is none. Where triggers
