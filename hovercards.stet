@@ -6,7 +6,7 @@
 
 pub module
 
-part proofs/laws
+part proofs/laws, proofs/lemmas
 
 must not panic
 
@@ -411,9 +411,16 @@ fn Hover.open(edit self, id: Str) {
   proved require @can_open(id)
 
   claim every card in @stack.cards { (old @stack.cards).has(card) or card.id == id }
+  claim @stack.has(id)
 
   trigger = @layout.trigger(id)
   @stack.open(Card { id, group: trigger.group, parent: trigger.parent })
+  prove every i, card in old @stack.cards {
+    @stack.cards.has(card) or layout.reaches_group(@layout.triggers, card.id, trigger.group, i + 1)
+  } by {
+    closed_with_group(old self, @stack, trigger.group, i, i + 1)
+  }
+
   forget_closed_cards(@stack, edit @closing, edit @crossings)
 }
 

@@ -7,10 +7,17 @@ pub data Card { id: Text, group: Text, parent: Text? }
 pub type Stack { pub readonly cards: List<Card> }
   claim has_one_card_per_group(@cards)
   claim has_parents_first(@cards)
+  claim has_unique_ids(@cards)
 
 spec fn has_one_card_per_group(cards: [Card]) -> Bool {
   every i in 0..cards.size {
     every j in 0..i { cards[i].group != cards[j].group }
+  }
+}
+
+spec fn has_unique_ids(cards: [Card]) -> Bool {
+  every i in 0..cards.size {
+    every j in 0..i { cards[i].id != cards[j].id }
   }
 }
 
@@ -26,10 +33,18 @@ pub fn Stack.new() -> Stack { Stack { cards: [] } }
 
 pub fn Stack.has(self, id: Str) -> Bool { @cards.any(card => card.id == id) }
 
+pub spec fn Stack.lacks_parent_of(self, card: Card) -> Bool {
+  card.parent is some(parent) and not @has(parent)
+}
+
 // Puts a card on top, and closes the one that its group had. It does nothing if the card is open
 // already, or its parent isn't.
 pub fn Stack.open(edit self, take card: Card) {
   claim every other in @cards { other == old card or (old @cards).has(other) }
+  claim @has(old card.id) or @lacks_parent_of(old card)
+  claim every other in old @cards {
+    @cards.has(other) or other.group == old card.group or @lacks_parent_of(other)
+  }
 
   if @has(card.id) or is_orphan(card, @cards) { return }
 
@@ -40,12 +55,18 @@ pub fn Stack.open(edit self, take card: Card) {
 // Closes the chosen cards, and all that are nested in them.
 pub fn Stack.close_where(edit self, should_close: pure fn(Card) -> Bool) {
   claim every card in @cards { (old @cards).has(card) and not should_close(card) }
+  claim every card in old @cards {
+    @cards.has(card) or should_close(card) or @lacks_parent_of(card)
+  }
 
   var kept = List<Card>()
   for at, card in @cards {
     // The cards that have been kept so far make a valid stack by themselves.
-    invariant has_one_card_per_group(kept) and has_parents_first(kept)
+    invariant has_one_card_per_group(kept) and has_parents_first(kept) and has_unique_ids(kept)
     invariant every other in kept { @cards[..at].has(other) and not should_close(other) }
+    invariant every other in @cards[..at] {
+      kept.has(other) or should_close(other) or is_orphan(other, kept)
+    }
 
     if not should_close(card) and not is_orphan(card, kept) { kept.push(card) }
   }

@@ -1,0 +1,19 @@
+// The inductions behind Hover's claims.
+part of hovercards
+
+// When a group's card is replaced, another card closes only if it's nested in that one.
+proof fn closed_with_group(hover: Hover, after: Stack, group: Str, index: Int, levels: Int) {
+  require 0 <= index < hover.stack.cards.size, index < levels
+  require every card in hover.stack.cards {
+    after.cards.has(card) or card.group == group or after.lacks_parent_of(card)
+  }
+
+  spec card = hover.stack.cards[index]
+  claim after.cards.has(card) or layout.reaches_group(hover.layout.triggers, card.id, group, levels)
+
+  decreases index
+
+  if hover.stack.cards[..index].find_where(other => card.parent == other.id) is some(outer) {
+    closed_with_group(hover, after, group, outer, levels - 1)
+  }
+}
