@@ -249,6 +249,23 @@ spec fn Hover.delay_at(self, group: Str, at: Time) -> Duration {
   if @warm_until(group, at) is none { cold } else { min(@settings.warm_delay, cold) }
 }
 
+// Whether the pointer or the focus is holding this card open itself, and not through a nested one.
+spec fn Hover.is_held(self, id: Str) -> Bool {
+  @is_held_by(@pointer_target(), id) or @is_held_by(@focus, id) or @is_crossing_to(id)
+}
+
+spec fn Hover.is_held_by(self, target: Target?, id: Str) -> Bool {
+  match target {
+    some(:card(other)) => other == id
+    some(:trigger(other)) => other == id or @layout.triggers.get(other)?.parent == id
+    none => false
+  }
+}
+
+spec fn Hover.is_crossing_to(self, id: Str) -> Bool {
+  @crossings.get(id) is some(crossing) and crossing.under_way_until(@now) is not none
+}
+
 // What's hidden can't take the focus even for a moment, or a dismissal would count that as a visit.
 fn Hover.move_focus(edit self, take target: Target) {
   @focus = if @is_showing(target) { target } else { none }
@@ -425,15 +442,28 @@ fn Hover.open(edit self, id: Str) {
 }
 
 fn Hover.close_abandoned_cards(edit self) {
+  claim every card in @stack.cards { (old @stack.cards).has(card) }
+  claim every card in old @stack.cards {
+    if (old self).is_held(card.id) { @stack.cards.has(card) }
+  }
+
   held = @held_cards()
   @closing.retain((id, _) => not held.has(id))
   for card in @stack.cards {
+    invariant every id, _ in @closing { @stack.has(id) and not held.has(id) }
+
     if not held.has(card.id) and not @closing.has(card.id) {
       @closing[card.id] = @now + @settings.close_delay
     }
   }
 
   @stack.close_where(card => @closing.get(card.id) is some(deadline) and deadline <= @now)
+  prove every i, card in old @stack.cards {
+    if held.has(card.id) { @stack.cards.has(card) }
+  } by {
+    stays_with_parents(old @stack, @stack, held, i)
+  }
+
   forget_closed_cards(@stack, edit @closing, edit @crossings)
 }
 
@@ -449,8 +479,26 @@ fn forget_closed_cards(
 
 // Whatever holds a card open holds its ancestors too.
 fn Hover.held_cards(self) -> List<Text> {
+  claim @stack.has_all_parents(result)
+  claim every card in @stack.cards {
+    if @is_held(card.id) { result.has(card.id) }
+  }
+
+  claim every id in result { @is_held(id) or @stack.has_child_among(id, result) }
+
   var held = @cards_held_by(@pointer_target()) + @cards_held_by(@focus)
   for id, crossing in @crossings {
+    invariant @stack.has_all_parents(held)
+    invariant every card in @stack.cards {
+      if @is_held_by(@pointer_target(), card.id)
+          or @is_held_by(@focus, card.id)
+          or (@is_crossing_to(card.id) and not _rest.has(card.id)) {
+        held.has(card.id)
+      }
+    }
+
+    invariant every other in held { @is_held(other) or @stack.has_child_among(other, held) }
+
     if crossing.under_way_until(@now) is not none { held += @stack.lineage(id) }
   }
 
@@ -459,6 +507,14 @@ fn Hover.held_cards(self) -> List<Text> {
 
 fn Hover.cards_held_by(self, target: Target?) -> List<Text> {
   claim every id in result { @stack.has(id) }
+  claim @stack.has_all_parents(result)
+  claim every card in @stack.cards {
+    if @is_held_by(target, card.id) { result.has(card.id) }
+  }
+
+  claim every id in result {
+    @is_held_by(target, id) or @stack.has_child_among(id, result)
+  }
 
   match target {
     some(:card(id)) => @stack.lineage(id)

@@ -17,3 +17,20 @@ proof fn closed_with_group(hover: Hover, after: Stack, group: Str, index: Int, l
     closed_with_group(hover, after, group, outer, levels - 1)
   }
 }
+
+// If none of these cards is chosen to close, and they include their parents, then none closes.
+proof fn stays_with_parents(before: Stack, after: Stack, ids: [Text], index: Int) {
+  require 0 <= index < before.cards.size, before.has_all_parents(ids)
+  require every card in before.cards {
+    if ids.has(card.id) { after.cards.has(card) or after.lacks_parent_of(card) }
+  }
+
+  spec card = before.cards[index]
+  claim if ids.has(card.id) { after.cards.has(card) }
+
+  decreases index
+
+  if before.cards[..index].find_where(other => card.parent == other.id) is some(outer) {
+    stays_with_parents(before, after, ids, outer)
+  }
+}

@@ -37,6 +37,17 @@ pub spec fn Stack.lacks_parent_of(self, card: Card) -> Bool {
   card.parent is some(parent) and not @has(parent)
 }
 
+// Whether the parent of each of these cards is among them too.
+pub spec fn Stack.has_all_parents(self, ids: [Text]) -> Bool {
+  every card in @cards {
+    if ids.has(card.id) and card.parent is some(parent) { ids.has(parent) }
+  }
+}
+
+pub spec fn Stack.has_child_among(self, id: Str, ids: [Text]) -> Bool {
+  any card in @cards { card.parent == id and ids.has(card.id) }
+}
+
 // Puts a card on top, and closes the one that its group had. It does nothing if the card is open
 // already, or its parent isn't.
 pub fn Stack.open(edit self, take card: Card) {
@@ -77,9 +88,30 @@ pub fn Stack.close_where(edit self, should_close: pure fn(Card) -> Bool) {
 // Lists an open card and the cards that it's nested in. It's empty for a card that's closed.
 pub fn Stack.lineage(self, id: Str) -> List<Text> {
   claim every other in result { @has(other) }
+  claim result.has(id) == @has(id)
+  claim @has_all_parents(result)
+  claim every other in result { other == id or @has_child_among(other, result) }
 
   var ids = List<Text>(), next: Text? = id
-  for card in reverse @cards {
+  for at, card in reverse @cards {
+    // The next card to list is always further down.
+    invariant every other in ids { @cards[at..].any(done => done.id == other) }
+    invariant if ids.is_empty() {
+      next == id and not @cards[at..].any(done => done.id == id)
+    } else {
+      ids.has(id)
+    }
+
+    invariant if not ids.is_empty() and next is some(parent) {
+      @cards[..at].any(other => other.id == parent) and @has_child_among(parent, ids)
+    }
+
+    invariant every other in @cards {
+      if ids.has(other.id) and other.parent is some(parent) { ids.has(parent) or next == parent }
+    }
+
+    invariant every other in ids { other == id or @has_child_among(other, ids) }
+
     if next == card.id {
       ids.push(card.id)
       next = card.parent
