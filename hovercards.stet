@@ -192,6 +192,14 @@ pub fn Hover.handle(edit self, at: Time, event: Event) -> View {
         or (is_new and pause.delay == (old self).delay_at(pause.group, @now)))
   }
 
+  // Only the keyboard can close the card that the pointer is on, or whose trigger it's on.
+  spec is_keyboard = event is :escape | :focus(_)
+  claim every card in old @stack.cards {
+    if not is_keyboard and @is_held_by((old self).target_at(@pointer), card.id) {
+      result.open.has(card.id)
+    }
+  }
+
   // Only an open card warms its group.
   claim every group, until in @warm_groups { (old self).warm_until(group, @now) == until }
 
@@ -271,11 +279,28 @@ fn Hover.move_focus(edit self, take target: Target) {
   @focus = if @is_showing(target) { target } else { none }
 }
 
+fn Hover.pointer_target(self) -> Target? { @target_at(@pointer) }
+
 // A card hides whatever is under it, and a nested trigger is cut off at its parent card's edges.
-fn Hover.pointer_target(self) -> Target? {
-  point = try @pointer
-  top: Text? = @stack.cards.last_where(card => @layout.trigger(card.id).card.contains(point))?.id
+fn Hover.target_at(self, pointer: Point?) -> Target? {
+  point = try pointer
+  top = @card_at(point)
   if @layout.trigger_at(point, top) is some(id) { :trigger(id) } else { :card(try top) }
+}
+
+fn Hover.card_at(self, point: Point) -> Text? {
+  // It's the top one of the cards that cover the point.
+  claim if result is some(top) {
+    @stack.has(top) and @layout.triggers[top].card.contains(point)
+  }
+
+  claim every card in @stack.cards {
+    if @layout.triggers[card.id].card.contains(point) {
+      result is some(top) and @stack.level(card.id) <= @stack.level(top)
+    }
+  }
+
+  @stack.cards.last_where(card => @layout.trigger(card.id).card.contains(point))?.id
 }
 
 // Only a move starts a pause. A trigger that scrolls under a resting pointer wasn't asked for.
@@ -362,6 +387,15 @@ fn Hover.open_for_focus(edit self, id: Str) {
 // Drops a pause that can no longer open anything, and opens the card of one that's due. A trigger
 // that the pointer is only crossing, on its way to a card, has to wait.
 fn Hover.finish_pause(edit self) {
+  claim every card in old @stack.cards {
+    if @is_held_by((old self).pointer_target(), card.id) { @stack.cards.has(card) }
+  }
+
+  claim identical(@stack, old @stack)
+    or (old @pause is some(pause)
+      and @stack.has(pause.id)
+      and (old self).pointer_target() == :trigger(pause.id)
+      and @is_held_by(@pointer_target(), pause.id))
   claim every card in @stack.cards {
     (old @stack.cards).has(card)
       or (old @pause is some(pause)
@@ -428,7 +462,7 @@ fn Hover.open(edit self, id: Str) {
   proved require @can_open(id)
 
   claim every card in @stack.cards { (old @stack.cards).has(card) or card.id == id }
-  claim @stack.has(id)
+  claim @stack.has(id) and @stack.keeps_order_of(old @stack)
 
   trigger = @layout.trigger(id)
   @stack.open(Card { id, group: trigger.group, parent: trigger.parent })
@@ -442,6 +476,7 @@ fn Hover.open(edit self, id: Str) {
 }
 
 fn Hover.close_abandoned_cards(edit self) {
+  claim @pointer_target() == (old self).pointer_target()
   claim every card in @stack.cards { (old @stack.cards).has(card) }
   claim every card in old @stack.cards {
     if (old self).is_held(card.id) { @stack.cards.has(card) }

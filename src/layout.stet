@@ -162,6 +162,12 @@ pub fn Layout.trigger_at(self, point: Point, parent: Text?) -> Text? {
     @triggers.get(id) is some(trigger) and trigger.area.contains(point) and trigger.parent == parent
   }
 
+  claim every id, trigger in @triggers {
+    if trigger.area.contains(point) and trigger.parent == parent {
+      result is some(top) and not comes_before(@triggers, top, id)
+    }
+  }
+
   for index in reverse 0..@triggers.size {
     trigger = @triggers.value_at(index)
     if trigger.area.contains(point) and trigger.parent == parent { return @triggers.key_at(index) }

@@ -37,6 +37,19 @@ pub spec fn Stack.lacks_parent_of(self, card: Card) -> Bool {
   card.parent is some(parent) and not @has(parent)
 }
 
+// How many cards are under this one. A card that's closed would open on top of them all.
+pub spec fn Stack.level(self, id: Str) -> Int {
+  @cards.find_where(card => card.id == id) else @cards.size
+}
+
+pub spec fn Stack.keeps_order_of(self, before: Stack) -> Bool { is_in_order(@cards, before) }
+
+spec fn is_in_order(cards: [Card], before: Stack) -> Bool {
+  every i in 0..cards.size {
+    every j in 0..i { before.level(cards[j].id) < before.level(cards[i].id) }
+  }
+}
+
 // Whether the parent of each of these cards is among them too.
 pub spec fn Stack.has_all_parents(self, ids: [Text]) -> Bool {
   every card in @cards {
@@ -52,6 +65,7 @@ pub spec fn Stack.has_child_among(self, id: Str, ids: [Text]) -> Bool {
 // already, or its parent isn't.
 pub fn Stack.open(edit self, take card: Card) {
   claim every other in @cards { other == old card or (old @cards).has(other) }
+  claim @keeps_order_of(old self)
   claim @has(old card.id) or @lacks_parent_of(old card)
   claim every other in old @cards {
     @cards.has(other) or other.group == old card.group or @lacks_parent_of(other)
@@ -66,6 +80,7 @@ pub fn Stack.open(edit self, take card: Card) {
 // Closes the chosen cards, and all that are nested in them.
 pub fn Stack.close_where(edit self, should_close: pure fn(Card) -> Bool) {
   claim every card in @cards { (old @cards).has(card) and not should_close(card) }
+  claim @keeps_order_of(old self)
   claim every card in old @cards {
     @cards.has(card) or should_close(card) or @lacks_parent_of(card)
   }
@@ -74,6 +89,7 @@ pub fn Stack.close_where(edit self, should_close: pure fn(Card) -> Bool) {
   for at, card in @cards {
     // The cards that have been kept so far make a valid stack by themselves.
     invariant has_one_card_per_group(kept) and has_parents_first(kept) and has_unique_ids(kept)
+    invariant is_in_order(kept, self)
     invariant every other in kept { @cards[..at].has(other) and not should_close(other) }
     invariant every other in @cards[..at] {
       kept.has(other) or should_close(other) or is_orphan(other, kept)
