@@ -200,6 +200,18 @@ pub fn Hover.handle(edit self, at: Time, event: Event) -> View {
     }
   }
 
+  // The same goes for a card that the pointer is on its way to, whether it moves on or waits.
+  claim every card in old @stack.cards {
+    if event is :pointer_moved(point) and (old self).is_on_course(card.id, point, @now) {
+      result.open.has(card.id)
+    }
+  }
+
+  claim every id, crossing in old @crossings {
+    is_waiting = event is :tick | :blur | :focus_in_card(_)
+    if is_waiting and crossing.under_way_until(@now) is not none { result.open.has(id) }
+  }
+
   // Only an open card warms its group.
   claim every group, until in @warm_groups { (old self).warm_until(group, @now) == until }
 
@@ -219,6 +231,8 @@ pub fn Hover.handle(edit self, at: Time, event: Event) -> View {
   // An input event is often stamped a little before a timer that was delivered ahead of it.
   @now = max(@now, at)
   @update_warmth()
+  prove @pointer_target() == (old self).pointer_target()
+  prove @pointed_cards() == (old self).pointed_cards()
 
   match event {
     :pointer_moved(point) => @move_pointer(point)
@@ -233,12 +247,31 @@ pub fn Hover.handle(edit self, at: Time, event: Event) -> View {
     :tick => {}
   }
 
+  spec moved = self
   @update_dismissals()
   if event is :focus(id) { @open_for_focus(id) }
+  prove if event is :pointer_moved(_) { @pointed_cards() == moved.pointed_cards() }
+  prove if not is_keyboard { @pointer_target() == (old self).target_at(@pointer) }
+  prove every card in old @stack.cards {
+    if event is :pointer_moved(point) and (old self).is_on_course(card.id, point, @now) {
+      @is_crossing_to(card.id) or @pointed_cards().has(card.id)
+    }
+  }
+
+  @do_what_is_due()
+  View { open: @stack.cards.map(card => card.id), next_check: @next_check() }
+}
+
+fn Hover.do_what_is_due(edit self) {
+  claim every card in old @stack.cards {
+    is_pointed_at =
+      @is_held_by((old self).pointer_target(), card.id) or (old self).pointed_cards().has(card.id)
+    if is_pointed_at or (old self).is_crossing_to(card.id) { @stack.has(card.id) }
+  }
+
   @finish_pause()
   @close_abandoned_cards()
   @drop_hidden_focus()
-  View { open: @stack.cards.map(card => card.id), next_check: @next_check() }
 }
 
 spec fn Hover.is_pointer_on(self, id: Str) -> Bool {
@@ -274,6 +307,22 @@ spec fn Hover.is_crossing_to(self, id: Str) -> Bool {
   @crossings.get(id) is some(crossing) and crossing.under_way_until(@now) is not none
 }
 
+// Whether a move to this point starts or continues a crossing between a card and its trigger.
+spec fn Hover.is_on_course(self, id: Str, point: Point, at: Time) -> Bool {
+  at < at + @settings.corridor_timeout
+    and @layout.triggers.get(id) is some(trigger)
+    and @next_crossing(id) is some(crossing)
+    and crossing.is_on_course(trigger, point, @settings.jitter, at)
+}
+
+spec fn Hover.next_crossing(self, id: Str) -> Crossing? {
+  if @pointer is some(origin) and @pointed_cards().has(id) {
+    Crossing(@layout.trigger(id), origin)
+  } else {
+    @crossings.get(id)
+  }
+}
+
 // What's hidden can't take the focus even for a moment, or a dismissal would count that as a visit.
 fn Hover.move_focus(edit self, take target: Target) {
   @focus = if @is_showing(target) { target } else { none }
@@ -305,6 +354,12 @@ fn Hover.card_at(self, point: Point) -> Text? {
 
 // Only a move starts a pause. A trigger that scrolls under a resting pointer wasn't asked for.
 fn Hover.move_pointer(edit self, point: Point) {
+  claim every card in @stack.cards {
+    if (old self).is_on_course(card.id, point, @now) {
+      @is_crossing_to(card.id) or @pointed_cards().has(card.id)
+    }
+  }
+
   // A pause either starts now, or carries on through a move that isn't fast.
   claim if @pause is some(pause) {
     (old @pause == pause and (old @speedometer).pace(point, @now) is not :fast)
@@ -333,16 +388,50 @@ fn Hover.move_pointer(edit self, point: Point) {
 
 // Any move may take the pointer off the cards that it's holding.
 fn Hover.start_crossings(edit self) {
+  claim every id: Text { identical(@crossings.get(id), (old self).next_crossing(id)) }
+
   origin = @pointer else return
-  for id in @cards_held_by(@pointer_target()) {
+  held = @pointed_cards()
+  for at, id in held {
+    invariant every other: Text {
+      identical(
+        @crossings.get(other),
+        if held[..at].has(other) {
+          some(Crossing(@layout.trigger(other), origin))
+        } else {
+          (old @crossings).get(other)
+        },
+      )
+    }
+
     @crossings[id] = Crossing(@layout.trigger(id), origin)
   }
 }
 
 fn Hover.follow_crossings(edit self, point: Point) {
-  reached = @cards_held_by(@pointer_target())
+  claim every id, was in old @crossings {
+    if @now < @now + @settings.corridor_timeout
+        and was.is_on_course(@layout.triggers[id], point, @settings.jitter, @now) {
+      @is_crossing_to(id) or @pointed_cards().has(id)
+    }
+  }
+
+  reached = @pointed_cards()
   @crossings.retain((id, _) => not reached.has(id))
   for id, edit crossing in @crossings {
+    invariant every other, was in old @crossings {
+      if not reached.has(other) {
+        @crossings.get(other) is some(kept)
+          and if _rest.has(other) {
+            identical(kept, was)
+          } else {
+            not (@now < @now + @settings.corridor_timeout
+                and was.is_on_course(@layout.triggers[other], point, @settings.jitter, @now))
+              or kept.under_way_until(@now) is not none
+          }
+      }
+    }
+
     crossing.follow(@layout.trigger(id), point, @settings.jitter, @now + @settings.corridor_timeout)
   }
 }
@@ -387,6 +476,11 @@ fn Hover.open_for_focus(edit self, id: Str) {
 // Drops a pause that can no longer open anything, and opens the card of one that's due. A trigger
 // that the pointer is only crossing, on its way to a card, has to wait.
 fn Hover.finish_pause(edit self) {
+  claim if (old self).is_crossing() {
+    identical(@stack, old @stack) and identical(@crossings, old @crossings)
+  }
+
+  claim every id in (old self).pointed_cards() { @pointed_cards().has(id) }
   claim every card in old @stack.cards {
     if @is_held_by((old self).pointer_target(), card.id) { @stack.cards.has(card) }
   }
@@ -410,6 +504,12 @@ fn Hover.finish_pause(edit self) {
     @pause = none
   } else if pause.is_due(@now) and not @is_crossing() {
     @open(pause.id)
+    prove every i, card in old @stack.cards {
+      if (old self).pointed_cards().has(card.id) { @pointed_cards().has(card.id) }
+    } by {
+      ancestors_are_among(old self, self, (old self).pointed_cards(), @pointed_cards(), i)
+    }
+
     @pause = none
   }
 }
@@ -476,6 +576,7 @@ fn Hover.open(edit self, id: Str) {
 }
 
 fn Hover.close_abandoned_cards(edit self) {
+  claim every id in (old self).pointed_cards() { @stack.has(id) }
   claim @pointer_target() == (old self).pointer_target()
   claim every card in @stack.cards { (old @stack.cards).has(card) }
   claim every card in old @stack.cards {
@@ -515,15 +616,17 @@ fn forget_closed_cards(
 // Whatever holds a card open holds its ancestors too.
 fn Hover.held_cards(self) -> List<Text> {
   claim @stack.has_all_parents(result)
+  claim every id in @pointed_cards() { result.has(id) }
   claim every card in @stack.cards {
     if @is_held(card.id) { result.has(card.id) }
   }
 
   claim every id in result { @is_held(id) or @stack.has_child_among(id, result) }
 
-  var held = @cards_held_by(@pointer_target()) + @cards_held_by(@focus)
+  var held = @pointed_cards() + @cards_held_by(@focus)
   for id, crossing in @crossings {
     invariant @stack.has_all_parents(held)
+    invariant every other in @pointed_cards() { held.has(other) }
     invariant every card in @stack.cards {
       if @is_held_by(@pointer_target(), card.id)
           or @is_held_by(@focus, card.id)
@@ -539,6 +642,8 @@ fn Hover.held_cards(self) -> List<Text> {
 
   held
 }
+
+fn Hover.pointed_cards(self) -> List<Text> { @cards_held_by(@pointer_target()) }
 
 fn Hover.cards_held_by(self, target: Target?) -> List<Text> {
   claim every id in result { @stack.has(id) }

@@ -34,3 +34,26 @@ proof fn stays_with_parents(before: Stack, after: Stack, ids: [Text], index: Int
     stays_with_parents(before, after, ids, outer)
   }
 }
+
+// If `outer` includes its parents, and the innermost cards of `inner`, it has the rest of them too.
+proof fn ancestors_are_among(
+  before: Hover,
+  after: Hover,
+  inner: [Text],
+  outer: [Text],
+  index: Int,
+) {
+  require 0 <= index < before.stack.cards.size, identical(before.layout, after.layout)
+  require after.stack.has_all_parents(outer), every id in outer { after.stack.has(id) }
+  require every id in inner { outer.has(id) or before.stack.has_child_among(id, inner) }
+
+  spec id = before.stack.cards[index].id
+  claim if inner.has(id) { outer.has(id) }
+
+  decreases before.stack.cards.size - index
+
+  if before.stack.cards.find_where(card => card.parent == id and inner.has(card.id))
+      is some(child) {
+    ancestors_are_among(before, after, inner, outer, child)
+  }
+}

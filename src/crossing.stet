@@ -1,5 +1,5 @@
 // Follows the pointer over the gap between a trigger and its card.
-import ./geometry { Point, is_in_corridor }
+import ./geometry { Point, Rect, is_in_corridor }
 import ./layout { Trigger }
 
 type Goal = card | trigger
@@ -24,13 +24,35 @@ pub fn Crossing.new(trigger: Trigger, origin: Point) -> Crossing {
   }
 }
 
-// If this move makes progress, the pointer has until `deadline` to make more.
-pub fn Crossing.follow(edit self, trigger: Trigger, point: Point, margin: F64, deadline: Duration) {
-  goal = match @goal {
+fn Crossing.destination(self, trigger: Trigger) -> Rect {
+  match @goal {
     :card => trigger.card
     :trigger => trigger.area
   }
+}
 
+// Whether a move to this point is in the corridor, and either gets closer or comes before a stall.
+pub spec fn Crossing.is_on_course(
+  self,
+  trigger: Trigger,
+  point: Point,
+  margin: F64,
+  now: Duration,
+) -> Bool {
+  goal = @destination(trigger)
+  is_closer = goal.distance_to(point) < goal.distance_to(@nearest)
+  is_in_corridor(point, @origin, goal, margin) and (is_closer or @under_way_until(now) is not none)
+}
+
+// If this move makes progress, the pointer has until `deadline` to make more.
+pub fn Crossing.follow(edit self, trigger: Trigger, point: Point, margin: F64, deadline: Duration) {
+  claim every now: Duration {
+    if now < deadline and (old self).is_on_course(trigger, point, margin, now) {
+      @under_way_until(now) is not none
+    }
+  }
+
+  goal = @destination(trigger)
   if not is_in_corridor(point, @origin, goal, margin) {
     @stalls_at = none
   } else if goal.distance_to(point) < goal.distance_to(@nearest) {
