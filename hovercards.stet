@@ -120,6 +120,11 @@ pub type Hover {
   claim every id, _ in @crossings { @stack.has(id) }
   claim every id, _ in @closing { @stack.has(id) }
 
+  // A crossing ends within `corridor_timeout`, unless the pointer gets closer.
+  claim every _, crossing in @crossings {
+    crossing.under_way_until(@now + @settings.corridor_timeout) is none
+  }
+
 pub fn Hover.new(settings: Settings = Settings {}) -> Hover {
   Hover { settings, speedometer: Speedometer(settings.jitter, settings.slow_speed) }
 }
@@ -168,6 +173,7 @@ pub fn Hover.handle(edit self, at: Time, event: Event) -> View {
     }
   }
 
+  spec is_keyboard = event is :escape | :focus(_)
   spec is_fast =
     event is :pointer_moved(point) and (old @speedometer).pace(point, max(old @now, at)) is :fast
 
@@ -192,8 +198,27 @@ pub fn Hover.handle(edit self, at: Time, event: Event) -> View {
         or (is_new and pause.delay == (old self).delay_at(pause.group, @now)))
   }
 
+  // Moving onto a trigger begins a pause, and so does a fast move on it.
+  claim if event is :pointer_moved(point) and (old self).target_at(point) is some(:trigger(id)) {
+    group = @layout.triggers[id].group
+    is_new = (old self).pointer_target() != :trigger(id) or is_fast
+    if is_new and not (old @dismissals).has(id) and not result.open.has(id) {
+      @pause == Pause { id, group, since: @now, delay: (old self).delay_at(group, @now) }
+    }
+  }
+
+  // A pause that isn't interrupted opens its card once it's due, and no crossing holds it up.
+  claim if old @pause is some(pause) and (old self).is_pausing(pause) {
+    is_steady =
+      not is_keyboard and not is_fast and (old self).target_at(@pointer) == :trigger(pause.id)
+    if is_steady and not result.open.has(pause.id) {
+      @pause == pause and (@now - pause.since < pause.delay or @is_crossing())
+    }
+  }
+
+  claim if @pause is some(pause) { @is_pausing(pause) }
+
   // Only the keyboard can close the card that the pointer is on, or whose trigger it's on.
-  spec is_keyboard = event is :escape | :focus(_)
   claim every card in old @stack.cards {
     if not is_keyboard and @is_held_by((old self).target_at(@pointer), card.id) {
       result.open.has(card.id)
@@ -212,8 +237,11 @@ pub fn Hover.handle(edit self, at: Time, event: Event) -> View {
     if is_waiting and crossing.under_way_until(@now) is not none { result.open.has(id) }
   }
 
-  // Only an open card warms its group.
-  claim every group, until in @warm_groups { (old self).warm_until(group, @now) == until }
+  // An open card warms its group for `warm_period`, and nothing else does. Escape can cool it.
+  claim every group: Text {
+    @warm_groups.get(group) == (old self).warm_until(group, @now)
+      or (event is :escape and not @warm_groups.has(group))
+  }
 
   // Escape dismisses the top card, and a dismissed card isn't shown.
   claim if event is :escape and (old @stack.cards).last() is some(top) { @dismissals.has(top.id) }
@@ -263,6 +291,14 @@ pub fn Hover.handle(edit self, at: Time, event: Event) -> View {
 }
 
 fn Hover.do_what_is_due(edit self) {
+  claim if @pause is some(pause) {
+    old @pause == pause and @is_pausing(pause) and (not pause.is_due(@now) or @is_crossing())
+  }
+
+  claim if old @pause is some(pause) and (old self).is_pausing(pause) {
+    @stack.has(pause.id) or @pause == pause
+  }
+
   claim every card in old @stack.cards {
     is_pointed_at =
       @is_held_by((old self).pointer_target(), card.id) or (old self).pointed_cards().has(card.id)
@@ -272,6 +308,13 @@ fn Hover.do_what_is_due(edit self) {
   @finish_pause()
   @close_abandoned_cards()
   @drop_hidden_focus()
+}
+
+// Whether the pointer is on the trigger that this pause began on, and that isn't dismissed.
+spec fn Hover.is_pausing(self, pause: Pause) -> Bool {
+  @pointer_target() == :trigger(pause.id)
+    and @layout.triggers.get(pause.id)?.group == pause.group
+    and not @dismissals.has(pause.id)
 }
 
 spec fn Hover.is_pointer_on(self, id: Str) -> Bool {

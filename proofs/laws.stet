@@ -63,3 +63,21 @@ fn least_delay(settings: Settings, since: Time, shown_at: Time?) -> Duration {
   is_warm = shown_at is some(shown) and since <= shown + settings.warm_period
   if is_warm { min(settings.warm_delay, settings.open_delay) } else { settings.open_delay }
 }
+
+// Whatever came before, resting on a trigger that isn't dismissed opens its card. It takes the
+// group's delay, or as long as a crossing can hold it up.
+fn opens_after_a_pause(edit hover: Hover, at: Time, point: Point, later: Time) -> Bool {
+  claim result
+
+  some(:trigger(id)) = hover.target_at(point) else return true
+  if hover.pointer_target() == :trigger(id) or hover.dismissals.has(id) { return true }
+
+  settings = hover.settings
+  group = copy hover.layout.trigger(id).group
+  has_open_neighbor = hover.stack.cards.any(card => card.group == group)
+  delay = if has_open_neighbor { settings.warm_delay } else { settings.open_delay }
+  if hover.handle(at, :pointer_moved(point)).open.has(id) { return true }
+
+  wait = if hover.is_crossing() { max(delay, settings.corridor_timeout) } else { delay }
+  later - hover.now < wait or hover.handle(later, :tick).open.has(id)
+}
