@@ -120,6 +120,9 @@ pub type Hover {
   claim every id, _ in @crossings { @stack.has(id) }
   claim every id, _ in @closing { @stack.has(id) }
 
+  // No card waits longer than `close_delay` to close.
+  claim every _, deadline in @closing { deadline <= @now + @settings.close_delay }
+
   // A crossing ends within `corridor_timeout`, unless the pointer gets closer.
   claim every _, crossing in @crossings {
     crossing.under_way_until(@now + @settings.corridor_timeout) is none
@@ -243,6 +246,24 @@ pub fn Hover.handle(edit self, at: Time, event: Event) -> View {
       or (event is :escape and not @warm_groups.has(group))
   }
 
+  // Every card is held or about to close. The next check is still to come, and no timer is earlier.
+  claim @is_settled()
+  claim @is_next_check(result.next_check) and not @has_ripe_pause(@now)
+
+  // A pointer or a focus that has left holds nothing until it's back.
+  claim if event is :pointer_left or (event is :tick | :blur and (old self).has_no_pointer()) {
+    @has_no_pointer()
+  }
+
+  claim if event is :blur or (event is :tick and old @focus is none) { @focus is none }
+
+  // A tick doesn't put off a closing, and changes no card unless a timer has run out.
+  claim if event is :tick {
+    every id, deadline in old @closing { (@closing.get(id) else deadline) == deadline }
+  }
+
+  claim if event is :tick and (old self).is_quiet_until(@now) { @stack.cards == old @stack.cards }
+
   // Escape dismisses the top card, and a dismissed card isn't shown.
   claim if event is :escape and (old @stack.cards).last() is some(top) { @dismissals.has(top.id) }
   claim every id in result.open { not @dismissals.has(id) }
@@ -286,11 +307,24 @@ pub fn Hover.handle(edit self, at: Time, event: Event) -> View {
     }
   }
 
+  prove if event is :tick and (old self).is_quiet_until(@now) {
+    @is_settled() and not @has_ripe_pause(@now)
+  } by {
+    stays_settled(old self, self)
+  }
+
   @do_what_is_due()
   View { open: @stack.cards.map(card => card.id), next_check: @next_check() }
 }
 
 fn Hover.do_what_is_due(edit self) {
+  claim if (old self).has_no_pointer() { @has_no_pointer() }
+  claim if (old self).is_settled() and not (old self).has_ripe_pause(@now) {
+    @stack.cards == old @stack.cards
+  }
+
+  claim @is_settled()
+  claim every id, deadline in old @closing { (@closing.get(id) else deadline) == deadline }
   claim if @pause is some(pause) {
     old @pause == pause and @is_pausing(pause) and (not pause.is_due(@now) or @is_crossing())
   }
@@ -310,12 +344,57 @@ fn Hover.do_what_is_due(edit self) {
   @drop_hidden_focus()
 }
 
+// Whether each card will close later, or else is held, or has a nested card that isn't closing.
+spec fn Hover.is_settled(self) -> Bool {
+  opaque
+
+  every card in @stack.cards {
+    if @closing.get(card.id) is some(deadline) {
+      deadline > @now
+    } else {
+      @is_held(card.id)
+        or any child in @stack.cards { child.parent == card.id and not @closing.has(child.id) }
+    }
+  }
+}
+
+// Whether there's a pause that's due by this time, and that no crossing is holding up.
+spec fn Hover.has_ripe_pause(self, at: Time) -> Bool {
+  @pause is some(pause) and pause.is_due(at) and not @is_crossing()
+}
+
+spec fn Hover.is_quiet_until(self, at: Time) -> Bool {
+  opaque
+
+  @is_settled()
+    and not @has_ripe_pause(at)
+    and (every _, deadline in @closing { at < deadline })
+    and (every _, crossing in @crossings {
+      crossing.under_way_until(at) == crossing.under_way_until(@now)
+    })
+}
+
+spec fn Hover.is_next_check(self, check: Duration?) -> Bool {
+  opaque
+
+  (if check is some(at) { at > @now })
+    and (every _, deadline in @closing { is_by(check, deadline) })
+    and (every _, crossing in @crossings { is_by(check, crossing.under_way_until(@now)) })
+    and (if @pause is some(pause) and not pause.is_due(@now) { is_by(check, pause.due_at()) })
+}
+
+spec fn is_by(check: Duration?, timer: Duration?) -> Bool {
+  if timer is some(deadline) { check is some(at) and at <= deadline }
+}
+
 // Whether the pointer is on the trigger that this pause began on, and that isn't dismissed.
 spec fn Hover.is_pausing(self, pause: Pause) -> Bool {
   @pointer_target() == :trigger(pause.id)
     and @layout.triggers.get(pause.id)?.group == pause.group
     and not @dismissals.has(pause.id)
 }
+
+spec fn Hover.has_no_pointer(self) -> Bool { @pointer is none and @crossings.is_empty() }
 
 spec fn Hover.is_pointer_on(self, id: Str) -> Bool {
   @pointer is some(point) and @layout.triggers.get(id) is some(found) and found.area.contains(point)
@@ -519,6 +598,14 @@ fn Hover.open_for_focus(edit self, id: Str) {
 // Drops a pause that can no longer open anything, and opens the card of one that's due. A trigger
 // that the pointer is only crossing, on its way to a card, has to wait.
 fn Hover.finish_pause(edit self) {
+  claim every id, deadline in old @closing {
+    if @stack.has(id) { @closing.get(id) == deadline }
+  }
+
+  claim if not (old self).has_ripe_pause(@now) {
+    identical(self, Hover { ..old self, pause: @pause })
+  }
+
   claim if (old self).is_crossing() {
     identical(@stack, old @stack) and identical(@crossings, old @crossings)
   }
@@ -606,6 +693,9 @@ fn Hover.open(edit self, id: Str) {
 
   claim every card in @stack.cards { (old @stack.cards).has(card) or card.id == id }
   claim @stack.has(id) and @stack.keeps_order_of(old @stack)
+  claim every other, deadline in old @closing {
+    if @stack.has(other) { @closing.get(other) == deadline }
+  }
 
   trigger = @layout.trigger(id)
   @stack.open(Card { id, group: trigger.group, parent: trigger.parent })
@@ -619,23 +709,27 @@ fn Hover.open(edit self, id: Str) {
 }
 
 fn Hover.close_abandoned_cards(edit self) {
-  claim every id in (old self).pointed_cards() { @stack.has(id) }
-  claim @pointer_target() == (old self).pointer_target()
   claim every card in @stack.cards { (old @stack.cards).has(card) }
+  claim @pointer_target() == (old self).pointer_target()
+
+  // Those that are held stay, and the others close on time.
+  claim every id in (old self).pointed_cards() { @stack.has(id) }
   claim every card in old @stack.cards {
     if (old self).is_held(card.id) { @stack.cards.has(card) }
   }
 
-  held = @held_cards()
-  @closing.retain((id, _) => not held.has(id))
-  for card in @stack.cards {
-    invariant every id, _ in @closing { @stack.has(id) and not held.has(id) }
+  claim every id, deadline in old @closing { (@closing.get(id) else deadline) == deadline }
+  claim @is_settled()
+  claim if (old self).is_settled() { @stack.cards == old @stack.cards }
 
-    if not held.has(card.id) and not @closing.has(card.id) {
-      @closing[card.id] = @now + @settings.close_delay
-    }
+  held = @held_cards()
+  prove every i, card in @stack.cards {
+    if @is_settled() and not @closing.has(card.id) { held.has(card.id) }
+  } by {
+    is_held_unless_closing(self, held, i)
   }
 
+  @time_closings(held)
   @stack.close_where(card => @closing.get(card.id) is some(deadline) and deadline <= @now)
   prove every i, card in old @stack.cards {
     if held.has(card.id) { @stack.cards.has(card) }
@@ -644,6 +738,37 @@ fn Hover.close_abandoned_cards(edit self) {
   }
 
   forget_closed_cards(@stack, edit @closing, edit @crossings)
+  prove @pointer_target() == (old self).pointer_target()
+  prove every card in @stack.cards { @closing.has(card.id) == not held.has(card.id) }
+  prove every card in @stack.cards {
+    if (old self).is_held(card.id) { @is_held(card.id) }
+  }
+
+  prove every card in @stack.cards {
+    if held.has(card.id) { @is_held(card.id) or @stack.has_child_among(card.id, held) }
+  }
+}
+
+// Gives each open card that isn't held a time to close, unless it has one.
+fn Hover.time_closings(edit self, held: [Text]) {
+  claim every card in @stack.cards { @closing.has(card.id) == not held.has(card.id) }
+  claim every id, deadline in old @closing { (@closing.get(id) else deadline) == deadline }
+
+  @closing.retain((id, _) => not held.has(id))
+  for at, card in @stack.cards {
+    invariant every id, deadline in @closing {
+      @stack.has(id)
+        and not held.has(id)
+        and deadline == ((old @closing).get(id) else (@now + @settings.close_delay))
+    }
+
+    invariant every id, _ in old @closing { held.has(id) or @closing.has(id) }
+    invariant every other in @stack.cards[..at] { held.has(other.id) or @closing.has(other.id) }
+
+    if not held.has(card.id) and not @closing.has(card.id) {
+      @closing[card.id] = @now + @settings.close_delay
+    }
+  }
 }
 
 // This isn't a method, since a Hover's claims don't hold until it has run.
@@ -713,6 +838,8 @@ fn Hover.cards_held_by(self, target: Target?) -> List<Text> {
 // A browser sends no blur when the focused element is removed. If the focus were remembered, it
 // would hold the card open for good the next time that it opened.
 fn Hover.drop_hidden_focus(edit self) {
+  claim if (old self).is_settled() { @is_settled() }
+
   if @focus is some(target) and not @is_showing(target) {
     @focus = none
     @update_dismissals()
@@ -731,6 +858,8 @@ fn Hover.is_showing(self, target: Target) -> Bool {
 }
 
 fn Hover.next_check(self) -> Duration? {
+  claim if @is_settled() { @is_next_check(result) }
+
   var times = @closing.values()
   times += @crossings.filter_map((_, crossing) => crossing.under_way_until(@now))
   if @pause is some(pause) and not pause.is_due(@now) and pause.due_at() is some(at) {

@@ -81,3 +81,32 @@ fn opens_after_a_pause(edit hover: Hover, at: Time, point: Point, later: Time) -
   wait = if hover.is_crossing() { max(delay, settings.corridor_timeout) } else { delay }
   later - hover.now < wait or hover.handle(later, :tick).open.has(id)
 }
+
+// Until the next check, a tick would show the same cards, so a caller that waits misses nothing.
+fn misses_nothing(edit hover: Hover, at: Time, event: Event, later: Time) -> Bool {
+  claim result
+
+  view = hover.handle(at, event)
+  if view.next_check is some(next) and later >= next { return true }
+
+  prove hover.is_quiet_until(max(hover.now, later))
+  hover.handle(later, :tick).open == view.open
+}
+
+// Whatever came before, every card is gone `close_delay` after the pointer and the focus have left.
+fn leaves_nothing_open(edit hover: Hover, at: Time) -> Bool {
+  claim result
+
+  _ = hover.handle(at, :pointer_left)
+  _ = hover.handle(at, :blur)
+  prove every i, card in hover.stack.cards { hover.closing.has(card.id) } by {
+    is_held_unless_closing(hover, [], i)
+  }
+
+  view = hover.handle(hover.now + hover.settings.close_delay, :tick)
+  prove every i, card in hover.stack.cards { hover.closing.has(card.id) } by {
+    is_held_unless_closing(hover, [], i)
+  }
+
+  view.open.is_empty()
+}

@@ -57,3 +57,35 @@ proof fn ancestors_are_among(
     ancestors_are_among(before, after, inner, outer, child)
   }
 }
+
+// A card that isn't closing has a line of nested cards that ends in one that's held.
+proof fn is_held_unless_closing(hover: Hover, held: [Text], index: Int) {
+  spec cards = hover.stack.cards
+
+  require 0 <= index < cards.size, hover.is_settled(), hover.stack.has_all_parents(held)
+  require every card in cards {
+    if hover.is_held(card.id) { held.has(card.id) }
+  }
+
+  spec id = cards[index].id
+  claim hover.closing.has(id) or held.has(id)
+
+  decreases cards.size - index
+
+  if cards.find_where(card => card.parent == id and not hover.closing.has(card.id)) is some(child) {
+    is_held_unless_closing(hover, held, child)
+  }
+}
+
+// Nothing comes due while time passes and no timer runs out.
+proof fn stays_settled(before: Hover, after: Hover) {
+  require before.is_quiet_until(after.now)
+  require identical(after, Hover {
+    ..before,
+    now: after.now,
+    warm_groups: after.warm_groups,
+    dismissals: after.dismissals,
+  })
+
+  claim after.is_settled() and not after.has_ripe_pause(after.now)
+}

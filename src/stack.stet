@@ -80,6 +80,7 @@ pub fn Stack.open(edit self, take card: Card) {
 // Closes the chosen cards, and all that are nested in them.
 pub fn Stack.close_where(edit self, should_close: pure fn(Card) -> Bool) {
   claim every card in @cards { (old @cards).has(card) and not should_close(card) }
+  claim if (every card in old @cards { not should_close(card) }) { @cards == old @cards }
   claim @keeps_order_of(old self)
   claim every card in old @cards {
     @cards.has(card) or should_close(card) or @lacks_parent_of(card)
@@ -90,6 +91,7 @@ pub fn Stack.close_where(edit self, should_close: pure fn(Card) -> Bool) {
     // The cards that have been kept so far make a valid stack by themselves.
     invariant has_one_card_per_group(kept) and has_parents_first(kept) and has_unique_ids(kept)
     invariant is_in_order(kept, self)
+    invariant kept == @cards[..at] or any other in @cards { should_close(other) }
     invariant every other in kept { @cards[..at].has(other) and not should_close(other) }
     invariant every other in @cards[..at] {
       kept.has(other) or should_close(other) or is_orphan(other, kept)
