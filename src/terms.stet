@@ -1,0 +1,105 @@
+// The terms that Hover's claims use. Nothing here runs.
+part of hovercards
+
+spec fn Hover.is_pointer_on(self, id: Str) -> Bool {
+  @pointer is some(point) and @layout.triggers.get(id) is some(found) and found.area.contains(point)
+}
+
+spec fn Hover.has_no_pointer(self) -> Bool { @pointer is none and @crossings.is_empty() }
+
+// How long a group is warm for, as an event comes in at this time. It's none for a cold one.
+spec fn Hover.warm_until(self, group: Str, at: Time) -> Duration? {
+  if @stack.cards.any(card => card.group == group) { return at + @settings.warm_period }
+  if @warm_groups.get(group) is some(until) and at <= until { until } else { none }
+}
+
+// The delay of a pause that begins with that event.
+spec fn Hover.delay_at(self, group: Str, at: Time) -> Duration {
+  cold = @settings.open_delay
+  if @warm_until(group, at) is none { cold } else { min(@settings.warm_delay, cold) }
+}
+
+// Whether the pointer is on the trigger that this pause began on, and that isn't dismissed.
+spec fn Hover.is_pausing(self, pause: Pause) -> Bool {
+  @pointer_target() == :trigger(pause.id)
+    and @layout.triggers.get(pause.id)?.group == pause.group
+    and not @dismissals.has(pause.id)
+}
+
+// Whether there's a pause that's due by this time, and that no crossing is holding up.
+spec fn Hover.has_ripe_pause(self, at: Time) -> Bool {
+  @pause is some(pause) and pause.is_due(at) and not @is_crossing()
+}
+
+// Whether something is holding this card open directly, and not through a nested card.
+spec fn Hover.is_held(self, id: Str) -> Bool {
+  @is_held_by(@pointer_target(), id) or @is_held_by(@focus, id) or @is_crossing_to(id)
+}
+
+spec fn Hover.is_held_by(self, target: Target?, id: Str) -> Bool {
+  match target {
+    some(:card(other)) => other == id
+    some(:trigger(other)) => other == id or @layout.triggers.get(other)?.parent == id
+    none => false
+  }
+}
+
+spec fn Hover.is_crossing_to(self, id: Str) -> Bool {
+  @crossings.get(id) is some(crossing) and crossing.under_way_until(@now) is not none
+}
+
+// Whether a move to this point starts or continues a crossing between a card and its trigger.
+spec fn Hover.is_on_course(self, id: Str, point: Point, at: Time) -> Bool {
+  at < at + @settings.corridor_timeout
+    and @layout.triggers.get(id) is some(trigger)
+    and @next_crossing(id) is some(crossing)
+    and crossing.is_on_course(trigger, point, @settings.jitter, at)
+}
+
+spec fn Hover.next_crossing(self, id: Str) -> Crossing? {
+  if @pointer is some(origin) and @pointed_cards().has(id) {
+    Crossing(@layout.trigger(id), origin)
+  } else {
+    @crossings.get(id)
+  }
+}
+
+// Whether each card will close later, or else is held, or has a nested card that isn't closing.
+spec fn Hover.is_settled(self) -> Bool {
+  opaque
+
+  every card in @stack.cards {
+    if @closing.get(card.id) is some(deadline) {
+      deadline > @now
+    } else {
+      @is_held(card.id)
+        or any child in @stack.cards { child.parent == card.id and not @closing.has(child.id) }
+    }
+  }
+}
+
+// Whether no timer runs out from now to this time.
+spec fn Hover.is_quiet_until(self, at: Time) -> Bool {
+  opaque
+
+  @is_settled()
+    and not @has_ripe_pause(at)
+    and (every _, deadline in @closing { at < deadline })
+    and (every _, crossing in @crossings {
+      crossing.under_way_until(at) == crossing.under_way_until(@now)
+    })
+}
+
+// Whether this check is still to come, and no timer runs out before it.
+spec fn Hover.is_next_check(self, check: Duration?) -> Bool {
+  opaque
+
+  (if check is some(at) { at > @now })
+    and (every _, deadline in @closing { is_by(check, deadline) })
+    and (every _, crossing in @crossings { is_by(check, crossing.under_way_until(@now)) })
+    and (if @pause is some(pause) and not pause.is_due(@now) { is_by(check, pause.due_at()) })
+}
+
+spec fn is_by(check: Duration?, timer: Duration?) -> Bool {
+  if timer is some(deadline) { check is some(at) and at <= deadline }
+}
