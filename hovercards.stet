@@ -135,17 +135,34 @@ pub fn Hover.new(settings: Settings = Settings {}) -> Hover {
 // Adds a trigger. A nested one has to come after its parent, and can't be in the group of any card
 // that it's inside. Send a :tick after a batch of calls to `register`, `place` and `remove`.
 pub fn Hover.register(edit self, id: Str, take trigger: Trigger) fails LayoutError {
+  claim if succeeds { identical(@layout.triggers.get(id), some(old trigger)) }
+  claim identical(self, Hover { ..old self, layout: @layout })
+
   @layout.register(id, trigger)
 }
 
 // Moves or resizes a trigger and its card, as after a scroll. Triggers inside the card stay where
 // they are until they're placed too.
 pub fn Hover.place(edit self, id: Str, area: Rect, card: Rect) fails LayoutError {
+  claim fails == not (old @layout.triggers).has(id)
+  claim if succeeds {
+    identical(@layout.triggers[id], Trigger { ..(old @layout.triggers)[id], area, card })
+  }
+
+  claim identical(self, Hover { ..old self, layout: @layout })
+
   @layout.place(id, area, card)
 }
 
 // Removes a trigger and all that are nested in its card, and closes their cards.
 pub fn Hover.remove(edit self, id: Str) fails LayoutError {
+  claim every other, was in old @layout.triggers {
+    is_nested = was.parent is some(parent) and not @layout.triggers.has(parent)
+    @layout.triggers.has(other) == not (other == id or is_nested)
+  }
+
+  // It opens no card and warms no group.
+  claim every card in @stack.cards { (old @stack.cards).has(card) }
   claim every group, until in @warm_groups { (old @warm_groups).get(group) == until }
 
   @layout.remove(id)
@@ -299,6 +316,13 @@ pub fn Hover.handle(edit self, at: Time, event: Event) -> View {
   spec moved = self
   @update_dismissals()
   if event is :focus(id) { @open_for_focus(id) }
+  prove every card in @stack.cards { (old @stack.cards).has(card) or event == :focus(card.id) }
+  prove if @pause is some(pause) {
+    is_new = event is :pointer_moved(_) and pause.since == @now
+    (old @pause == pause and not is_fast)
+      or (is_new and pause.delay == (old self).delay_at(pause.group, @now))
+  }
+
   prove if event is :pointer_moved(_) { @pointed_cards() == moved.pointed_cards() }
   prove if not is_keyboard { @pointer_target() == (old self).target_at(@pointer) }
   prove every card in old @stack.cards {
@@ -318,6 +342,13 @@ pub fn Hover.handle(edit self, at: Time, event: Event) -> View {
 }
 
 fn Hover.do_what_is_due(edit self) {
+  claim every card in @stack.cards {
+    (old @stack.cards).has(card)
+      or (old @pause is some(pause)
+        and (pause.id == card.id and pause.group == card.group)
+        and (pause.is_due(@now) and @is_pointer_on(card.id)))
+  }
+
   claim if (old self).has_no_pointer() { @has_no_pointer() }
   claim if (old self).is_settled() and not (old self).has_ripe_pause(@now) {
     @stack.cards == old @stack.cards
