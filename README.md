@@ -62,27 +62,29 @@ The events are `:pointer_moved(point)`, `:pointer_left`, `:focus(id)`, `:focus_i
 | `jitter` | 4.0 | The pixels that an unsteady hand may stray. |
 
 ## What's proved
-These hold for any settings, layout and series of calls. Most are claims on `handle`, and those that span several calls are in proofs/laws.stet.
+These hold for any settings, layout and series of calls, though a timer is cut off at the end of Duration's range, some 36,000 years on. Most are claims on `handle`, and those that span several calls are in proofs/laws.stet.
 - **At most one card of each group is open.**
 - **An open card's parent is open too,** and comes before it. Removing a trigger removes just what's nested in it.
 - **A fast pass opens nothing.** Unless its trigger is focused, a card opens only once the pointer has been on that trigger for `open_delay` with no fast move. `warm_delay` is enough only if its group showed a card within `warm_period` of that wait, or during it.
 - **Escape dismisses the top card,** and a dismissed card isn't shown. While its trigger stays registered, the dismissal ends only when the pointer or the focus enters it after it was seen to be left.
 - **A pause opens its card.** If the pointer moves onto a trigger that isn't dismissed and rests there, a `:tick` after `open_delay` shows its card, or after `warm_delay` if a neighbor's was open. A crossing can hold that up, but not past `corridor_timeout`.
-- **A card stays while it's pointed at.** Only `:escape`, `:focus` or `remove` can close it while the pointer is on it, its trigger or a trigger inside it. Where cards overlap, the pointer is on the top one. A card also stays through a move along its corridor, and until the pointer has stalled there.
+- **A card stays while it's pointed at.** Only `:escape`, `:focus` or `remove` can close it while the pointer is on it, its trigger or a trigger inside it. Where cards overlap, the pointer is on the top one. A card also stays through a move that gets closer along its corridor, and then until the pointer strays or stalls.
+- **`next_check` misses nothing.** It's always in the future, and with the layout unchanged, a `:tick` before then would show the same cards.
+- **No card is left stuck open.** Each open card is held by the pointer, the focus, a crossing or a nested card, or else a check is asked for within `close_delay`. Once the pointer and the focus have left, a `:tick` after `close_delay` shows no cards.
 - **No call panics,** given values that fit their types.
 
 ## What's only tested
 The proofs take these as the code works them out:
 - whether a move is fast, and whether a point is in a rectangle, in a corridor or closer to its goal
-- where a corridor starts and ends
+- where a corridor starts and ends, and that a stall takes the whole of `corridor_timeout`
 - what's on a dismissed trigger, and what has left it
 
 These have no proof:
-- that `next_check` misses nothing, and no card is left stuck open
+- that an early `:tick` makes no difference to later calls
 - that the focus opens a card, and holds it
 - that a card stays for the whole of `close_delay`
 - that Escape and a removal cool a group, and the other small rules in NOTES.md
-- which triggers `register` refuses, apart from a missing parent and an ancestor's group
+- that `register` accepts a valid trigger, and which error it gives for another
 
 Examples test all of those, and each setting on both sides of its default. Random sessions, with random settings and changing layouts, check the seven rules of NOTES.md from the outside.
 
