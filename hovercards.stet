@@ -178,6 +178,12 @@ pub fn Hover.remove(edit self, id: Str) fails LayoutError {
 // a :tick has the event judged against the cards that its user could really see.
 pub fn Hover.handle(edit self, at: Time, event: Event) -> View {
   claim result.open == @stack.cards.map(card => card.id)
+  claim @now == max(old @now, at)
+  claim match event {
+    :pointer_moved(point) => identical(@pointer, some(point))
+    :pointer_left => @pointer is none
+    else => identical(@pointer, old @pointer)
+  }
 
   // At most one card of each group is open.
   claim every i in 0..result.open.size {
@@ -274,7 +280,11 @@ pub fn Hover.handle(edit self, at: Time, event: Event) -> View {
 
   claim if event is :blur or (event is :tick and old @focus is none) { @focus is none }
 
-  // A tick doesn't put off a closing, and changes no card unless a timer has run out.
+  // A tick doesn't put off a stall or a closing, and changes no card unless a timer has run out.
+  claim if event is :tick {
+    every id, crossing in @crossings { identical((old @crossings).get(id), some(crossing)) }
+  }
+
   claim if event is :tick {
     every id, deadline in old @closing { (@closing.get(id) else deadline) == deadline }
   }
@@ -349,6 +359,7 @@ fn Hover.do_what_is_due(edit self) {
         and (pause.is_due(@now) and @is_pointer_on(card.id)))
   }
 
+  claim every id, crossing in @crossings { identical((old @crossings).get(id), some(crossing)) }
   claim if (old self).has_no_pointer() { @has_no_pointer() }
   claim if (old self).is_settled() and not (old self).has_ripe_pause(@now) {
     @stack.cards == old @stack.cards

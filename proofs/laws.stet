@@ -47,8 +47,25 @@ fn opens_only_after_a_pause(settings: Settings, calls: [Call], id: Str, group: S
         resting_since = if is_on { resting_since else now } else { none }
 
         was_open = hover.stack.has(id)
+        spec before = hover
         has_opened = hover.handle(at, event).open.has(id) and not was_open
         if has_opened and event != :focus(id) and trigger?.group == group {
+          // The card is new, so either its pause was due or it had no delay.
+          prove any card in hover.stack.cards {
+            card.id == id and card.group == group and not before.stack.cards.has(card)
+          }
+
+          prove identical(hover.pointer, pointer) and hover.is_pointer_on(id)
+          prove identical(hover.layout.triggers.get(id), trigger)
+          prove is_on and hover.now == now
+          prove before.delay_at(group, now) == 0s
+            or (before.pause is some(pause)
+              and pause.id == id
+              and pause.group == group
+              and now - pause.since >= pause.delay
+              and not (event is :pointer_moved(point)
+                and before.speedometer.pace(point, now) is :fast))
+
           since = resting_since else return false
           if now - since < least_delay(settings, since, shown_at) { return false }
         }
@@ -79,7 +96,19 @@ fn opens_after_a_pause(edit hover: Hover, at: Time, point: Point, later: Time) -
   if hover.handle(at, :pointer_moved(point)).open.has(id) { return true }
 
   wait = if hover.is_crossing() { max(delay, settings.corridor_timeout) } else { delay }
-  later - hover.now < wait or hover.handle(later, :tick).open.has(id)
+  if later - hover.now < wait { return true }
+
+  // The move began a pause, which is due by then. Any crossing has stalled.
+  spec paused = hover
+  prove hover.pause is some(pause)
+    and (pause.id == id and pause.since == hover.now and pause.delay <= delay)
+    and hover.is_pausing(pause)
+  prove every _, crossing in hover.crossings { crossing.under_way_until(later) is none }
+
+  view = hover.handle(later, :tick)
+  prove hover.now == later and paused.target_at(hover.pointer) == :trigger(id)
+  prove not hover.is_crossing()
+  view.open.has(id)
 }
 
 // Until the next check, a tick would show the same cards, so a caller that waits misses nothing.
