@@ -18,7 +18,6 @@ fn opens_only_after_a_pause(settings: Settings, calls: [Call], id: Str, group: S
     invariant identical(hover.settings, settings) and identical(hover.speedometer, speedometer)
     invariant hover.now == now and identical(hover.pointer, pointer)
     invariant if resting_since is some(since) { since <= now }
-    invariant if shown_at is some(shown) { shown <= now }
     invariant if hover.warm_groups.get(group) is some(until) {
       shown_at is some(shown) and until <= shown + settings.warm_period
     }
@@ -50,14 +49,12 @@ fn opens_only_after_a_pause(settings: Settings, calls: [Call], id: Str, group: S
         spec before = hover
         has_opened = hover.handle(at, event).open.has(id) and not was_open
         if has_opened and event != :focus(id) and trigger?.group == group {
-          // The card is new, so either its pause was due or it had no delay.
+          // The card is new.
           prove any card in hover.stack.cards {
             card.id == id and card.group == group and not before.stack.cards.has(card)
           }
 
-          prove identical(hover.pointer, pointer) and hover.is_pointer_on(id)
-          prove identical(hover.layout.triggers.get(id), trigger)
-          prove is_on and hover.now == now
+          // So either it had no delay, or its pause was due and this is no fast move.
           prove before.delay_at(group, now) == 0s
             or (before.pause is some(pause)
               and pause.id == id

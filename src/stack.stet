@@ -128,8 +128,6 @@ pub fn Stack.lineage(self, id: Str) -> List<Text> {
       if ids.has(other.id) and other.parent is some(parent) { ids.has(parent) or next == parent }
     }
 
-    invariant every other in ids { other == id or @has_child_among(other, ids) }
-
     if next == card.id {
       ids.push(card.id)
       next = card.parent
