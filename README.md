@@ -86,6 +86,6 @@ These have no proof:
 - that Escape and a removal cool a group, and the other small rules in NOTES.md
 - that `register` accepts a valid trigger, and which error it gives for another
 
-Examples test all of those, and each setting on both sides of its default. Random sessions, with random settings and changing layouts, check the seven rules of NOTES.md from the outside.
+Random sessions, with random settings and changing layouts, check the early `:tick`, and the seven rules of NOTES.md from the outside. Examples test the rest, and each setting on both sides of its default.
 
 The ranges of numbers, times and settings are checked at run time, where the caller makes them.
