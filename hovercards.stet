@@ -347,6 +347,16 @@ pub fn Hover.handle(edit self, at: Time, event: Event) -> View {
     stays_settled(old self, self)
   }
 
+  // A pause that this move began is still there to be finished.
+  prove if event is :pointer_moved(point) and (old self).target_at(point) is some(:trigger(id)) {
+    group = @layout.triggers[id].group
+    if ((old self).pointer_target() != :trigger(id) or is_fast) and not (old @dismissals).has(id) {
+      @pause is some(pause)
+        and pause == Pause { id, group, since: @now, delay: (old self).delay_at(group, @now) }
+        and @is_pausing(pause)
+    }
+  }
+
   @do_what_is_due()
   View { open: @stack.cards.map(card => card.id), next_check: @next_check() }
 }
@@ -539,6 +549,10 @@ fn Hover.open_for_focus(edit self, id: Str) {
 // Drops a pause that can no longer open anything, and opens the card of one that's due. A trigger
 // that the pointer is only crossing, on its way to a card, has to wait.
 fn Hover.finish_pause(edit self) {
+  claim every other, crossing in @crossings {
+    identical((old @crossings).get(other), some(crossing))
+  }
+
   claim every id, deadline in old @closing {
     if @stack.has(id) { @closing.get(id) == deadline }
   }
@@ -634,6 +648,10 @@ fn Hover.open(edit self, id: Str) {
 
   claim every card in @stack.cards { (old @stack.cards).has(card) or card.id == id }
   claim @stack.has(id) and @stack.keeps_order_of(old @stack)
+  claim every other, crossing in @crossings {
+    identical((old @crossings).get(other), some(crossing))
+  }
+
   claim every other, deadline in old @closing {
     if @stack.has(other) { @closing.get(other) == deadline }
   }
@@ -650,6 +668,10 @@ fn Hover.open(edit self, id: Str) {
 }
 
 fn Hover.close_abandoned_cards(edit self) {
+  claim every other, crossing in @crossings {
+    identical((old @crossings).get(other), some(crossing))
+  }
+
   claim every card in @stack.cards { (old @stack.cards).has(card) }
   claim @pointer_target() == (old self).pointer_target()
 
