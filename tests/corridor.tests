@@ -78,3 +78,8 @@ test "removing a trigger ends the crossing to its card" {
   view = hover.handle(1100ms, each(:tick, point_at(71.0, 230.0)))
   expect view == View { open: ["bo"], next_check: none }
 }
+
+test "a straight path keeps the card, though its first pixel off the trigger points elsewhere" {
+  var hover = reading_ada()
+  expect glide(edit hover, Point(85.0, 212.0), Point(205.0, 395.0), 1s, 2184ms) == [["ada"]]
+}
