@@ -1,4 +1,6 @@
-import hovercards { Hover, Point, View }
+import hovercards { Hover, Point, Rect, Trigger, View }
+import math { tau }
+import random { Rng }
 import ./page { glide, idle, page, point_at, rest }
 
 const on_ada = Point(20.0, 210.0)
@@ -82,4 +84,26 @@ test "removing a trigger ends the crossing to its card" {
 test "a straight path keeps the card, though its first pixel off the trigger points elsewhere" {
   var hover = reading_ada()
   expect glide(edit hover, Point(85.0, 212.0), Point(205.0, 395.0), 1s, 2184ms) == [["ada"]]
+}
+
+fn random_pixel(edit rng: Rng, rect: Rect) -> Point {
+  Point(rect.x + (rng.float() * rect.width).floor(), rect.y + (rng.float() * rect.height).floor())
+}
+
+test "a path of whole pixels reaches a card in any direction, over a warm neighbor" (seed: Int) {
+  var rng = random.new(seed), hover = Hover()
+  angle = rng.float() * tau
+  area = Rect(-20.0, -10.0, 40.0, 20.0)
+  corner = Point((250.0 * angle.cos()).round(), (250.0 * angle.sin()).round())
+  card = Rect(corner.x, corner.y, F64(1 + rng.below(100)), F64(1 + rng.below(100)))
+  all_around = Rect(-500.0, -500.0, 1000.0, 1000.0)
+  hover.register("neighbor", Trigger { area: all_around, card, group: "people" })
+  hover.register("ada", Trigger { area, card, group: "people" })
+
+  from = random_pixel(edit rng, area)
+  to = random_pixel(edit rng, card)
+  lasting = 200ms + rng.below(4000) * 1ms
+  interval = [1ms, 8ms, 16ms][rng.below(3)]
+  _ = rest(edit hover, from, 0s)
+  expect glide(edit hover, from, to, 1s, lasting, interval) == [["ada"]]
 }
