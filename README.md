@@ -30,7 +30,7 @@ demo/main.stet is a longer program, with a toolbar and nested cards.
 ## How it behaves
 - **A pause opens a card.** The pointer has to stay on the trigger, still or slow, and a fast move starts the wait again. The keyboard's focus opens a card at once.
 - **A group shares its warm-up.** While one of its cards is open, and for a moment afterward, the others open sooner. The new card replaces the old one.
-- **A corridor leads to the card, and back.** It fans out from where the pointer left the one to the whole of the other. While the pointer is in it and getting closer, the card stays, and triggers on the way don't open.
+- **A corridor leads to the card, and back.** It fans out from 2 pixels around where the pointer left the one, to the whole of the other. While the pointer is in it and keeps getting closer than it has been, the card stays, and triggers on the way don't open.
 - **Cards nest.** A trigger with `parent: "ada"` is inside the card of "ada". A card stays open while the pointer or the focus is on it, its trigger or a card nested in it.
 - **Escape closes the top card,** which stays closed until its trigger is left and entered again.
 

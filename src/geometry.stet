@@ -30,24 +30,32 @@ fn gap(value: F64, low: F64, high: F64) -> F64 {
   if value < low { low - value } else if value > high { value - high } else { 0.0 }
 }
 
-// Whether a point is on some straight path from the origin to the goal, which is widened by the
-// margin on every side. That's so if the ray from the origin through the point meets the goal, at
-// the point or beyond it.
-pub fn is_in_corridor(point: Point, origin: Point, goal: Rect, margin: F64) -> Bool {
-  if point == origin { return true }
+// How far a corridor reaches around its origin. A mouse reports whole pixels, so a straight path
+// can look one pixel off, and a hand adds about as much. Any more would often hold up the neighbors
+// of someone who's only browsing.
+const origin_margin = 2.0
 
-  left = goal.x - origin.x
-  top = goal.y - origin.y
-  (x_in, x_out) =
-    overlap(point.x - origin.x, left - margin, left + goal.width + margin) else return false
-  (y_in, y_out) =
-    overlap(point.y - origin.y, top - margin, top + goal.height + margin) else return false
-  max(1.0, max(x_in, y_in)) <= min(x_out, y_out)
+// Whether a point is on some straight path from around the origin to the goal, which is widened by
+// the margin on every side. Think of a box that slides and grows from the one into the other. The
+// point is in the corridor if at some part of the way it's within all four of the box's sides.
+pub fn is_in_corridor(point: Point, origin: Point, goal: Rect, margin: F64) -> Bool {
+  at_origin = Rect(origin.x, origin.y, 0.0, 0.0).depths(point, origin_margin)
+  at_goal = goal.depths(point, margin)
+
+  var earliest = 0.0, latest = 1.0
+  for side, start in at_origin {
+    end = at_goal[side]
+    if start < 0.0 and end < 0.0 { return false }
+    if start < 0.0 { earliest = max(earliest, start / (start - end)) }
+    if end < 0.0 { latest = min(latest, start / (start - end)) }
+  }
+
+  earliest <= latest
 }
 
-// The least and the greatest t for which low <= t * step <= high.
-fn overlap(step: F64, low: F64, high: F64) -> (F64, F64)? {
-  if step > 0.0 { return (low / step, high / step) }
-  if step < 0.0 { return (high / step, low / step) }
-  if low <= 0.0 <= high { (-F64.infinity(), F64.infinity()) } else { none }
+// How far a point is inside each side of the widened rectangle. It's negative if it's outside.
+fn Rect.depths(self, point: Point, margin: F64) -> [F64; 4] {
+  x = point.x - @x
+  y = point.y - @y
+  [x + margin, @width - x + margin, y + margin, @height - y + margin]
 }

@@ -76,8 +76,9 @@ test "jitter is how far a corridor reaches past its card" {
   var hover = page(Settings { jitter })
   _ = rest(edit hover, on_ada, 0s)
 
-  // Halfway to the top left corner of the widened card, the pointer is just inside or just outside.
+  // Halfway from (18, 208), where the corridor's top edge starts, to the top left corner of the
+  // widened card, the pointer is just inside or just outside.
   (above, check) = each((-0.25, 1300ms), (0.25, 1150ms))
-  halfway = point_at(110.0 - jitter / 2.0, 205.0 - jitter / 2.0 - above)
+  halfway = point_at(109.0 - jitter / 2.0, 204.0 - jitter / 2.0 - above)
   expect hover.handle(1s, halfway).next_check == check
 }

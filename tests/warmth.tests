@@ -19,6 +19,12 @@ test "browsing the toolbar slowly shows every tooltip, with no gap" {
   expect seen == buttons.map(id => List.filled(1, id))
 }
 
+test "drifting toward a tooltip on the way to the next button doesn't hold that up" {
+  var hover = reading_bold()
+  _ = glide(edit hover, Point(16.0, 16.0), Point(48.0, 16.0 + F64(each(0..=6))), 1s, 200ms)
+  expect hover.handle(1200ms, :tick).open == ["italic"]
+}
+
 test "a sweep that starts at an open tooltip opens no others" {
   var hover = reading_bold()
   seen = glide(edit hover, Point(16.0, 16.0), Point(230.0, 16.0), 1s, 480ms, each(1ms, 8ms, 30ms))
