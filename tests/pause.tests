@@ -121,3 +121,11 @@ test "the keyboard doesn't cancel a pause in another group" {
   expect hover.handle(100ms, :focus("ada")) == View { open: ["ada"], next_check: 500ms }
   expect hover.handle(500ms, :tick).open == ["ada", "bold"]
 }
+
+test "tabbing into a card takes its group from an earlier pause" {
+  var hover = page()
+  _ = hover.handle(0s, :focus("ada"))
+  _ = hover.handle(1s, point_at(50.0, 230.0))
+  _ = hover.handle(1010ms, :focus_in_card("ada"))
+  expect hover.handle(1060ms, :tick) == View { open: ["ada"], next_check: none }
+}
