@@ -20,6 +20,8 @@ pub data Observer {
   group_seen_at: Map<Text, Duration> = Map(),
   // The groups whose card was last closed by Escape or a removal.
   cooled: Set<Text> = Set(),
+  // The groups that the focus has taken since the pointer last moved.
+  taken: Set<Text> = Set(),
   // The trigger that the pointer is pausing on, and when its card has to be open at the latest.
   awaited: (Text, Duration)? = none,
   // For each open card that the pointer and the focus are off, when that was first seen.
@@ -74,9 +76,21 @@ pub fn Observer.watch(edit self, at: Duration, event: Event, view: View) {
 fn Observer.check_opening(edit self, event: Event, was_on: Text?, view: View) {
   if event is :focus(id) and @is_showing(id) and not @dismissed.has(id) { expect view.open.has(id) }
 
+  if event is :focus(_) | :focus_in_card(_) {
+    for id in view.open {
+      if @is_inside(id, @focus, @focused_card) { @taken.add(@triggers[id].group) }
+    }
+  }
+
   on = @trigger_under_pointer()
-  is_awaited = @awaited is some((id, _)) and on == id
-  if not is_awaited or event is :focus(_) | :escape { @awaited = none }
+  is_awaited = @awaited is some((id, _)) and on == id and not @taken.has(@triggers[id].group)
+  if not is_awaited or event is :escape { @awaited = none }
+
+  // A card that the focus opens may cover the trigger, or replace the card that it's in.
+  if event is :focus(_) and (Observer { ..self, open: view.open }).trigger_under_pointer() != on {
+    @awaited = none
+  }
+
   if event is :pointer_moved(_) and on is some(id) and (is_awaited or on != was_on) {
     group = @triggers[id].group
     delay = @delay(is_warm: @was_seen_lately(group, @now) and not @cooled.has(group))
@@ -152,6 +166,8 @@ fn Observer.is_inside(self, id: Str, trigger: Text?, card: Text?) -> Bool {
 
 fn Observer.check_pause(edit self, id: Str) {
   entered = @entered.get(id) else panic("a card opened with the pointer elsewhere")
+  expect not @taken.has(@triggers[id].group)
+
   began = max(entered, @rushed_at)
   is_warm = @was_seen_lately(@triggers[id].group, began)
   expect @now - began >= @delay(is_warm)
@@ -201,6 +217,7 @@ fn Observer.move_pointer(edit self, point: Point) {
 
   @pointer = point
   @moved_at = @now
+  @taken.clear()
   @last_stride = stride
 }
 

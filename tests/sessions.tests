@@ -119,6 +119,14 @@ fn Session.cross(edit self) {
   }
 }
 
+// Points at a trigger, and moves the focus before a pause there can finish.
+fn Session.interrupt(edit self) {
+  trigger = copy @observer.triggers.get(ids[@rng.below(ids.size)]) else return
+  @send(@observer.now, :pointer_moved(random_point(edit @rng, trigger.area)))
+  id = @rng.choice(@view.open) else return
+  @send(@observer.now, if @rng.chance(0.5) { :focus(id) } else { :focus_in_card(id) })
+}
+
 fn Session.take_step(edit self) {
   at = @observer.now + [0ms, 8ms, 8ms, 30ms, 60ms, 150ms, 600ms][@rng.below(7)]
 
@@ -131,6 +139,8 @@ fn Session.take_step(edit self) {
     @observer.watch(at, :tick, @view)
   } else if @rng.chance(0.1) {
     @cross()
+  } else if @rng.chance(0.05) {
+    @interrupt()
   } else {
     @send(at, random_event(edit @rng, @observer))
   }
