@@ -18,7 +18,7 @@
 ## Other rules that a user would notice
 - Only moving the pointer starts a pause. A trigger that scrolls under a resting pointer, or is uncovered there, stays closed.
 - A pause's delay is settled when it begins, even if the group then warms up or cools. The pause survives its trigger being registered again before the next event, but only in the same group.
-- The latest request wins a group. When the focus takes it, a resting pointer doesn't take it back until it moves, and a card that the pointer replaced doesn't return just because its trigger is still focused.
+- The latest request wins a group. When the focus takes it, by moving to a trigger or anywhere in its card, a resting pointer doesn't take it back until it moves, and a card that the pointer replaced doesn't return just because its trigger is still focused.
 - Escape also cancels a pause that's under way. Escape, or removing the trigger of an open card, leaves that card's group cold.
 - A card that's dismissed with only the pointer inside it opens on the next pause on its trigger. If the focus was inside it, handing the focus back to the trigger doesn't reopen it.
 - A dismissal ends when its trigger is removed, unless the same id is registered again before the next event.

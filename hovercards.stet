@@ -237,7 +237,9 @@ pub fn Hover.handle(edit self, at: Time, event: Event) -> View {
   claim if old @pause is some(pause) and (old self).is_pausing(pause) {
     is_steady =
       not is_keyboard and not is_fast and (old self).target_at(@pointer) == :trigger(pause.id)
-    if is_steady and not result.open.has(pause.id) {
+    may_give_way =
+      event is :focus_in_card(_) and (old @stack.cards).any(card => card.group == pause.group)
+    if is_steady and not may_give_way and not result.open.has(pause.id) {
       @pause == pause and (@now - pause.since < pause.delay or @is_crossing())
     }
   }
@@ -325,7 +327,8 @@ pub fn Hover.handle(edit self, at: Time, event: Event) -> View {
 
   spec moved = self
   @update_dismissals()
-  if event is :focus(id) { @open_for_focus(id) }
+  if event is :focus(id) and @can_open(id) { @open(id) }
+  if event is :focus(_) | :focus_in_card(_) { @give_way_to_focus() }
   prove every card in @stack.cards { (old @stack.cards).has(card) or event == :focus(card.id) }
   prove if @pause is some(pause) {
     is_new = event is :pointer_moved(_) and pause.since == @now
@@ -537,13 +540,11 @@ fn Hover.open_delay(self, group: Str) -> Delay {
   if @warm_groups.has(group) { min(@settings.warm_delay, cold) } else { cold }
 }
 
-fn Hover.open_for_focus(edit self, id: Str) {
-  if @can_open(id) { @open(id) }
-
-  // The latest request wins, so a pause that began earlier mustn't go on to replace this card, or
-  // one that it's inside.
+// The latest request wins, so a pause that began earlier mustn't go on to replace a card that the
+// focus holds.
+fn Hover.give_way_to_focus(edit self) {
   pause = @pause else return
-  if @stack.lineage(id).any(held => @layout.trigger(held).group == pause.group) { @pause = none }
+  if @cards_held_by(@focus).any(id => @layout.trigger(id).group == pause.group) { @pause = none }
 }
 
 // Drops a pause that can no longer open anything, and opens the card of one that's due. A trigger
