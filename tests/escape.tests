@@ -77,6 +77,31 @@ test "handing the focus back to the trigger doesn't reopen its card" {
   expect hover.handle(2s, :focus("ada")) == idle
 }
 
+test "coming back from another trigger isn't being handed the focus" {
+  var hover = page()
+  _ = hover.handle(0s, :focus("ada"))
+  _ = hover.handle(1s, :focus_in_card("ada"))
+  _ = hover.handle(2s, :escape)
+  _ = hover.handle(3s, :focus("bo"))
+  expect hover.handle(4s, :focus("ada")).open == ["ada"]
+}
+
+test "the focus can be handed back after the pointer has left" {
+  var hover = page()
+  _ = rest(edit hover, on_bold, 0s)
+  _ = hover.handle(1s, :focus_in_card("bold"))
+  _ = hover.handle(2s, :escape)
+  _ = hover.handle(2050ms, :pointer_left)
+  expect hover.handle(2100ms, :focus("bold")) == idle
+}
+
+test "the focus can be handed back after Escape has closed several cards around it" {
+  var hover = page()
+  for id in ["ada", "team", "badge"] { _ = hover.handle(0s, :focus(id)) }
+  for _ in 0..3 { _ = hover.handle(1s, :escape) }
+  expect hover.handle(1100ms, :focus("ada")) == idle
+}
+
 test "the focus that was in a dismissed card doesn't hold it the next time" {
   var hover = page()
   _ = hover.handle(0s, :focus("bold"))
