@@ -29,6 +29,8 @@ pub data Observer {
   // The same, but once the pointer can't be on its way there either.
   abandoned_at: Map<Text, Duration> = Map(),
   dismissed: Map<Text, Progress> = Map(),
+  // The dismissed triggers that the app may yet hand the focus back to.
+  owed_focus: Set<Text> = Set(),
   // What has come up, so that a test can show that the sessions aren't all quiet.
   met: Set<Text> = Set(),
 }
@@ -57,7 +59,9 @@ pub fn Observer.watch(edit self, at: Duration, event: Event, view: View) {
 
   if event is :escape and @open.last() is some(top) {
     expect not view.open.has(top)
-    is_present = @entered.has(top) or @is_inside(top, @focus, @focused_card)
+    loses_focus = @focus != top and @is_inside(top, @focus, @focused_card)
+    if loses_focus or @owed_focus.any(id => @triggers[id].parent == top) { @owed_focus.add(top) }
+    is_present = @entered.has(top) or @focus == top or @owed_focus.has(top)
     @dismissed[top] = if is_present { :not_left } else { :left }
     @cooled.add(@triggers[top].group)
   } else if event is not :focus(_) and @card_under_pointer() is some(id) {
@@ -195,6 +199,12 @@ fn Observer.follow(edit self, event: Event) {
     :escape | :tick => {}
   }
 
+  // Once the focus turns up, it has left each trigger that it wasn't handed back to.
+  if @focus is not none or @focused_card is not none {
+    for id in @owed_focus.keys().filter(id => @focus != id) { @leave(id) }
+    @owed_focus.clear()
+  }
+
   for id, trigger in copy @triggers {
     is_inside = @pointer is some(point) and trigger.area.contains(point)
     if is_inside and not @entered.has(id) {
@@ -225,7 +235,7 @@ fn Observer.move_focus(edit self, to: Text?) {
   @focused_card = none
   if @focus == to { return }
   if @focus is some(id) { @leave(id) }
-  if to is some(id) { @enter(id) }
+  if to is some(id) and not @owed_focus.has(id) { @enter(id) }
   @focus = to
 }
 
@@ -236,6 +246,7 @@ fn Observer.leave(edit self, id: Str) {
 fn Observer.enter(edit self, id: Str) {
   if @dismissed.get(id) == :left {
     @dismissed.swap_remove(id)
+    @owed_focus.swap_remove(id)
     @met.add("came back")
   }
 }
@@ -245,6 +256,7 @@ pub fn Observer.forget(edit self, id: Str) {
   @triggers.retain((other, _) => other != id)
   @entered.swap_remove(id)
   @dismissed.swap_remove(id)
+  @owed_focus.swap_remove(id)
   @open.retain(other => other != id)
   if @focus == id { @focus = none }
   if @focused_card == id { @focused_card = none }
