@@ -20,7 +20,7 @@
 - A pause's delay is settled when it begins, even if the group then warms up or cools. The pause survives its trigger being registered again before the next event, but only in the same group.
 - The latest request wins a group. When the focus takes it, by moving to a trigger or anywhere in its card, a resting pointer doesn't take it back until it moves, and a card that the pointer replaced doesn't return just because its trigger is still focused.
 - Escape also cancels a pause that's under way. Escape, or removing the trigger of an open card, leaves that card's group cold.
-- A card that's dismissed with only the pointer inside it opens on the next pause on its trigger. If the focus was inside it, handing the focus back to the trigger doesn't reopen it.
+- A card that's dismissed with only the pointer inside it opens on the next pause on its trigger. If the focus was inside it, at any depth, the focus counts as being on the trigger until it turns up on some trigger or card. So handing it back doesn't reopen the card.
 - A dismissal ends when its trigger is removed, unless the same id is registered again before the next event.
 - An open card hides the triggers under it, and cuts off its own nested triggers at its edges. Where triggers overlap, the one that was registered last wins.
 - The focus is forgotten when the card that it was in closes. Focusing an unknown or hidden trigger counts as a blur.

@@ -603,8 +603,15 @@ fn Hover.finish_pause(edit self) {
 fn Hover.dismiss_top_card(edit self) {
   @pause = none
   top = @stack.cards.last() else return
-  @dismissals[top.id] =
-    Dismissal(@presence(top.id), holds_focus: @cards_held_by(@focus).has(top.id))
+  loses_focus = @focus != :trigger(top.id) and @cards_held_by(@focus).has(top.id)
+  if loses_focus { @focus = none }
+
+  // The focus may have gone already, with a nested card that was dismissed before this one.
+  awaits_focus = loses_focus
+    or @dismissals.any(
+      (id, inner) => inner.awaits_focus and @layout.triggers.get(id)?.parent == top.id
+    )
+  @dismissals[top.id] = Dismissal(@presence(top.id), awaits_focus)
   @warm_groups.swap_remove(top.group)
   @stack.close_where(card => card.id == top.id)
   forget_closed_cards(@stack, edit @closing, edit @crossings)
@@ -614,7 +621,7 @@ fn Hover.update_dismissals(edit self) {
   claim every id: Text {
     @dismissals.get(id)
       == if @layout.triggers.has(id) and (old @dismissals).get(id) is some(was) {
-        was.after(@presence(id))
+        was.after(@presence(id), @focus is not none)
       } else {
         none
       }
@@ -622,7 +629,8 @@ fn Hover.update_dismissals(edit self) {
 
   var remaining = Map<Text, Dismissal>()
   for id, dismissal in @dismissals {
-    if @layout.triggers.has(id) and dismissal.after(@presence(id)) is some(next) {
+    if @layout.triggers.has(id)
+        and dismissal.after(@presence(id), @focus is not none) is some(next) {
       remaining[id] = next
     }
   }

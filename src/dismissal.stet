@@ -3,18 +3,26 @@
 // What's on a trigger.
 pub data Presence { pointer: Bool, focus: Bool }
 
-pub data Dismissal { presence: Presence, was_left: Bool }
+pub data Dismissal {
+  presence: Presence,
+  was_left: Bool,
+  // What had the focus is gone, and the app may hand that back to the trigger, which mustn't reopen
+  // the card. So until the focus turns up somewhere, it counts as being on the trigger.
+  awaits_focus: Bool,
+}
 
-// If nothing is on the trigger, it has been left already. But an app that closes a card with the
-// focus inside will hand that back to the trigger, which mustn't reopen the card.
-pub fn Dismissal.new(presence: Presence, holds_focus: Bool) -> Dismissal {
-  Dismissal { presence, was_left: not (presence.pointer or presence.focus or holds_focus) }
+// If nothing is on the trigger, it has been left already.
+pub fn Dismissal.new(seen: Presence, awaits_focus: Bool) -> Dismissal {
+  presence = Presence { ..seen, focus: seen.focus or awaits_focus }
+  Dismissal { presence, was_left: not (presence.pointer or presence.focus), awaits_focus }
 }
 
 // Returns the dismissal as it stands once this is what's on the trigger, or none if it's over.
-pub fn Dismissal.after(self, presence: Presence) -> Dismissal? {
+pub fn Dismissal.after(self, seen: Presence, is_anything_focused: Bool) -> Dismissal? {
+  awaits_focus = @awaits_focus and not is_anything_focused
+  presence = if awaits_focus { Presence { ..@presence, pointer: seen.pointer } } else { seen }
   if @was_left and presence.has_more_than(@presence) { return none }
-  Dismissal { presence, was_left: @was_left or @presence.has_more_than(presence) }
+  Dismissal { presence, was_left: @was_left or @presence.has_more_than(presence), awaits_focus }
 }
 
 fn Presence.has_more_than(self, other: Presence) -> Bool {
