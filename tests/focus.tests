@@ -1,5 +1,5 @@
-import hovercards { Settings, View }
-import ./page { idle, page }
+import hovercards { Point, Rect, Settings, Trigger, View }
+import ./page { idle, page, rest }
 
 test "the focus opens a card at once, and holds it until a while after it leaves" {
   var hover = page()
@@ -52,4 +52,17 @@ test "removing a trigger closes its card and those inside it" {
   hover.remove("team")
   expect hover.handle(1s, :tick) == View { open: ["ada"], next_check: 1150ms }
   expect hover.remove("badge") fails :unknown_id("badge")
+}
+
+test "the focus that was on a removed trigger doesn't hold a new one with its id" {
+  var hover = page()
+  id = each("ada", "team")
+  _ = hover.handle(0s, :focus("ada"))
+  _ = hover.handle(0s, :focus(id))
+  hover.remove("ada")
+  area = Rect(0.0, 500.0, 80.0, 20.0)
+  hover.register(id, Trigger { area, card: Rect(0.0, 530.0, 80.0, 20.0), group: "people" })
+  expect rest(edit hover, Point(40.0, 510.0), 1s) == [id]
+  _ = hover.handle(2s, :pointer_left)
+  expect hover.handle(2150ms, :tick) == idle
 }
