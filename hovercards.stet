@@ -128,7 +128,14 @@ pub type Hover {
     crossing.under_way_until(@now + @settings.corridor_timeout) is none
   }
 
+  // Between calls, the focus is never on something that's gone or hidden.
+  claim every pub method {
+    if (old self).is_focus_showing() { @is_focus_showing() }
+  }
+
 pub fn Hover.new(settings: Settings = Settings {}) -> Hover {
+  claim result.is_focus_showing()
+
   Hover { settings, speedometer: Speedometer(settings.jitter, settings.slow_speed) }
 }
 

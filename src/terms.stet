@@ -7,6 +7,10 @@ spec fn Hover.is_pointer_on(self, id: Str) -> Bool {
 
 spec fn Hover.has_no_pointer(self) -> Bool { @pointer is none and @crossings.is_empty() }
 
+spec fn Hover.is_focus_showing(self) -> Bool {
+  if @focus is some(target) { @is_showing(target) }
+}
+
 // How long a group is warm for, as an event comes in at this time. It's none for a cold one.
 spec fn Hover.warm_until(self, group: Str, at: Time) -> Duration? {
   if @stack.cards.any(card => card.group == group) { return at + @settings.warm_period }
