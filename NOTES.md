@@ -21,8 +21,8 @@
 - The latest request wins a group. When the focus takes it, by moving to a trigger or anywhere in its card, a resting pointer doesn't take it back until it moves, and a card that the pointer replaced doesn't return just because its trigger is still focused.
 - Escape also cancels a pause that's under way. Escape, or removing the trigger of an open card, leaves that card's group cold.
 - A card that's dismissed with only the pointer inside it opens on the next pause on its trigger. If the focus was inside it, at any depth, the focus counts as being on the trigger until it turns up on some trigger or card. So handing it back doesn't reopen the card.
-- A dismissal ends when its trigger is removed, unless the same id is registered again before the next event.
+- A dismissal ends when its trigger is removed, unless the same id is registered again before the next event. Restoring the focus to it then doesn't reopen the card.
 - An open card hides the triggers under it, and cuts off its own nested triggers at its edges. Where triggers overlap, the one that was registered last wins.
-- The focus is forgotten when the card that it was in closes. Focusing an unknown or hidden trigger counts as a blur.
+- The focus is forgotten when the card that it was in closes, or its trigger is removed, even if that's registered again at once. Focusing an unknown or hidden trigger counts as a blur.
 - An event that's stamped earlier than the one before it counts as happening at that one's time.
 - If the caller is late, its event is applied before any overdue timer. So no card opens for a trigger that the pointer has since left, and a card that's still showing can still be reached.

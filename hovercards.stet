@@ -179,6 +179,16 @@ pub fn Hover.remove(edit self, id: Str) fails LayoutError {
 
   @stack.close_where(card => not @layout.triggers.has(card.id))
   forget_closed_cards(@stack, edit @closing, edit @crossings)
+
+  // This can't wait for the next event, since the id may be registered again by then. An app that
+  // does that may also restore the focus, which mustn't end a dismissal.
+  if @focus is some(target) and not @is_showing(target) {
+    if target is :trigger(focused) and @dismissals.has(focused) {
+      @dismissals[focused].awaits_focus = true
+    }
+
+    @focus = none
+  }
 }
 
 // Takes in an event, and then does whatever has come due. In that order, a caller that's late with

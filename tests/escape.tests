@@ -68,6 +68,19 @@ test "a dismissal survives its trigger being registered afresh" {
   expect hover.handle(2s, point_at(25.0, 25.0)) == idle
 }
 
+test "restoring the focus to a trigger that's registered afresh doesn't reopen its card" {
+  var hover = page()
+  _ = hover.handle(0s, :focus("bold"))
+  _ = hover.handle(1s, :escape)
+  hover.remove("bold")
+  area = Rect(0.0, 0.0, 32.0, 32.0)
+  hover.register("bold", Trigger { area, card: Rect(0.0, 40.0, 50.0, 20.0), group: "toolbar" })
+  _ = hover.handle(2s, each(:tick, :blur))
+  expect hover.handle(2s, :focus("bold")) == idle
+  _ = hover.handle(3s, :blur)
+  expect hover.handle(4s, :focus("bold")).open == ["bold"]
+}
+
 test "handing the focus back to the trigger doesn't reopen its card" {
   var hover = page()
   _ = hover.handle(0s, :focus("ada"))
