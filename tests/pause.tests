@@ -36,6 +36,15 @@ test "a tremor doesn't restart the pause" {
   expect hover.handle(500ms, :tick).open == ["bold"]
 }
 
+test "a fast move restarts the pause, however long the hand trembled before it" {
+  var hover = page()
+  for step in 0..50 {
+    _ = hover.handle(step * 10ms, point_at(5.0 + F64(step % 2), 210.0))
+  }
+
+  expect hover.handle(500ms, point_at(95.0, 210.0)) == View { open: [], next_check: 1s }
+}
+
 test "a tremor onto another trigger starts a pause of its own" {
   var hover = page()
   _ = hover.handle(0s, point_at(31.0, 16.0))
