@@ -15,7 +15,6 @@ pub data Observer {
   // When the pointer entered each trigger's area that it's in.
   entered: Map<Text, Duration> = Map(),
   moved_at: Duration = 0s,
-  last_stride: F64 = 0.0,
   rushed_at: Duration = -1h,
   group_seen_at: Map<Text, Duration> = Map(),
   // The groups whose card was last closed by Escape or a removal.
@@ -217,18 +216,15 @@ fn Observer.follow(edit self, event: Event) {
   }
 }
 
-// A step's speed is beyond doubt if neither it nor the one before could be a tremor.
+// A step's speed is beyond doubt if it's too long to be a tremor.
 fn Observer.move_pointer(edit self, point: Point) {
   stride = if @pointer is some(from) { (point.x - from.x).hypot(point.y - from.y) } else { 0.0 }
   slow_stride = @settings.slow_speed * (@now - @moved_at).float_seconds()
-  if min(stride, @last_stride) > 2.0 * @settings.jitter and stride > slow_stride {
-    @rushed_at = @now
-  }
+  if stride > 2.0 * @settings.jitter and stride > slow_stride { @rushed_at = @now }
 
   @pointer = point
   @moved_at = @now
   @taken.clear()
-  @last_stride = stride
 }
 
 fn Observer.move_focus(edit self, to: Text?) {
