@@ -143,6 +143,10 @@ pub fn Hover.new(settings: Settings = Settings {}) -> Hover {
 // that it's inside. Send a :tick after a batch of calls to `register`, `place` and `remove`.
 pub fn Hover.register(edit self, id: Str, take trigger: Trigger) fails LayoutError {
   claim if succeeds { identical(@layout.triggers.get(id), some(old trigger)) }
+  claim every other, was in old @layout.triggers {
+    identical(@layout.triggers.get(other), some(was))
+  }
+
   claim identical(self, Hover { ..old self, layout: @layout })
 
   @layout.register(id, trigger)
@@ -154,6 +158,10 @@ pub fn Hover.place(edit self, id: Str, area: Rect, card: Rect) fails LayoutError
   claim fails == not (old @layout.triggers).has(id)
   claim if succeeds {
     identical(@layout.triggers[id], Trigger { ..(old @layout.triggers)[id], area, card })
+  }
+
+  claim every other: Text {
+    other == id or identical(@layout.triggers.get(other), (old @layout.triggers).get(other))
   }
 
   claim identical(self, Hover { ..old self, layout: @layout })
@@ -171,6 +179,12 @@ pub fn Hover.remove(edit self, id: Str) fails LayoutError {
   // It opens no card and warms no group.
   claim every card in @stack.cards { (old @stack.cards).has(card) }
   claim every group, until in @warm_groups { (old @warm_groups).get(group) == until }
+
+  // It ends no dismissal, and counts as leaving no trigger.
+  claim every other, was in old @dismissals {
+    @dismissals.get(other) is some(kept)
+      and (kept.was_left == was.was_left and kept.presence == was.presence)
+  }
 
   @layout.remove(id)
   for card in @stack.cards {
