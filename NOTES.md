@@ -5,6 +5,9 @@
 - **Who has to leave and enter a dismissed trigger?** Either the pointer or the focus may do the leaving, and either may do the entering, in that order. So if a card was dismissed with only the focus on its trigger, the pointer's first visit doesn't bring it back, since nothing has left yet.
 - **Does a fast pass over a warm trigger open it?** No. The spec only rules that out for a cold one, but a sweep that began at an open tooltip would then set off the whole toolbar.
 - **May a nested trigger share a group with a card that it's inside?** No, registering it is refused. Its card could only open by closing that one, which it mustn't outlive.
+- **How unsteady may a slow crossing be?** A corridor starts 2 pixels around the pointer, and only getting closer counts. So at 100 pixels a second or less, a wobbly or nearly parallel approach can still lose its card. Allowing the whole of `jitter` there would lose fewer, but more often make someone who's browsing wait `corridor_timeout` for a neighbor.
+- **Does a parent stay when Escape closes the nested card that had the focus?** Only for `close_delay`, unless the pointer holds it or the app hands the focus back. With no `close_delay`, one press closes both. The focus could fall back to the parent instead, but that would stay open for good in an app that hands nothing back.
+- **Is a slow drift a move?** Yes, steps add up from the last point that counted as a move. So a pointer that came to rest at the edge of `jitter` "moves" with one more pixel. Measuring each step alone would never notice a slow hand.
 
 ## Rules that must always hold
 1. I never see two cards of one group at once.

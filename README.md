@@ -46,6 +46,7 @@ demo/main.stet is a longer program, with a toolbar and nested cards.
 The events are `:pointer_moved(point)`, `:pointer_left`, `:focus(id)`, `:focus_in_card(id)`, `:blur`, `:escape` and `:tick`.
 
 - Send a `:tick` after changing the layout, too.
+- Send every pointer move. A gap between two of them that's as long as a delay looks like a pause.
 - Send `:focus` for the keyboard's focus, as with CSS's `:focus-visible`, and `:blur` when a click moves it. Otherwise a clicked button keeps its tooltip.
 - A time is a Duration since any start that you choose. All rectangles, nested or not, are in the pointer's coordinates.
 - Numbers have to be finite, and times, sizes and settings can't be negative. The types check that at run time, and panic.
@@ -70,18 +71,19 @@ These hold for any settings, layout and series of calls, though a timer is cut o
 - **A pause opens its card.** If the pointer moves onto a trigger that isn't dismissed and rests there, a `:tick` after `open_delay` shows its card, or after `warm_delay` if a neighbor's was open. A crossing can hold that up, but not past `corridor_timeout`.
 - **A card stays while it's pointed at.** Only `:escape`, `:focus` or `remove` can close it while the pointer is on it, its trigger or a trigger inside it. Where cards overlap, the pointer is on the top one. A card also stays through a move that gets closer along its corridor, and then until the pointer strays or stalls.
 - **`next_check` misses nothing.** It's always in the future, and with the layout unchanged, a `:tick` before then would show the same cards.
-- **No card is left stuck open.** Each open card is held by the pointer, the focus, a crossing or a nested card, or else a check is asked for within `close_delay`. Once the pointer and the focus have left, a `:tick` after `close_delay` shows no cards.
+- **No card is left stuck open.** Each open card is held by the pointer, the focus, a crossing or a nested card, or else a check is asked for within `close_delay`. Once the pointer and the focus have left, a `:tick` after `close_delay` shows no cards. No call leaves the focus on a trigger or a card that's gone.
 - **No call panics,** given values that fit their types.
 
 ## What's only tested
 The proofs take these as the code works them out:
 - whether a move is fast, and whether a point is in a rectangle, in a corridor or closer to its goal
 - where a corridor starts and ends, and that a stall takes the whole of `corridor_timeout`
-- what's on a dismissed trigger, and what has left it
+- what's on a dismissed trigger, what has left it, and whether the focus is only being handed back
 
 These have no proof:
 - that an early `:tick` makes no difference to later calls
-- that the focus opens a card, and holds it
+- that the focus opens a card, holds it, and takes its group from a pause
+- that `:escape`, `:focus` and `remove` close no more cards than they should
 - that a card stays for the whole of `close_delay`
 - that Escape and a removal cool a group, and the other small rules in NOTES.md
 - that `register` accepts a valid trigger, and which error it gives for another
