@@ -12,3 +12,9 @@ test "steps that are each within the jitter add up" {
   for step in 0..=6 { paces.push(meter.record(Point(F64(step), 0.0), step * 1ms)) }
   expect paces == [:fast, :still, :still, :fast, :still, :still, :fast]
 }
+
+test "a tremor may swing from one side of the anchor to the other" {
+  var meter = Speedometer(2.0, 100.0), paces = List<Pace>()
+  for step, x in [0.0, 2.0, -2.0] { paces.push(meter.record(Point(x, 0.0), step * 1ms)) }
+  expect paces == [:fast, :still, :still]
+}

@@ -40,6 +40,13 @@ test "each Escape closes the innermost card" {
   expect hover.handle(3s, :escape) == idle
 }
 
+test "Escape leaves an unrelated card open" {
+  var hover = page()
+  _ = hover.handle(0s, :focus("ada"))
+  _ = rest(edit hover, on_bold, 0s)
+  expect hover.handle(1s, :escape) == View { open: ["ada"], next_check: none }
+}
+
 test "Escape cancels a pause, and cools the group" {
   var hover = page()
   _ = rest(edit hover, on_bold, 0s)
@@ -113,6 +120,16 @@ test "the focus can be handed back after Escape has closed several cards around 
   for id in ["ada", "team", "badge"] { _ = hover.handle(0s, :focus(id)) }
   for _ in 0..3 { _ = hover.handle(1s, :escape) }
   expect hover.handle(1100ms, :focus("ada")) == idle
+}
+
+test "the focus isn't handed back to a card that it was never in" {
+  var hover = page()
+  _ = rest(edit hover, on_bold, 0s)
+  _ = hover.handle(1s, :focus("ada"))
+  _ = hover.handle(1s, :focus_in_card("ada"))
+  for _ in 0..2 { _ = hover.handle(2s, :escape) }
+  _ = hover.handle(3s, :pointer_left)
+  expect hover.handle(4s, :focus("bold")).open == ["bold"]
 }
 
 test "the focus that was in a dismissed card doesn't hold it the next time" {
