@@ -21,6 +21,7 @@ pub type Coordinate = geometry.Coordinate
 pub type Length = geometry.Length
 pub type Point = geometry.Point
 pub type Rect = geometry.Rect
+pub type Kind = layout.Kind
 pub type Trigger = layout.Trigger
 pub type LayoutError = layout.LayoutError
 
@@ -58,7 +59,8 @@ pub type Event =
   | pointer_left
   // The keyboard's focus moved to the trigger with this id. Any other id counts as a blur.
   | focus(Text)
-  // The focus moved to something in this trigger's card that isn't itself a trigger.
+  // The focus moved to something in this trigger's card that isn't itself a trigger. In a plain
+  // tooltip, that counts as a blur.
   | focus_in_card(Text)
   | blur
   // The Escape key was pressed. No other key affects a card, except by moving the focus.
@@ -139,8 +141,9 @@ pub fn Hover.new(settings: Settings = Settings {}) -> Hover {
   Hover { settings, speedometer: Speedometer(settings.jitter, settings.slow_speed) }
 }
 
-// Adds a trigger. A nested one has to come after its parent, and can't be in the group of any card
-// that it's inside. Send a :tick after a batch of calls to `register`, `place` and `remove`.
+// Adds a trigger. A nested one has to come after its parent, which can't be plain, and it can't be
+// in the group of any card that it's inside. Send a :tick after a batch of calls to `register`,
+// `place` and `remove`.
 pub fn Hover.register(edit self, id: Str, take trigger: Trigger) fails LayoutError {
   claim if succeeds { identical(@layout.triggers.get(id), some(old trigger)) }
   claim every other, was in old @layout.triggers {
@@ -445,18 +448,18 @@ fn Hover.target_at(self, pointer: Point?) -> Target? {
 }
 
 fn Hover.card_at(self, point: Point) -> Text? {
-  // It's the top one of the cards that cover the point.
+  // It's the top one of the cards that cover the point, apart from plain tooltips.
   claim if result is some(top) {
-    @stack.has(top) and @layout.triggers[top].card.contains(point)
+    @stack.has(top) and not @layout.is_plain(top) and @layout.triggers[top].card.contains(point)
   }
 
   claim every card in @stack.cards {
-    if @layout.triggers[card.id].card.contains(point) {
+    if not @layout.is_plain(card.id) and @layout.triggers[card.id].card.contains(point) {
       result is some(top) and @stack.level(card.id) <= @stack.level(top)
     }
   }
 
-  @stack.cards.last_where(card => @layout.trigger(card.id).card.contains(point))?.id
+  @stack.cards.last_where(card => @layout.trigger(card.id).hides(point))?.id
 }
 
 // Only a move starts a pause. A trigger that scrolls under a resting pointer wasn't asked for.
@@ -493,7 +496,7 @@ fn Hover.move_pointer(edit self, point: Point) {
   }
 }
 
-// Any move may take the pointer off the cards that it's holding.
+// Any move may take the pointer off the cards that it's holding. A plain one has no corridor.
 fn Hover.start_crossings(edit self) {
   claim every id: Text { identical(@crossings.get(id), (old self).next_crossing(id)) }
 
@@ -503,7 +506,7 @@ fn Hover.start_crossings(edit self) {
     invariant every other: Text {
       identical(
         @crossings.get(other),
-        if held[..at].has(other) {
+        if held[..at].has(other) and not @layout.is_plain(other) {
           some(Crossing(@layout.trigger(other), origin))
         } else {
           (old @crossings).get(other)
@@ -511,7 +514,7 @@ fn Hover.start_crossings(edit self) {
       )
     }
 
-    @crossings[id] = Crossing(@layout.trigger(id), origin)
+    if not @layout.is_plain(id) { @crossings[id] = Crossing(@layout.trigger(id), origin) }
   }
 }
 
@@ -849,9 +852,10 @@ fn Hover.drop_hidden_focus(edit self) {
   }
 }
 
+// Whether the target is there to be focused, which the inside of a plain tooltip never is.
 fn Hover.is_showing(self, target: Target) -> Bool {
   match target {
-    :card(id) => @stack.has(id)
+    :card(id) => @stack.has(id) and not @layout.is_plain(id)
     :trigger(id) => {
       trigger = @layout.triggers.get(id) else return false
       parent = trigger.parent else return true

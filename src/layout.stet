@@ -3,6 +3,12 @@ part layout_proofs
 
 import ./geometry { Point, Rect }
 
+pub type Kind =
+  // The pointer and the focus can move into its card.
+  | hover
+  // Its card is a tooltip that's only for reading. The pointer passes through it.
+  | plain
+
 pub data Trigger {
   // What the user points at.
   area: Rect,
@@ -12,7 +18,11 @@ pub data Trigger {
   group: Text,
   // The id of the trigger whose card this one is inside, or none if it's on the page.
   parent: Text? = none,
+  kind: Kind = :hover,
 }
+
+// Whether its card, while that's open, keeps the pointer from what's under it at this point.
+pub fn Trigger.hides(self, point: Point) -> Bool { @kind is not :plain and @card.contains(point) }
 
 // Each case holds the id that's at fault.
 pub type LayoutError =
@@ -20,6 +30,7 @@ pub type LayoutError =
   | unknown_id(Text)
   | unknown_parent(Text)
   | same_group_as_ancestor(Text)
+  | plain_parent(Text)
 
 pub LayoutError is Shown {
   fn text(self) -> Text {
@@ -28,6 +39,7 @@ pub LayoutError is Shown {
       :unknown_id(id) => "the trigger \"{id}\" isn't registered"
       :unknown_parent(id) => "the parent \"{id}\" has to be registered first"
       :same_group_as_ancestor(id) => "a trigger inside the card of \"{id}\" can't share its group"
+      :plain_parent(id) => "nothing can be nested in the plain tooltip of \"{id}\""
     }
   }
 }
@@ -73,9 +85,14 @@ pub fn Layout.trigger(self, id: Str) -> read Trigger {
   @triggers[id]
 }
 
+pub fn Layout.is_plain(self, id: Str) -> Bool { @triggers.get(id)?.kind == :plain }
+
 pub fn Layout.register(edit self, id: Str, take trigger: Trigger) fails LayoutError {
   claim every other, was in old @triggers { identical(@triggers.get(other), some(was)) }
   claim if succeeds { identical(@triggers.get(id), some(old trigger)) }
+
+  // Nothing can be nested in a plain tooltip.
+  claim if old trigger.parent is some(parent) and (old self).is_plain(parent) { fails }
 
   if @triggers.has(id) { fail :duplicate_id(id) }
 
@@ -96,6 +113,7 @@ pub fn Layout.register(edit self, id: Str, take trigger: Trigger) fails LayoutEr
 
     ancestor_id = next else break
     ancestor = @triggers.get(ancestor_id) else fail :unknown_parent(ancestor_id)
+    if ancestor.kind is :plain { fail :plain_parent(ancestor_id) }
     if ancestor.group == trigger.group { fail :same_group_as_ancestor(ancestor_id) }
     next = ancestor.parent
   }

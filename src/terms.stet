@@ -61,7 +61,7 @@ spec fn Hover.is_on_course(self, id: Str, point: Point, at: Time) -> Bool {
 }
 
 spec fn Hover.next_crossing(self, id: Str) -> Crossing? {
-  if @pointer is some(origin) and @pointed_cards().has(id) {
+  if @pointer is some(origin) and @pointed_cards().has(id) and not @layout.is_plain(id) {
     Crossing(@layout.trigger(id), origin)
   } else {
     @crossings.get(id)

@@ -121,11 +121,12 @@ fn Observer.check_closing(edit self, event: Event, view: View) {
 
 // A card that's been abandoned is gone after close_delay, and the caller is told to check by then.
 fn Observer.check_lingering(edit self, view: View) {
-  stalls_at = if @pointer is none { @now } else { @moved_at + @settings.corridor_timeout }
   loose = @open.filter(id => not @is_held(id))
   @released_at.retain((id, _) => loose.has(id))
-  @abandoned_at.retain((id, _) => loose.has(id) and @now >= stalls_at)
+  abandoned = loose.filter(id => @now >= @stalls_at(id))
+  @abandoned_at.retain((id, _) => abandoned.has(id))
   for id in loose {
+    stalls_at = @stalls_at(id)
     if not @released_at.has(id) { @released_at[id] = @now }
     if @now >= stalls_at and not @abandoned_at.has(id) { @abandoned_at[id] = @now }
     gone_at = (@abandoned_at.get(id) else stalls_at) + @settings.close_delay
@@ -133,9 +134,15 @@ fn Observer.check_lingering(edit self, view: View) {
   }
 }
 
+// From when the pointer can't be on its way to this card.
+fn Observer.stalls_at(self, id: Str) -> Duration {
+  if @pointer is none or @triggers[id].kind is :plain { return @now }
+  @moved_at + @settings.corridor_timeout
+}
+
 pub fn Observer.card_under_pointer(self) -> Text? {
   point = try @pointer
-  @open.last_where(id => @triggers[id].card.contains(point))
+  @open.last_where(id => @triggers[id].kind is not :plain and @triggers[id].card.contains(point))
 }
 
 // The triggers are in the order they were registered.
@@ -192,7 +199,7 @@ fn Observer.follow(edit self, event: Event) {
     :focus(id) => @move_focus(if @is_showing(id) { id } else { none })
     :focus_in_card(id) => {
       @move_focus(none)
-      if @open.has(id) { @focused_card = id }
+      if @open.has(id) and @triggers[id].kind is not :plain { @focused_card = id }
     }
     :blur => @move_focus(none)
     :escape | :tick => {}

@@ -1,5 +1,5 @@
 // The page that the tests share.
-import hovercards { Event, Hover, Point, Rect, Settings, Trigger, View }
+import hovercards { Event, Hover, Kind, Point, Rect, Settings, Trigger, View }
 
 pub const buttons: List<Text> = ["bold", "italic", "underline", "strike", "code", "quote"]
 
@@ -46,6 +46,40 @@ pub fn page(settings: Settings = Settings {}) -> Hover {
 
   hover
 }
+
+// A page with each kind of trigger. Two plain buttons make a rail, where the tooltip of the first
+// covers the second.
+pub fn mixed_page(settings: Settings = Settings {}) -> Hover {
+  rows: List<(Text, Kind, Text, Rect, Rect)> = [
+    ("r0", :plain, "rail", Rect(0.0, 0.0, 32.0, 32.0), Rect(0.0, 36.0, 120.0, 24.0)),
+    ("r1", :plain, "rail", Rect(0.0, 32.0, 32.0, 32.0), Rect(0.0, 68.0, 120.0, 24.0)),
+    ("link", :hover, "links", Rect(0.0, 300.0, 80.0, 20.0), Rect(0.0, 330.0, 200.0, 100.0)),
+  ]
+
+  var hover = Hover(settings)
+  for (id, kind, group, area, card) in rows {
+    hover.register(id, Trigger { area, card, group, kind })
+  }
+
+  hover
+}
+
+// Sends an event and then each tick that's asked for. It lists what was open each time that a tick
+// changed that, as in "500: ada, r0".
+pub fn changes(edit hover: Hover, at: Duration, event: Event) -> List<Text> {
+  var seen = List<Text>(), view = hover.handle(at, event)
+  while view.next_check is some(check) {
+    next = hover.handle(check, :tick)
+    shown = if next.open.is_empty() { "nothing" } else { next.open.join(", ") }
+    if next.open != view.open { seen.push("{check.ms()}: {shown}") }
+    view = next
+  }
+
+  seen
+}
+
+// The answer when these cards are open, and there's no next check.
+pub fn steady(take open: List<Text>) -> View { View { open, next_check: none } }
 
 pub const idle = View { open: [], next_check: none }
 

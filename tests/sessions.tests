@@ -1,5 +1,5 @@
 // Plays long random sessions on random pages, with an observer watching.
-import hovercards { Event, Hover, Point, Rect, Settings, Trigger, View }
+import hovercards { Event, Hover, Kind, Point, Rect, Settings, Trigger, View }
 import random { Rng }
 import ./observer { Observer }
 import ./page { idle }
@@ -35,13 +35,25 @@ fn random_event(edit rng: Rng, observer: Observer) -> Event {
 }
 
 // Registers, moves or removes a trigger.
-fn change_layout(edit rng: Rng, edit hover: Hover, edit observer: Observer, id: Str) {
+fn change_layout(
+  edit rng: Rng,
+  edit hover: Hover,
+  edit observer: Observer,
+  id: Str,
+  is_mixed: Bool,
+) {
   parent = if rng.chance(0.5) { rng.choice(observer.triggers.keys()) } else { none }
   surface = if parent is some(other) { observer.triggers[other].card } else { screen }
   area = random_rect(edit rng, surface, 60)
   card = random_rect(edit rng, screen, 100)
   if not observer.triggers.has(id) {
-    trigger = Trigger { area, card, group: "group {rng.below(4)}", parent }
+    kind = if is_mixed { Kind.all[rng.below(Kind.all.size)] } else { Kind.hover }
+    trigger = Trigger { area, card, group: "group {rng.below(4)}", parent, kind }
+    if parent is some(other) and observer.triggers[other].kind is :plain {
+      expect hover.register(id, trigger) fails :plain_parent(_)
+      return
+    }
+
     hover.register(id, trigger) catch :same_group_as_ancestor(_) { return }
     observer.triggers[id] = trigger
   } else if rng.chance(0.8) {
@@ -65,7 +77,8 @@ fn random_settings(edit rng: Rng) -> Settings {
   }
 }
 
-type Session { rng: Rng, hover: Hover, observer: Observer, view: View = idle }
+// A mixed session has every kind of trigger. The others have only hover triggers.
+type Session { rng: Rng, hover: Hover, observer: Observer, is_mixed: Bool, view: View = idle }
 
 fn Session.send(edit self, at: Duration, event: Event) {
   // A tick just before the next check shows nothing new, and makes no difference afterward.
@@ -88,7 +101,7 @@ fn Session.cross(edit self) {
   from = @observer.pointer else return
   id = @observer.trigger_under_pointer() else @observer.card_under_pointer() else return
   timeout = @observer.settings.corridor_timeout
-  if not @view.open.has(id) or timeout == 0s { return }
+  if not @view.open.has(id) or timeout == 0s or @observer.triggers[id].kind is :plain { return }
 
   trigger = copy @observer.triggers[id]
   is_way_back = trigger.card.contains(from)
@@ -134,7 +147,7 @@ fn Session.take_step(edit self) {
   if @rng.chance(0.5) { @wait_until(at) }
 
   if @rng.chance(0.04) {
-    change_layout(edit @rng, edit @hover, edit @observer, ids[@rng.below(ids.size)])
+    change_layout(edit @rng, edit @hover, edit @observer, ids[@rng.below(ids.size)], @is_mixed)
     @view = @hover.handle(at, :tick)
     @observer.watch(at, :tick, @view)
   } else if @rng.chance(0.1) {
@@ -146,13 +159,15 @@ fn Session.take_step(edit self) {
   }
 }
 
-fn play(seed: Int, has_defaults: Bool) -> Set<Text> {
+fn play(seed: Int, has_defaults: Bool, is_mixed: Bool = false) -> Set<Text> {
   var rng = random.new(seed)
   settings = if has_defaults { Settings {} } else { random_settings(edit rng) }
   var hover = Hover(settings), observer = Observer { settings }
-  for id in ids { change_layout(edit rng, edit hover, edit observer, id) }
+  for id in ids {
+    change_layout(edit rng, edit hover, edit observer, id, is_mixed)
+  }
 
-  var session = Session { rng, hover, observer }
+  var session = Session { rng, hover, observer, is_mixed }
   for _ in 0..300 { session.take_step() }
 
   // Nothing is left stuck open.
@@ -167,6 +182,10 @@ fn play(seed: Int, has_defaults: Bool) -> Set<Text> {
 test "the rules hold in any session" (seed: Int) { _ = play(seed, has_defaults: true) }
 
 test "the rules hold with any settings" (seed: Int) { _ = play(seed, has_defaults: false) }
+
+test "the rules hold in a mixed session" (seed: Int, has_defaults: Bool) {
+  _ = play(seed, has_defaults, is_mixed: true)
+}
 
 test "sessions reach the cases that the rules are about" {
   var met = Set<Text>()
