@@ -315,6 +315,7 @@ pub fn Hover.handle(edit self, at: Time, event: Event) -> View {
   }
 
   claim if event is :blur or (event is :tick and old @focus is none) { @focus is none }
+  claim if event is :focus_in_card(id) and @layout.is_plain(id) { @focus is none }
 
   // A tick doesn't put off a stall or a closing, and changes no card unless a timer has run out.
   claim if event is :tick {
@@ -434,8 +435,10 @@ fn Hover.do_what_is_due(edit self) {
 }
 
 // What's hidden can't take the focus even for a moment, or a dismissal would count that as a visit.
+// Nor can the inside of a plain tooltip.
 fn Hover.move_focus(edit self, take target: Target) {
-  @focus = if @is_showing(target) { target } else { none }
+  is_in_tooltip = target is :card(id) and @layout.is_plain(id)
+  @focus = if @is_showing(target) and not is_in_tooltip { target } else { none }
 }
 
 fn Hover.pointer_target(self) -> Target? { @target_at(@pointer) }
@@ -852,10 +855,9 @@ fn Hover.drop_hidden_focus(edit self) {
   }
 }
 
-// Whether the target is there to be focused, which the inside of a plain tooltip never is.
 fn Hover.is_showing(self, target: Target) -> Bool {
   match target {
-    :card(id) => @stack.has(id) and not @layout.is_plain(id)
+    :card(id) => @stack.has(id)
     :trigger(id) => {
       trigger = @layout.triggers.get(id) else return false
       parent = trigger.parent else return true

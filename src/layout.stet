@@ -101,6 +101,10 @@ pub fn Layout.register(edit self, id: Str, take trigger: Trigger) fails LayoutEr
   for level in 0..=@triggers.size {
     // Each ancestor comes before the last, and none so far was in the group.
     invariant next == trigger.parent or (trigger.parent is some(parent) and @triggers.has(parent))
+    invariant if trigger.parent is some(parent) and @is_plain(parent) {
+      level == 0 and next == parent
+    }
+
     invariant if level > 0 and next is some(ahead) {
       @triggers.position(ahead) is some(at) and at < @triggers.size - level
     }
