@@ -55,6 +55,8 @@ pub data Settings {
 
 pub type Event =
   | pointer_moved(Point)
+  // A click or a tap began here. It moves the pointer, but not the focus.
+  | pressed(Point)
   // The pointer left the window.
   | pointer_left
   // The keyboard's focus moved to the trigger with this id. Any other id counts as a blur.
@@ -214,7 +216,7 @@ pub fn Hover.handle(edit self, at: Time, event: Event) -> View {
   claim result.open == @stack.cards.map(card => card.id)
   claim @now == max(old @now, at)
   claim match event {
-    :pointer_moved(point) => identical(@pointer, some(point))
+    :pointer_moved(point) | :pressed(point) => identical(@pointer, some(point))
     :pointer_left => @pointer is none
     else => identical(@pointer, old @pointer)
   }
@@ -234,6 +236,8 @@ pub fn Hover.handle(edit self, at: Time, event: Event) -> View {
   }
 
   spec is_keyboard = event is :escape | :focus(_)
+  spec is_press = event is :pressed(_)
+  spec pressed = (old self).pressed_trigger(event)
   spec is_fast =
     event is :pointer_moved(point) and (old @speedometer).pace(point, max(old @now, at)) is :fast
 
@@ -269,8 +273,8 @@ pub fn Hover.handle(edit self, at: Time, event: Event) -> View {
 
   // A pause that isn't interrupted opens its card once it's due, and no crossing holds it up.
   claim if old @pause is some(pause) and (old self).is_pausing(pause) {
-    is_steady =
-      not is_keyboard and not is_fast and (old self).target_at(@pointer) == :trigger(pause.id)
+    is_steady = not (is_keyboard or is_press or is_fast)
+      and (old self).target_at(@pointer) == :trigger(pause.id)
     may_give_way =
       event is :focus_in_card(_) and (old @stack.cards).any(card => card.group == pause.group)
     if is_steady and not may_give_way and not result.open.has(pause.id) {
@@ -280,10 +284,11 @@ pub fn Hover.handle(edit self, at: Time, event: Event) -> View {
 
   claim if @pause is some(pause) { @is_pausing(pause) }
 
-  // Only the keyboard can close the card that the pointer is on, or whose trigger it's on.
+  // Only the keyboard, or a press that dismisses it, can close the card that the pointer is on, or
+  // whose trigger it's on.
   claim every card in old @stack.cards {
     if not is_keyboard and @is_held_by((old self).target_at(@pointer), card.id) {
-      result.open.has(card.id)
+      result.open.has(card.id) or (pressed == card.id and @layout.is_plain(card.id))
     }
   }
 
@@ -299,10 +304,12 @@ pub fn Hover.handle(edit self, at: Time, event: Event) -> View {
     if is_waiting and crossing.under_way_until(@now) is not none { result.open.has(id) }
   }
 
-  // An open card warms its group for `warm_period`, and nothing else does. Escape can cool it.
+  // An open card warms its group for `warm_period`, and nothing else does. A dismissal can cool it.
   claim every group: Text {
+    may_cool = event is :escape
+      or (pressed is some(id) and @dismissals.has(id) and @layout.triggers[id].group == group)
     @warm_groups.get(group) == (old self).warm_until(group, @now)
-      or (event is :escape and not @warm_groups.has(group))
+      or (may_cool and not @warm_groups.has(group))
   }
 
   // Every card is held or about to close. The next check is still to come, and no timer is earlier.
@@ -349,6 +356,7 @@ pub fn Hover.handle(edit self, at: Time, event: Event) -> View {
 
   match event {
     :pointer_moved(point) => @move_pointer(point)
+    :pressed(point) => @press(point)
     :pointer_left => {
       @pointer = none
       @crossings.clear()
@@ -372,7 +380,7 @@ pub fn Hover.handle(edit self, at: Time, event: Event) -> View {
   }
 
   prove if event is :pointer_moved(_) { @pointed_cards() == moved.pointed_cards() }
-  prove if not is_keyboard { @pointer_target() == (old self).target_at(@pointer) }
+  prove if not is_keyboard and not is_press { @pointer_target() == (old self).target_at(@pointer) }
   prove every card in old @stack.cards {
     if event is :pointer_moved(point) and (old self).is_on_course(card.id, point, @now) {
       @is_crossing_to(card.id) or @pointed_cards().has(card.id)
@@ -637,20 +645,38 @@ fn Hover.finish_pause(edit self) {
   }
 }
 
+fn Hover.press(edit self, point: Point) {
+  @move_pointer(point)
+  @pause = none
+  @update_dismissals()
+
+  // The trigger comes first, since a dismissal has to see whether the focus is in a nested card.
+  held = @pointed_cards()
+  if @pointer_target() is some(:trigger(id)) and @layout.is_plain(id) { @dismiss(id) }
+  @stack.close_where(card => not held.has(card.id))
+  forget_closed_cards(@stack, edit @closing, edit @crossings)
+}
+
 fn Hover.dismiss_top_card(edit self) {
   @pause = none
-  top = @stack.cards.last() else return
-  loses_focus = @focus != :trigger(top.id) and @cards_held_by(@focus).has(top.id)
+  if @stack.cards.last() is some(top) { @dismiss(top.id) }
+}
+
+// The card needn't be open, and may be dismissed already.
+fn Hover.dismiss(edit self, id: Str) {
+  require @layout.triggers.has(id)
+
+  loses_focus = @focus != :trigger(id) and @cards_held_by(@focus).has(id)
   if loses_focus { @focus = none }
 
   // The focus may have gone already, with a nested card that was dismissed before this one.
-  awaits_focus = loses_focus
-    or @dismissals.any(
-      (id, inner) => inner.awaits_focus and @layout.triggers.get(id)?.parent == top.id
-    )
-  @dismissals[top.id] = Dismissal(@presence(top.id), awaits_focus)
-  @warm_groups.swap_remove(top.group)
-  @stack.close_where(card => card.id == top.id)
+  awaits_focus = loses_focus or @dismissals.any((other, earlier) => {
+    earlier.awaits_focus and (other == id or @layout.triggers.get(other)?.parent == id)
+  })
+
+  @dismissals[id] = Dismissal(@presence(id), awaits_focus)
+  @warm_groups.swap_remove(@layout.trigger(id).group)
+  @stack.close_where(card => card.id == id)
   forget_closed_cards(@stack, edit @closing, edit @crossings)
 }
 

@@ -36,7 +36,7 @@ fn opens_only_after_a_pause(settings: Settings, calls: [Call], id: Str, group: S
         now = max(now, at)
         if hover.stack.cards.any(card => card.group == group) { shown_at = now }
         if event is :pointer_left { pointer = none }
-        if event is :pointer_moved(point) {
+        if event is :pointer_moved(point) | :pressed(point) {
           pointer = point
           if speedometer.record(point, now) is :fast { resting_since = none }
         }

@@ -1,4 +1,4 @@
-// Remembers that a card was dismissed with Escape, until its trigger is left and entered again.
+// Remembers that a card was dismissed, until its trigger is left and entered again.
 
 // What's on a trigger.
 pub data Presence { pointer: Bool, focus: Bool }

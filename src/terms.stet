@@ -5,6 +5,11 @@ spec fn Hover.is_pointer_on(self, id: Str) -> Bool {
   @pointer is some(point) and @layout.triggers.get(id) is some(found) and found.area.contains(point)
 }
 
+// The trigger that this event presses, if it presses one.
+spec fn Hover.pressed_trigger(self, event: Event) -> Text? {
+  if event is :pressed(point) and @target_at(point) is some(:trigger(id)) { id } else { none }
+}
+
 spec fn Hover.has_no_pointer(self) -> Bool { @pointer is none and @crossings.is_empty() }
 
 spec fn Hover.is_focus_showing(self) -> Bool {

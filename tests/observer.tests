@@ -17,9 +17,9 @@ pub data Observer {
   moved_at: Duration = 0s,
   rushed_at: Duration = -1h,
   group_seen_at: Map<Text, Duration> = Map(),
-  // The groups whose card was last closed by Escape or a removal.
+  // The groups whose card was last dismissed or removed.
   cooled: Set<Text> = Set(),
-  // The groups that the focus has taken since the pointer last moved.
+  // The groups that the focus or a press has taken from a pause since the pointer last moved.
   taken: Set<Text> = Set(),
   // The trigger that the pointer is pausing on, and when its card has to be open at the latest.
   awaited: (Text, Duration)? = none,
@@ -43,6 +43,7 @@ pub fn Observer.watch(edit self, at: Duration, event: Event, view: View) {
 
   was_on = @trigger_under_pointer()
   @follow(event)
+  if event is :pressed(_) { @check_press(view) }
   @check_opening(event, was_on, view)
 
   expect Set.of(view.open.map(id => @triggers[id].group)).size == view.open.size
@@ -58,11 +59,7 @@ pub fn Observer.watch(edit self, at: Duration, event: Event, view: View) {
 
   if event is :escape and @open.last() is some(top) {
     expect not view.open.has(top)
-    loses_focus = @focus != top and @is_inside(top, @focus, @focused_card)
-    if loses_focus or @owed_focus.any(id => @triggers[id].parent == top) { @owed_focus.add(top) }
-    is_present = @entered.has(top) or @focus == top or @owed_focus.has(top)
-    @dismissed[top] = if is_present { :not_left } else { :left }
-    @cooled.add(@triggers[top].group)
+    @dismiss(top)
   } else if event is not :focus(_) and @card_under_pointer() is some(id) {
     expect view.open.has(id)
   }
@@ -73,6 +70,31 @@ pub fn Observer.watch(edit self, at: Duration, event: Event, view: View) {
   if @focus is some(id) and not @is_showing(id) { @move_focus(none) }
   if @focused_card is some(id) and not @open.has(id) { @focused_card = none }
   @check_lingering(view)
+}
+
+fn Observer.dismiss(edit self, id: Str) {
+  loses_focus = @focus != id and @is_inside(id, @focus, @focused_card)
+  if loses_focus or @owed_focus.any(inner => @triggers[inner].parent == id) { @owed_focus.add(id) }
+  is_present = @entered.has(id) or @focus == id or @owed_focus.has(id)
+  @dismissed[id] = if is_present { :not_left } else { :left }
+  @cooled.add(@triggers[id].group)
+}
+
+// The ticket says just which cards a press leaves, and the pointer holds them all.
+fn Observer.check_press(edit self, view: View) {
+  on = @trigger_under_pointer()
+  var kept = @open.filter(id => @is_inside(id, on, @card_under_pointer()))
+  if kept.size < @open.size { @met.add("pressed outside") }
+  if on is some(id) {
+    @taken.add(@triggers[id].group)
+    if @triggers[id].kind is :plain {
+      @dismiss(id)
+      kept.retain(other => other != id)
+      @met.add("pressed plain")
+    }
+  }
+
+  expect view == View { open: kept, next_check: none }
 }
 
 // The focus opens a card at once, and a pause does by the time that nothing could hold it up.
@@ -110,9 +132,9 @@ fn Observer.check_opening(edit self, event: Event, was_on: Text?, view: View) {
   }
 }
 
-// Unless Escape or another card closes it, a card stays for close_delay after it was last held.
+// Unless Escape, a press or another card closes it, a card stays for close_delay after it was held.
 fn Observer.check_closing(edit self, event: Event, view: View) {
-  if event is :escape or view.open.any(id => not @open.has(id)) { return }
+  if event is :escape | :pressed(_) or view.open.any(id => not @open.has(id)) { return }
   for id in @open.filter(id => not view.open.has(id)) {
     expect not @is_held(id) and @now - (@released_at.get(id) else @now) >= @settings.close_delay
     @met.add("closed")
@@ -194,7 +216,7 @@ fn Observer.delay(self, is_warm: Bool) -> Duration {
 
 fn Observer.follow(edit self, event: Event) {
   match event {
-    :pointer_moved(point) => @move_pointer(point)
+    :pointer_moved(point) | :pressed(point) => @move_pointer(point)
     :pointer_left => @pointer = none
     :focus(id) => @move_focus(if @is_showing(id) { id } else { none })
     :focus_in_card(id) => {

@@ -85,6 +85,8 @@ pub const idle = View { open: [], next_check: none }
 
 pub fn point_at(x: F64, y: F64) -> Event { :pointer_moved(Point(x, y)) }
 
+pub fn press_at(x: F64, y: F64) -> Event { :pressed(Point(x, y)) }
+
 // Moves the pointer steadily along a line, and lists what was open each time that changed.
 pub fn glide(
   edit hover: Hover,

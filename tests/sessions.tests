@@ -77,7 +77,7 @@ fn random_settings(edit rng: Rng) -> Settings {
   }
 }
 
-// A mixed session has every kind of trigger. The others have only hover triggers.
+// A mixed session has presses, and every kind of trigger. The others have only hover triggers.
 type Session { rng: Rng, hover: Hover, observer: Observer, is_mixed: Bool, view: View = idle }
 
 fn Session.send(edit self, at: Duration, event: Event) {
@@ -140,6 +140,14 @@ fn Session.interrupt(edit self) {
   @send(@observer.now, if @rng.chance(0.5) { :focus(id) } else { :focus_in_card(id) })
 }
 
+// Presses where the pointer is, on a trigger, or on a card.
+fn Session.press(edit self, at: Duration) {
+  trigger = copy @observer.triggers.get(ids[@rng.below(ids.size)])
+  bounds = (if @rng.chance(0.7) { trigger?.area } else { trigger?.card }) else screen
+  here = if @rng.chance(0.3) { @observer.pointer } else { none }
+  @send(at, :pressed(here else random_point(edit @rng, bounds)))
+}
+
 fn Session.take_step(edit self) {
   at = @observer.now + [0ms, 8ms, 8ms, 30ms, 60ms, 150ms, 600ms][@rng.below(7)]
 
@@ -154,6 +162,8 @@ fn Session.take_step(edit self) {
     @cross()
   } else if @rng.chance(0.05) {
     @interrupt()
+  } else if @is_mixed and @rng.chance(0.1) {
+    @press(at)
   } else {
     @send(at, random_event(edit @rng, @observer))
   }
@@ -193,4 +203,11 @@ test "sessions reach the cases that the rules are about" {
   for seed in 0..10 { met.add_all(play(seed, has_defaults)) }
   expect met.keys().sorted()
     == ["awaited", "came back", "closed", "cold", "crossed", "crossed back", "nested", "warm"]
+}
+
+test "mixed sessions reach each effect of a press" {
+  var met = Set<Text>()
+  has_defaults = each(true, false)
+  for seed in 0..10 { met.add_all(play(seed, has_defaults, is_mixed: true)) }
+  expect met.has(each("pressed outside", "pressed plain"))
 }
