@@ -11,7 +11,7 @@ part src/terms, proofs/laws, proofs/lemmas
 must not panic
 
 import ./src/crossing { Crossing }
-import ./src/dismissal { Dismissal, Presence }
+import ./src/dismissal { Cause, Dismissal, Presence }
 import ./src/geometry
 import ./src/layout { Layout }
 import ./src/speed { Speedometer }
@@ -102,6 +102,8 @@ pub type Hover {
   pointer: Point? = none,
   focus: Target? = none,
   pause: Pause? = none,
+  // The open cards that a press has pinned.
+  pins: Set<Text> = Set(),
   // The open cards that the pointer has moved off, and may be on its way back to.
   crossings: Map<Text, Crossing> = Map(),
   // The open cards that nothing is holding, and when each will close.
@@ -120,7 +122,8 @@ pub type Hover {
   // A dismissed card is never open.
   claim every card in @stack.cards { not @dismissals.has(card.id) }
 
-  // Only an open card can be crossed to, or be about to close.
+  // Only an open card can be pinned, be crossed to, or be about to close.
+  claim every id in @pins { @stack.has(id) }
   claim every id, _ in @crossings { @stack.has(id) }
   claim every id, _ in @closing { @stack.has(id) }
 
@@ -197,7 +200,7 @@ pub fn Hover.remove(edit self, id: Str) fails LayoutError {
   }
 
   @stack.close_where(card => not @layout.triggers.has(card.id))
-  forget_closed_cards(@stack, edit @closing, edit @crossings)
+  forget_closed_cards(@stack, edit @pins, edit @closing, edit @crossings)
 
   // This can't wait for the next event, since the id may be registered again by then. An app that
   // does that may also restore the focus, which mustn't end a dismissal.
@@ -631,7 +634,7 @@ fn Hover.finish_pause(edit self) {
   pause = @pause else return
   is_on_trigger =
     @pointer_target() == :trigger(pause.id) and @layout.trigger(pause.id).group == pause.group
-  if not is_on_trigger or not @can_open(pause.id) {
+  if not is_on_trigger or not @can_open(pause.id) or @is_group_pinned(pause.group) {
     @pause = none
   } else if pause.is_due(@now) and not @is_crossing() {
     @open(pause.id)
@@ -650,20 +653,31 @@ fn Hover.press(edit self, point: Point) {
   @pause = none
   @update_dismissals()
 
-  // The trigger comes first, since a dismissal has to see whether the focus is in a nested card.
   held = @pointed_cards()
-  if @pointer_target() is some(:trigger(id)) and @layout.is_plain(id) { @dismiss(id) }
+  pressed: Text? = if @pointer_target() is some(:trigger(id)) { id } else { none }
+  was_pinned = pressed is some(id) and @pins.has(id)
+
+  // A dismissal comes first, since it has to see whether the focus is in a nested card.
+  if pressed is some(id) and (@layout.is_plain(id) or was_pinned) { @dismiss(id, :press) }
   @stack.close_where(card => not held.has(card.id))
-  forget_closed_cards(@stack, edit @closing, edit @crossings)
+  forget_closed_cards(@stack, edit @pins, edit @closing, edit @crossings)
+  if pressed is some(id) and @layout.is_pinnable(id) and not was_pinned { @pin(id) }
+}
+
+// Opens a card and pins it, unless Escape has dismissed it.
+fn Hover.pin(edit self, id: Str) {
+  if @dismissals.get(id)?.cause == :press { @dismissals.swap_remove(id) }
+  if @can_open(id) { @open(id) }
+  if @stack.has(id) { @pins.add(id) }
 }
 
 fn Hover.dismiss_top_card(edit self) {
   @pause = none
-  if @stack.cards.last() is some(top) { @dismiss(top.id) }
+  if @stack.cards.last() is some(top) { @dismiss(top.id, :escape) }
 }
 
-// The card needn't be open, and may be dismissed already.
-fn Hover.dismiss(edit self, id: Str) {
+// The card needn't be open. If it's dismissed already, that starts afresh, but keeps its cause.
+fn Hover.dismiss(edit self, id: Str, cause: Cause) {
   require @layout.triggers.has(id)
 
   loses_focus = @focus != :trigger(id) and @cards_held_by(@focus).has(id)
@@ -671,13 +685,13 @@ fn Hover.dismiss(edit self, id: Str) {
 
   // The focus may have gone already, with a nested card that was dismissed before this one.
   awaits_focus = loses_focus or @dismissals.any((other, earlier) => {
-    earlier.awaits_focus and (other == id or @layout.triggers.get(other)?.parent == id)
+    earlier.awaits_focus and (other == id or @cards_held_by(:trigger(other)).has(id))
   })
 
-  @dismissals[id] = Dismissal(@presence(id), awaits_focus)
+  @dismissals[id] = Dismissal(@dismissals.get(id)?.cause else cause, @presence(id), awaits_focus)
   @warm_groups.swap_remove(@layout.trigger(id).group)
   @stack.close_where(card => card.id == id)
-  forget_closed_cards(@stack, edit @closing, edit @crossings)
+  forget_closed_cards(@stack, edit @pins, edit @closing, edit @crossings)
 }
 
 fn Hover.update_dismissals(edit self) {
@@ -736,7 +750,7 @@ fn Hover.open(edit self, id: Str) {
     closed_with_group(old self, @stack, trigger.group, i, i + 1)
   }
 
-  forget_closed_cards(@stack, edit @closing, edit @crossings)
+  forget_closed_cards(@stack, edit @pins, edit @closing, edit @crossings)
 }
 
 fn Hover.close_abandoned_cards(edit self) {
@@ -772,7 +786,7 @@ fn Hover.close_abandoned_cards(edit self) {
     stays_with_parents(old @stack, @stack, held, i)
   }
 
-  forget_closed_cards(@stack, edit @closing, edit @crossings)
+  forget_closed_cards(@stack, edit @pins, edit @closing, edit @crossings)
   prove @pointer_target() == (old self).pointer_target()
   prove every card in @stack.cards { @closing.has(card.id) == not held.has(card.id) }
   prove every card in @stack.cards {
@@ -809,9 +823,11 @@ fn Hover.time_closings(edit self, held: [Text]) {
 // This isn't a method, since a Hover's claims don't hold until it has run.
 fn forget_closed_cards(
   stack: Stack,
+  edit pins: Set<Text>,
   edit closing: Map<Text, Duration>,
   edit crossings: Map<Text, Crossing>,
 ) {
+  pins.retain(id => stack.has(id))
   closing.retain((id, _) => stack.has(id))
   crossings.retain((id, _) => stack.has(id))
 }
@@ -826,7 +842,7 @@ fn Hover.held_cards(self) -> List<Text> {
 
   claim every id in result { @is_held(id) or @stack.has_child_among(id, result) }
 
-  var held = @pointed_cards() + @cards_held_by(@focus)
+  var held = @pointed_cards() + @cards_held_by(@focus) + @pinned_cards()
   for id, crossing in @crossings {
     invariant @stack.has_all_parents(held)
     invariant every other in @pointed_cards() { held.has(other) }
@@ -844,6 +860,17 @@ fn Hover.held_cards(self) -> List<Text> {
   }
 
   held
+}
+
+// The cards that are pinned, and those that they're nested in.
+fn Hover.pinned_cards(self) -> List<Text> {
+  var ids = List<Text>()
+  for id in @pins { ids += @stack.lineage(id) }
+  ids
+}
+
+fn Hover.is_group_pinned(self, group: Str) -> Bool {
+  @pinned_cards().any(id => @layout.trigger(id).group == group)
 }
 
 fn Hover.pointed_cards(self) -> List<Text> { @cards_held_by(@pointer_target()) }
@@ -895,8 +922,14 @@ fn Hover.is_showing(self, target: Target) -> Bool {
 fn Hover.next_check(self) -> Duration? {
   claim if @is_settled() { @is_next_check(result) }
 
+  // A pinned card outlasts a crossing to it, so the stall matters only to a pause that's waiting.
+  pinned = @pinned_cards()
+  is_waiting = @pause is some(pause) and pause.is_due(@now)
   var times = @closing.values()
-  times += @crossings.filter_map((_, crossing) => crossing.under_way_until(@now))
+  times += @crossings.filter_map((id, crossing) => {
+    if is_waiting or not pinned.has(id) { crossing.under_way_until(@now) } else { none }
+  })
+
   if @pause is some(pause) and not pause.is_due(@now) and pause.due_at() is some(at) {
     times.push(at)
   }

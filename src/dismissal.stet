@@ -3,7 +3,11 @@
 // What's on a trigger.
 pub data Presence { pointer: Bool, focus: Bool }
 
+// A press can undo a dismissal by a press, but not one by Escape.
+pub type Cause = escape | press
+
 pub data Dismissal {
+  cause: Cause,
   presence: Presence,
   was_left: Bool,
   // What had the focus is gone, and the app may hand that back to the trigger, which mustn't reopen
@@ -12,9 +16,9 @@ pub data Dismissal {
 }
 
 // If nothing is on the trigger, it has been left already.
-pub fn Dismissal.new(seen: Presence, awaits_focus: Bool) -> Dismissal {
+pub fn Dismissal.new(cause: Cause, seen: Presence, awaits_focus: Bool) -> Dismissal {
   presence = Presence { ..seen, focus: seen.focus or awaits_focus }
-  Dismissal { presence, was_left: not (presence.pointer or presence.focus), awaits_focus }
+  Dismissal { cause, presence, was_left: not (presence.pointer or presence.focus), awaits_focus }
 }
 
 // Returns the dismissal as it stands once this is what's on the trigger, or none if it's over.
@@ -22,7 +26,8 @@ pub fn Dismissal.after(self, seen: Presence, is_anything_focused: Bool) -> Dismi
   awaits_focus = @awaits_focus and not is_anything_focused
   presence = if awaits_focus { Presence { ..@presence, pointer: seen.pointer } } else { seen }
   if @was_left and presence.has_more_than(@presence) { return none }
-  Dismissal { presence, was_left: @was_left or @presence.has_more_than(presence), awaits_focus }
+  was_left = @was_left or @presence.has_more_than(presence)
+  Dismissal { cause: @cause, presence, was_left, awaits_focus }
 }
 
 fn Presence.has_more_than(self, other: Presence) -> Bool {

@@ -8,6 +8,8 @@ pub type Kind =
   | hover
   // Its card is a tooltip that's only for reading. The pointer passes through it.
   | plain
+  // It's like a hover trigger, and a press on it pins its card open.
+  | pinnable
 
 pub data Trigger {
   // What the user points at.
@@ -86,6 +88,8 @@ pub fn Layout.trigger(self, id: Str) -> read Trigger {
 }
 
 pub fn Layout.is_plain(self, id: Str) -> Bool { @triggers.get(id)?.kind == :plain }
+
+pub fn Layout.is_pinnable(self, id: Str) -> Bool { @triggers.get(id)?.kind == :pinnable }
 
 pub fn Layout.register(edit self, id: Str, take trigger: Trigger) fails LayoutError {
   claim every other, was in old @triggers { identical(@triggers.get(other), some(was)) }

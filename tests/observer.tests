@@ -19,7 +19,8 @@ pub data Observer {
   group_seen_at: Map<Text, Duration> = Map(),
   // The groups whose card was last dismissed or removed.
   cooled: Set<Text> = Set(),
-  // The groups that the focus or a press has taken from a pause since the pointer last moved.
+  // The groups that the focus, a press or a pin has taken from a pause since the pointer last
+  // moved.
   taken: Set<Text> = Set(),
   // The trigger that the pointer is pausing on, and when its card has to be open at the latest.
   awaited: (Text, Duration)? = none,
@@ -28,6 +29,9 @@ pub data Observer {
   // The same, but once the pointer can't be on its way there either.
   abandoned_at: Map<Text, Duration> = Map(),
   dismissed: Map<Text, Progress> = Map(),
+  // The triggers whose latest dismissal was by Escape.
+  escaped: Set<Text> = Set(),
+  pins: Set<Text> = Set(),
   // The dismissed triggers that the app may yet hand the focus back to.
   owed_focus: Set<Text> = Set(),
   // What has come up, so that a test can show that the sessions aren't all quiet.
@@ -43,7 +47,7 @@ pub fn Observer.watch(edit self, at: Duration, event: Event, view: View) {
 
   was_on = @trigger_under_pointer()
   @follow(event)
-  if event is :pressed(_) { @check_press(view) }
+  if event is :pressed(_) { @check_press(view) } else { @check_pins(event, view) }
   @check_opening(event, was_on, view)
 
   expect Set.of(view.open.map(id => @triggers[id].group)).size == view.open.size
@@ -54,12 +58,13 @@ pub fn Observer.watch(edit self, at: Duration, event: Event, view: View) {
     }
 
     expect not @dismissed.has(id)
-    if not @open.has(id) and event != :focus(id) { @check_pause(id) }
+    if not @open.has(id) and event != :focus(id) and not @pins.has(id) { @check_pause(id) }
   }
 
-  if event is :escape and @open.last() is some(top) {
+  if event is :escape and copy @open.last() is some(top) {
     expect not view.open.has(top)
     @dismiss(top)
+    @escaped.add(top)
   } else if event is not :focus(_) and @card_under_pointer() is some(id) {
     expect view.open.has(id)
   }
@@ -67,6 +72,7 @@ pub fn Observer.watch(edit self, at: Duration, event: Event, view: View) {
   if view.next_check is some(next) { expect next > at }
   @check_closing(event, view)
   @open = view.open
+  @pins.retain(id => view.open.has(id))
   if @focus is some(id) and not @is_showing(id) { @move_focus(none) }
   if @focused_card is some(id) and not @open.has(id) { @focused_card = none }
   @check_lingering(view)
@@ -74,7 +80,9 @@ pub fn Observer.watch(edit self, at: Duration, event: Event, view: View) {
 
 fn Observer.dismiss(edit self, id: Str) {
   loses_focus = @focus != id and @is_inside(id, @focus, @focused_card)
-  if loses_focus or @owed_focus.any(inner => @triggers[inner].parent == id) { @owed_focus.add(id) }
+  is_owed = @owed_focus.any(inner => @is_showing(inner) and @is_inside(id, inner, none))
+  if loses_focus or is_owed { @owed_focus.add(id) }
+  if not @dismissed.has(id) { @escaped.swap_remove(id) }
   is_present = @entered.has(id) or @focus == id or @owed_focus.has(id)
   @dismissed[id] = if is_present { :not_left } else { :left }
   @cooled.add(@triggers[id].group)
@@ -87,15 +95,49 @@ fn Observer.check_press(edit self, view: View) {
   if kept.size < @open.size { @met.add("pressed outside") }
   if on is some(id) {
     @taken.add(@triggers[id].group)
-    if @triggers[id].kind is :plain {
+    kind = @triggers[id].kind
+    if kind is :plain or @pins.has(id) {
       @dismiss(id)
       kept.retain(other => other != id)
-      @met.add("pressed plain")
+      @met.add(if kind is :plain { "pressed plain" } else { "unpinned" })
+    } else if kind is :pinnable and @dismissed.has(id) and @escaped.has(id) {
+      @met.add("stayed dismissed")
+    } else if kind is :pinnable {
+      @met.add(if @dismissed.has(id) { "pinned again" } else { "pinned" })
+      @dismissed.swap_remove(id)
+      @owed_focus.swap_remove(id)
+      @pins.add(id)
+      kept.push_unique(id)
     }
   }
 
   expect view == View { open: kept, next_check: none }
 }
+
+// Short of a press, a pinned card closes only if Escape finds it on top, or the focus opens a card
+// in its group or an ancestor's.
+fn Observer.check_pins(edit self, event: Event, view: View) {
+  pinned = @open.filter(id => @is_pinned(id))
+  for id in pinned { @taken.add(@triggers[id].group) }
+  for id in pinned.filter(id => not view.open.has(id) and @pins.has(id)) {
+    is_replaced = event is :focus(other)
+      and view.open.has(other)
+      and not @open.has(other)
+      and pinned.any(outer => {
+        @is_inside(outer, id, none) and @triggers[outer].group == @triggers[other].group
+      })
+
+    expect is_replaced or (event is :escape and @open.last() == id)
+    @met.add("lost a pin")
+  }
+
+  // They ask for no check, so with only them open, any check is for a pause in another group.
+  if view.open == pinned and view.next_check is not none and @pins.all(id => view.open.has(id)) {
+    expect @trigger_under_pointer() is some(id) and not @taken.has(@triggers[id].group)
+  }
+}
+
+pub fn Observer.is_pinned(self, id: Str) -> Bool { @pins.any(pin => @is_inside(id, pin, none)) }
 
 // The focus opens a card at once, and a pause does by the time that nothing could hold it up.
 fn Observer.check_opening(edit self, event: Event, was_on: Text?, view: View) {
@@ -120,7 +162,9 @@ fn Observer.check_opening(edit self, event: Event, was_on: Text?, view: View) {
     group = @triggers[id].group
     delay = @delay(is_warm: @was_seen_lately(group, @now) and not @cooled.has(group))
     crossing = if @open.is_empty() { 0s } else { @settings.corridor_timeout }
-    if not @dismissed.has(id) { @awaited = (id, @now + max(delay, crossing)) }
+    if not @dismissed.has(id) and not @taken.has(group) {
+      @awaited = (id, @now + max(delay, crossing))
+    }
   }
 
   (id, due) = @awaited else return
@@ -183,6 +227,7 @@ fn Observer.is_showing(self, id: Str) -> Bool {
 pub fn Observer.is_held(self, id: Str) -> Bool {
   @is_inside(id, @trigger_under_pointer(), @card_under_pointer())
     or @is_inside(id, @focus, @focused_card)
+    or @is_pinned(id)
 }
 
 // Whether the trigger or the card is that of `id`, or is nested in its card at any depth.
@@ -283,6 +328,7 @@ pub fn Observer.forget(edit self, id: Str) {
   @dismissed.swap_remove(id)
   @owed_focus.swap_remove(id)
   @open.retain(other => other != id)
+  @pins.swap_remove(id)
   if @focus == id { @focus = none }
   if @focused_card == id { @focused_card = none }
   for child in @triggers.filter((_, trigger) => trigger.parent == id).keys() { @forget(child) }

@@ -48,17 +48,21 @@ pub fn page(settings: Settings = Settings {}) -> Hover {
 }
 
 // A page with each kind of trigger. Two plain buttons make a rail, where the tooltip of the first
-// covers the second.
+// covers the second. Two people are pinnable, and so is the team in Ada's card.
 pub fn mixed_page(settings: Settings = Settings {}) -> Hover {
   rows: List<(Text, Kind, Text, Rect, Rect)> = [
     ("r0", :plain, "rail", Rect(0.0, 0.0, 32.0, 32.0), Rect(0.0, 36.0, 120.0, 24.0)),
     ("r1", :plain, "rail", Rect(0.0, 32.0, 32.0, 32.0), Rect(0.0, 68.0, 120.0, 24.0)),
+    ("ada", :pinnable, "people", Rect(200.0, 0.0, 80.0, 20.0), Rect(300.0, 0.0, 200.0, 200.0)),
+    ("bo", :pinnable, "people", Rect(200.0, 40.0, 80.0, 20.0), Rect(300.0, 0.0, 200.0, 200.0)),
+    ("team", :pinnable, "teams", Rect(310.0, 10.0, 60.0, 20.0), Rect(520.0, 0.0, 100.0, 100.0)),
     ("link", :hover, "links", Rect(0.0, 300.0, 80.0, 20.0), Rect(0.0, 330.0, 200.0, 100.0)),
   ]
 
   var hover = Hover(settings)
   for (id, kind, group, area, card) in rows {
-    hover.register(id, Trigger { area, card, group, kind })
+    parent: Text? = if id == "team" { "ada" } else { none }
+    hover.register(id, Trigger { area, card, group, parent, kind })
   }
 
   hover

@@ -2,7 +2,7 @@
 import hovercards { Event, Hover, Kind, Point, Rect, Settings, Trigger, View }
 import random { Rng }
 import ./observer { Observer }
-import ./page { idle }
+import ./page { idle, press_at, steady }
 
 const ids: List<Text> = ["a", "b", "c", "d", "e", "f", "g"]
 
@@ -140,12 +140,17 @@ fn Session.interrupt(edit self) {
   @send(@observer.now, if @rng.chance(0.5) { :focus(id) } else { :focus_in_card(id) })
 }
 
-// Presses where the pointer is, on a trigger, or on a card.
+// Presses where the pointer is, on a trigger, or on a card. It may press there again, and there may
+// be an Escape between the presses.
 fn Session.press(edit self, at: Duration) {
   trigger = copy @observer.triggers.get(ids[@rng.below(ids.size)])
   bounds = (if @rng.chance(0.7) { trigger?.area } else { trigger?.card }) else screen
   here = if @rng.chance(0.3) { @observer.pointer } else { none }
-  @send(at, :pressed(here else random_point(edit @rng, bounds)))
+  press: Event = :pressed(here else random_point(edit @rng, bounds))
+  @send(at, press)
+  while @rng.chance(0.4) {
+    @send(at, if @rng.chance(0.2) { :escape } else { press })
+  }
 }
 
 fn Session.take_step(edit self) {
@@ -180,11 +185,16 @@ fn play(seed: Int, has_defaults: Bool, is_mixed: Bool = false) -> Set<Text> {
   var session = Session { rng, hover, observer, is_mixed }
   for _ in 0..300 { session.take_step() }
 
-  // Nothing is left stuck open.
+  // Nothing is left stuck open, but for what's pinned, and a press off the page closes that.
   now = session.observer.now
   session.send(now, :pointer_left)
   session.send(now, :blur)
   session.send(now + settings.close_delay, :tick)
+  if not session.observer.pins.is_empty() {
+    expect session.view == steady(session.view.open.filter(id => session.observer.is_pinned(id)))
+    session.send(session.observer.now, press_at(-900.0, -900.0))
+  }
+
   expect session.view == idle
   session.observer.met
 }
@@ -209,5 +219,6 @@ test "mixed sessions reach each effect of a press" {
   var met = Set<Text>()
   has_defaults = each(true, false)
   for seed in 0..10 { met.add_all(play(seed, has_defaults, is_mixed: true)) }
-  expect met.has(each("pressed outside", "pressed plain"))
+  expect met.has_all(Set.of(["pressed outside", "pressed plain", "pinned", "lost a pin"]))
+  expect met.has_all(Set.of(["unpinned", "pinned again", "stayed dismissed"]))
 }
