@@ -188,10 +188,17 @@ pub fn Hover.remove(edit self, id: Str) fails LayoutError {
   claim every card in @stack.cards { (old @stack.cards).has(card) }
   claim every group, until in @warm_groups { (old @warm_groups).get(group) == until }
 
+  // It pins nothing, and a card that stays keeps its pin.
+  claim every other: Text {
+    @pins.has(other) == ((old @pins).has(other) and @stack.has(other))
+  }
+
   // It ends no dismissal, and counts as leaving no trigger.
   claim every other, was in old @dismissals {
     @dismissals.get(other) is some(kept)
-      and (kept.was_left == was.was_left and kept.presence == was.presence)
+      and (kept.cause == was.cause
+        and kept.was_left == was.was_left
+        and kept.presence == was.presence)
   }
 
   @layout.remove(id)
@@ -245,14 +252,17 @@ pub fn Hover.handle(edit self, at: Time, event: Event) -> View {
     event is :pointer_moved(point) and (old @speedometer).pace(point, max(old @now, at)) is :fast
 
   // A card opens only for the focus, or with the pointer on its trigger. Then either a pause has
-  // run its time and this is no fast move, or its group is warm and `warm_delay` is zero.
+  // run its time and this is no fast move, or its group is warm and `warm_delay` is zero, or it's
+  // pinnable and has been pressed.
   claim every card in @stack.cards {
     if not (old @stack.cards).has(card) and event != :focus(card.id) {
       has_paused = old @pause is some(pause)
         and (pause.id == card.id and pause.group == card.group)
         and @now - pause.since >= pause.delay
       is_instant = event is :pointer_moved(_) and (old self).delay_at(card.group, @now) == 0s
-      @is_pointer_on(card.id) and ((has_paused and not is_fast) or is_instant)
+      is_pinning = pressed == card.id and @layout.is_pinnable(card.id)
+      @is_pointer_on(card.id)
+        and ((has_paused and not is_fast and not is_press) or is_instant or is_pinning)
     }
   }
 
@@ -265,11 +275,13 @@ pub fn Hover.handle(edit self, at: Time, event: Event) -> View {
         or (is_new and pause.delay == (old self).delay_at(pause.group, @now)))
   }
 
-  // Moving onto a trigger begins a pause, and so does a fast move on it.
+  // Moving onto a trigger begins a pause, and so does a fast move on it, unless a pin has its
+  // group.
   claim if event is :pointer_moved(point) and (old self).target_at(point) is some(:trigger(id)) {
     group = @layout.triggers[id].group
     is_new = (old self).pointer_target() != :trigger(id) or is_fast
-    if is_new and not (old @dismissals).has(id) and not result.open.has(id) {
+    is_barred = (old @dismissals).has(id) or (old self).is_group_pinned(group)
+    if is_new and not is_barred and not result.open.has(id) {
       @pause == Pause { id, group, since: @now, delay: (old self).delay_at(group, @now) }
     }
   }
@@ -280,18 +292,21 @@ pub fn Hover.handle(edit self, at: Time, event: Event) -> View {
       and (old self).target_at(@pointer) == :trigger(pause.id)
     may_give_way =
       event is :focus_in_card(_) and (old @stack.cards).any(card => card.group == pause.group)
-    if is_steady and not may_give_way and not result.open.has(pause.id) {
+    if is_steady
+        and not may_give_way
+        and not (old self).is_group_pinned(pause.group)
+        and not result.open.has(pause.id) {
       @pause == pause and (@now - pause.since < pause.delay or @is_crossing())
     }
   }
 
-  claim if @pause is some(pause) { @is_pausing(pause) }
+  claim if @pause is some(pause) { @is_pausing(pause) and not @is_group_pinned(pause.group) }
 
   // Only the keyboard, or a press that dismisses it, can close the card that the pointer is on, or
   // whose trigger it's on.
   claim every card in old @stack.cards {
     if not is_keyboard and @is_held_by((old self).target_at(@pointer), card.id) {
-      result.open.has(card.id) or (pressed == card.id and @layout.is_plain(card.id))
+      result.open.has(card.id) or (pressed == card.id and (old self).is_dismissed_by_press(card.id))
     }
   }
 
@@ -305,6 +320,53 @@ pub fn Hover.handle(edit self, at: Time, event: Event) -> View {
   claim every id, crossing in old @crossings {
     is_waiting = event is :tick | :blur | :focus_in_card(_)
     if is_waiting and crossing.under_way_until(@now) is not none { result.open.has(id) }
+  }
+
+  // A press leaves no pause, and no card but those that the pointer holds there, or that it pins.
+  claim if is_press { @pause is none }
+  claim every id in result.open {
+    if event is :pressed(point) {
+      (old self).cards_held_by((old self).target_at(point)).has(id) or pressed == id
+    }
+  }
+
+  // It dismisses a plain tooltip or a pinned card, and cools the group. It pins any other pinnable
+  // card, unless Escape has dismissed that.
+  claim if pressed is some(id) and (old self).is_dismissed_by_press(id) {
+    @dismissals.has(id) and not @warm_groups.has(@layout.triggers[id].group)
+  }
+
+  claim if pressed is some(id) and @layout.is_pinnable(id) and not (old @pins).has(id) {
+    @pins.has(id) or ((old @dismissals).get(id)?.cause == :escape and @dismissals.has(id))
+  }
+
+  // Nothing else pins a card, and only Escape and those presses dismiss one.
+  claim every id in @pins {
+    (old @pins).has(id) or (pressed == id and @layout.is_pinnable(id))
+  }
+
+  claim every id, _ in @dismissals {
+    (old @dismissals).has(id)
+      or event is :escape
+      or (pressed == id and (old self).is_dismissed_by_press(id))
+  }
+
+  // A pinned card stays, and stays pinned, unless there's a press, Escape finds it on top, or the
+  // focus opens a card in a group that a pin holds.
+  claim every id in old @pins {
+    is_escaped = event is :escape and (old @stack.cards).last()?.id == id
+    is_replaced = event is :focus(other)
+      and (old self).is_showing(:trigger(other))
+      and not (old @stack).has(other)
+      and not @dismissals.has(other)
+      and (old self).is_group_pinned(@layout.triggers[other].group)
+    is_press or is_escaped or is_replaced or (@pins.has(id) and result.open.has(id))
+  }
+
+  // Neither it nor its ancestors ask for a check.
+  claim every id in @pinned_cards() { not @closing.has(id) }
+  claim if @pause is none and (every card in @stack.cards { @pinned_cards().has(card.id) }) {
+    result.next_check is none
   }
 
   // An open card warms its group for `warm_period`, and nothing else does. A dismissal can cool it.
@@ -339,12 +401,17 @@ pub fn Hover.handle(edit self, at: Time, event: Event) -> View {
   claim if event is :tick and (old self).is_quiet_until(@now) { @stack.cards == old @stack.cards }
 
   // Escape dismisses the top card, and a dismissed card isn't shown.
-  claim if event is :escape and (old @stack.cards).last() is some(top) { @dismissals.has(top.id) }
+  claim if event is :escape and (old @stack.cards).last() is some(top) {
+    @dismissals.get(top.id)?.cause == :escape
+  }
+
   claim every id in result.open { not @dismissals.has(id) }
 
-  // A dismissal ends only when its trigger, having been left, is entered.
+  // A dismissal ends only when its trigger, having been left, is entered, or when a press undoes
+  // one by a press. Until then it keeps its cause.
   claim every id, was in old @dismissals {
-    if @layout.triggers.has(id) and not @dismissals.has(id) {
+    is_undone = was.cause is :press and pressed == id and @layout.is_pinnable(id)
+    if @layout.triggers.has(id) and @dismissals.get(id)?.cause != was.cause and not is_undone {
       pointer_entered = not was.presence.pointer and @presence(id).pointer
       focus_entered = not was.presence.focus and (event == :focus(id) or old @focus == :trigger(id))
       was.was_left and (pointer_entered or focus_entered)
@@ -358,8 +425,7 @@ pub fn Hover.handle(edit self, at: Time, event: Event) -> View {
   prove @pointed_cards() == (old self).pointed_cards()
 
   match event {
-    :pointer_moved(point) => @move_pointer(point)
-    :pressed(point) => @press(point)
+    :pointer_moved(point) | :pressed(point) => @move_pointer(point)
     :pointer_left => {
       @pointer = none
       @crossings.clear()
@@ -373,9 +439,49 @@ pub fn Hover.handle(edit self, at: Time, event: Event) -> View {
 
   spec moved = self
   @update_dismissals()
+  spec updated = self
+  prove every id, dismissal in @dismissals {
+    @layout.triggers.has(id) and dismissal.presence.pointer == @is_pointer_on(id)
+  }
+
+  prove if event is :pressed(point) {
+    @pointer_target() == (old self).target_at(point)
+      and @pointed_cards() == (old self).cards_held_by((old self).target_at(point))
+  }
+
+  prove if is_press { pressed == trigger_of(@pointer_target()) } else { pressed is none }
+  prove if event is :escape and (old @stack.cards).last() is some(top) {
+    @dismissals.get(top.id)?.cause == :escape
+  }
+
+  prove every id, was in old @dismissals {
+    if @layout.triggers.has(id) {
+      pointer_entered = not was.presence.pointer and @is_pointer_on(id)
+      focus_entered = not was.presence.focus and (event == :focus(id) or old @focus == :trigger(id))
+      @dismissals.get(id)?.cause == was.cause
+        or (was.was_left and (pointer_entered or focus_entered))
+    }
+  }
+
+  prove every group: Text {
+    @warm_groups.get(group) == (old self).warm_until(group, @now)
+      or (event is :escape and not @warm_groups.has(group))
+  }
+
+  prove event is :escape or (identical(@stack, old @stack) and identical(@pins, old @pins))
+  prove every id, dismissal in @dismissals {
+    event is :escape or (old @dismissals).get(id)?.cause == dismissal.cause
+  }
+
+  if event is :pressed(_) { @press() }
   if event is :focus(id) and @can_open(id) { @open(id) }
   if event is :focus(_) | :focus_in_card(_) { @give_way_to_focus() }
-  prove every card in @stack.cards { (old @stack.cards).has(card) or event == :focus(card.id) }
+  prove every card in @stack.cards {
+    (old @stack.cards).has(card)
+      or event == :focus(card.id)
+      or (pressed == card.id and @layout.is_pinnable(card.id))
+  }
+
   prove if @pause is some(pause) {
     is_new = event is :pointer_moved(_) and pause.since == @now
     (old @pause == pause and not is_fast)
@@ -406,7 +512,65 @@ pub fn Hover.handle(edit self, at: Time, event: Event) -> View {
     }
   }
 
+  spec ready = self
+  prove every id, dismissal in @dismissals {
+    @layout.triggers.has(id) and dismissal.presence.pointer == @is_pointer_on(id)
+  }
+
+  prove every id, was in updated.dismissals {
+    @dismissals.get(id)?.cause == was.cause
+      or (was.cause is :press and pressed == id and @layout.is_pinnable(id))
+  }
+
+  prove if event is :focus_in_card(id) and @layout.is_plain(id) { @focus is none }
+  prove every group: Text {
+    may_cool = pressed is some(id) and @dismissals.has(id) and @layout.triggers[id].group == group
+    @warm_groups.get(group) == updated.warm_groups.get(group)
+      or (may_cool and not @warm_groups.has(group))
+  }
+
+  prove if not is_keyboard and not is_press {
+    identical(@stack, old @stack) and identical(@pins, old @pins)
+  }
+
+  prove if not is_keyboard and not is_press and @pause is some(pause) {
+    @is_group_pinned(pause.group) == (old self).is_group_pinned(pause.group)
+  }
+
+  prove if old @pause is some(pause) and (old self).is_pausing(pause) {
+    is_steady = not (is_keyboard or is_press or is_fast)
+      and (old self).target_at(@pointer) == :trigger(pause.id)
+    may_give_way =
+      event is :focus_in_card(_) and (old @stack.cards).any(card => card.group == pause.group)
+    if is_steady and not may_give_way { @pause == pause and @is_pausing(pause) }
+  }
+
   @do_what_is_due()
+  prove every id: Text {
+    @dismissals.get(id)?.cause == ready.dismissals.get(id)?.cause
+  }
+
+  prove every id in ready.pins { @stack.has(id) }
+  prove every card in old @stack.cards {
+    if event is :pointer_moved(point) and (old self).is_on_course(card.id, point, @now) {
+      @stack.has(card.id)
+    }
+  }
+
+  prove every card in old @stack.cards {
+    if not is_keyboard and not is_press and @is_held_by((old self).target_at(@pointer), card.id) {
+      @stack.has(card.id)
+    }
+  }
+
+  prove every card in old @stack.cards {
+    if event is :pressed(point) and @is_held_by((old self).target_at(point), card.id) {
+      @stack.has(card.id) or (pressed == card.id and (old self).is_dismissed_by_press(card.id))
+    }
+  }
+
+  prove every card in @stack.cards { @stack.cards.map(other => other.id).has(card.id) }
+
   View { open: @stack.cards.map(card => card.id), next_check: @next_check() }
 }
 
@@ -430,9 +594,15 @@ fn Hover.do_what_is_due(edit self) {
     old @pause == pause and @is_pausing(pause) and (not pause.is_due(@now) or @is_crossing())
   }
 
+  claim if @pause is some(pause) { not @is_group_pinned(pause.group) }
   claim if old @pause is some(pause) and (old self).is_pausing(pause) {
-    @stack.has(pause.id) or @pause == pause
+    @stack.has(pause.id) or @pause == pause or (old self).is_group_pinned(pause.group)
   }
+
+  claim every id: Text { @pins.has(id) == (old @pins).has(id) }
+  claim every id in @pinned_cards() { not @closing.has(id) }
+  claim @is_focus_showing() and (@focus is none or @focus == old @focus)
+  claim @keeps_dismissals_of(old self)
 
   claim every card in old @stack.cards {
     is_pointed_at =
@@ -441,8 +611,22 @@ fn Hover.do_what_is_due(edit self) {
   }
 
   @finish_pause()
+  spec finished = self
+  prove every card in old @stack.cards {
+    if @is_held_by((old self).pointer_target(), card.id) { (old self).pointed_cards().has(card.id) }
+  }
+
+  prove every card in old @stack.cards {
+    if (old self).is_crossing_to(card.id) { @is_crossing_to(card.id) and @stack.cards.has(card) }
+  }
+
   @close_abandoned_cards()
+  spec closed = self
+  prove if @pause is some(pause) { @is_pausing(pause) and not @is_group_pinned(pause.group) }
   @drop_hidden_focus()
+  prove every id in closed.pinned_cards() { not @closing.has(id) }
+  prove @pinned_cards() == closed.pinned_cards() and @pointer_target() == closed.pointer_target()
+  prove @is_crossing() == closed.is_crossing()
 }
 
 // What's hidden can't take the focus even for a moment, or a dismissal would count that as a visit.
@@ -614,6 +798,20 @@ fn Hover.finish_pause(edit self) {
     identical(@stack, old @stack) and identical(@crossings, old @crossings)
   }
 
+  claim if @pause is some(pause) {
+    identical(self, old self)
+      and @is_pausing(pause)
+      and not @is_group_pinned(pause.group)
+      and (not pause.is_due(@now) or @is_crossing())
+  }
+
+  claim if old @pause is some(pause) and (old self).is_pausing(pause) {
+    @pause == pause
+      or (old self).is_group_pinned(pause.group)
+      or (@stack.has(pause.id) and @is_held_by(@pointer_target(), pause.id))
+  }
+
+  claim every id: Text { @pins.has(id) == (old @pins).has(id) }
   claim every id in (old self).pointed_cards() { @pointed_cards().has(id) }
   claim every card in old @stack.cards {
     if @is_held_by((old self).pointer_target(), card.id) { @stack.cards.has(card) }
@@ -648,42 +846,152 @@ fn Hover.finish_pause(edit self) {
   }
 }
 
-fn Hover.press(edit self, point: Point) {
-  @move_pointer(point)
-  @pause = none
-  @update_dismissals()
+// The pointer has already moved to where it was pressed.
+fn Hover.press(edit self) {
+  spec target = (old self).pointer_target()
+  spec on = trigger_of(target)
+  spec dismissed = if on is some(id) and (old self).is_dismissed_by_press(id) { on } else { none }
+  spec pinned = if on is some(id) and (old @layout).is_pinnable(id) and dismissed is none {
+    on
+  } else {
+    none
+  }
 
+  claim @pause is none
+  claim every card in @stack.cards {
+    ((old @stack.cards).has(card) and (old self).pointed_cards().has(card.id)) or pinned == card.id
+  }
+
+  claim every card in old @stack.cards {
+    if @is_held_by(target, card.id) and dismissed != card.id { @stack.has(card.id) }
+  }
+
+  claim @pointer_target() == target or (pinned is some(id) and @pins.has(id))
+  claim every group: Text {
+    is_cooled = dismissed is some(id) and @layout.triggers[id].group == group
+    @warm_groups.get(group) == if is_cooled { none } else { (old @warm_groups).get(group) }
+  }
+
+  claim if dismissed is some(id) {
+    @dismissals.get(id) is some(dismissal)
+      and dismissal.presence.pointer == @is_pointer_on(id)
+      and dismissal.cause == ((old @dismissals).get(id)?.cause else :press)
+  }
+
+  claim every id: Text {
+    is_undone = pinned == id and (old @dismissals).get(id)?.cause == :press
+    dismissed == id
+      or @dismissals.get(id) == if is_undone { none } else { (old @dismissals).get(id) }
+  }
+
+  claim if pinned is some(id) { @pins.has(id) or @dismissals.has(id) }
+  claim every id in @pins { (old @pins).has(id) or pinned == id }
+
+  @pause = none
   held = @pointed_cards()
-  pressed: Text? = if @pointer_target() is some(:trigger(id)) { id } else { none }
-  was_pinned = pressed is some(id) and @pins.has(id)
+  some(:trigger(id)) = @pointer_target() else {
+    @close_all_but(held)
+    return
+  }
 
   // A dismissal comes first, since it has to see whether the focus is in a nested card.
-  if pressed is some(id) and (@layout.is_plain(id) or was_pinned) { @dismiss(id, :press) }
+  was_pinned = @pins.has(id)
+  if @layout.is_plain(id) or was_pinned { @dismiss(id, :press) }
+  prove @pointer_target() == :trigger(id)
+  @close_all_but(held)
+  prove @pointer_target() == :trigger(id)
+  if @layout.is_pinnable(id) and not was_pinned { @pin(id) }
+}
+
+fn Hover.close_all_but(edit self, held: [Text]) {
+  proved require @stack.has_all_parents(held)
+
+  claim every card in @stack.cards { (old @stack.cards).has(card) and held.has(card.id) }
+  claim every card in old @stack.cards {
+    if held.has(card.id) { @stack.cards.has(card) }
+  }
+
+  claim every id in @pins { (old @pins).has(id) }
+  claim if (every card in old @stack.cards {
+    if @is_held_by((old self).pointer_target(), card.id) { held.has(card.id) }
+  }) {
+    @pointer_target() == (old self).pointer_target()
+  }
+
   @stack.close_where(card => not held.has(card.id))
+  prove every i, card in old @stack.cards {
+    if held.has(card.id) { @stack.cards.has(card) }
+  } by {
+    stays_with_parents(old @stack, @stack, held, i)
+  }
+
   forget_closed_cards(@stack, edit @pins, edit @closing, edit @crossings)
-  if pressed is some(id) and @layout.is_pinnable(id) and not was_pinned { @pin(id) }
 }
 
 // Opens a card and pins it, unless Escape has dismissed it.
 fn Hover.pin(edit self, id: Str) {
-  if @dismissals.get(id)?.cause == :press { @dismissals.swap_remove(id) }
-  if @can_open(id) { @open(id) }
-  if @stack.has(id) { @pins.add(id) }
+  proved require @is_showing(:trigger(id))
+
+  claim every card in @stack.cards { (old @stack.cards).has(card) or card.id == id }
+  claim every other: Text {
+    is_undone = other == id and (old @dismissals).get(id)?.cause == :press
+    @dismissals.get(other) == if is_undone { none } else { (old @dismissals).get(other) }
+  }
+
+  claim every other in @pins { (old @pins).has(other) or other == id }
+  claim if @dismissals.has(id) { identical(self, old self) } else { @pins.has(id) }
+
+  if @dismissals.get(id)?.cause == :escape { return }
+
+  @dismissals.swap_remove(id)
+  if not @stack.has(id) { @open(id) }
+  @pins.add(id)
 }
 
 fn Hover.dismiss_top_card(edit self) {
+  claim every card in @stack.cards { (old @stack.cards).has(card) }
+  claim every id in @pins { (old @pins).has(id) }
+  claim every id in old @pins { @pins.has(id) or (old @stack.cards).last()?.id == id }
+  claim if (old @stack.cards).last() is some(top) {
+    @dismissals.get(top.id) is some(dismissal)
+      and dismissal.cause is :escape
+      and dismissal.presence.pointer == @is_pointer_on(top.id)
+  }
+
   @pause = none
-  if @stack.cards.last() is some(top) { @dismiss(top.id, :escape) }
+  top = @stack.cards.last() else return
+  @dismiss(top.id, :escape)
+  if @focus is some(target) and not @is_showing(target) { @focus = none }
 }
 
 // The card needn't be open. If it's dismissed already, that starts afresh, but keeps its cause.
 fn Hover.dismiss(edit self, id: Str, cause: Cause) {
   require @layout.triggers.has(id)
 
-  loses_focus = @focus != :trigger(id) and @cards_held_by(@focus).has(id)
-  if loses_focus { @focus = none }
+  claim every card in @stack.cards { (old @stack.cards).has(card) }
+  claim every card in old @stack.cards {
+    if (old @stack).level(card.id) < (old @stack).level(id) { @stack.cards.has(card) }
+  }
+
+  claim if (old self).pointer_target() == :trigger(id) { @pointer_target() == :trigger(id) }
+  claim every other: Text {
+    @pins.has(other) == ((old @pins).has(other) and @stack.has(other))
+  }
+
+  claim every other: Text {
+    other == id or @dismissals.get(other) == (old @dismissals).get(other)
+  }
+
+  claim @dismissals.get(id) is some(dismissal)
+    and dismissal.cause == ((old @dismissals).get(id)?.cause else cause)
+    and dismissal.presence.pointer == @is_pointer_on(id)
+  claim every group: Text {
+    is_cooled = group == @layout.triggers[id].group
+    @warm_groups.get(group) == if is_cooled { none } else { (old @warm_groups).get(group) }
+  }
 
   // The focus may have gone already, with a nested card that was dismissed before this one.
+  loses_focus = @focus != :trigger(id) and @cards_held_by(@focus).has(id)
   awaits_focus = loses_focus or @dismissals.any((other, earlier) => {
     earlier.awaits_focus and (other == id or @cards_held_by(:trigger(other)).has(id))
   })
@@ -692,6 +1000,13 @@ fn Hover.dismiss(edit self, id: Str, cause: Cause) {
   @warm_groups.swap_remove(@layout.trigger(id).group)
   @stack.close_where(card => card.id == id)
   forget_closed_cards(@stack, edit @pins, edit @closing, edit @crossings)
+  prove if @layout.triggers[id].parent is some(parent) and (old @stack).has(parent) {
+    @stack.has(parent)
+  }
+
+  prove if @pointer is some(point) and (old self).card_at(point) == @layout.triggers[id].parent {
+    @card_at(point) == (old self).card_at(point)
+  }
 }
 
 fn Hover.update_dismissals(edit self) {
@@ -734,6 +1049,11 @@ fn Hover.open(edit self, id: Str) {
 
   claim every card in @stack.cards { (old @stack.cards).has(card) or card.id == id }
   claim @stack.has(id) and @stack.keeps_order_of(old @stack)
+  claim every other in @pins { (old @pins).has(other) }
+  claim if not (old self).is_group_pinned(@layout.triggers[id].group) {
+    every other in old @pins { @pins.has(other) }
+  }
+
   claim every other, crossing in @crossings {
     identical((old @crossings).get(other), some(crossing))
   }
@@ -750,6 +1070,14 @@ fn Hover.open(edit self, id: Str) {
     closed_with_group(old self, @stack, trigger.group, i, i + 1)
   }
 
+  prove every i, card in old @stack.cards {
+    if not (old self).is_group_pinned(trigger.group) and (old self).pinned_cards().has(card.id) {
+      @stack.cards.has(card)
+    }
+  } by {
+    stays_with_parents(old @stack, @stack, (old self).pinned_cards(), i)
+  }
+
   forget_closed_cards(@stack, edit @pins, edit @closing, edit @crossings)
 }
 
@@ -763,6 +1091,9 @@ fn Hover.close_abandoned_cards(edit self) {
 
   // Those that are held stay, and the others close on time.
   claim every id in (old self).pointed_cards() { @stack.has(id) }
+  claim if (old self).is_crossing() { @is_crossing() }
+  claim every id: Text { @pins.has(id) == (old @pins).has(id) }
+  claim every id in @pinned_cards() { (old self).pinned_cards().has(id) and not @closing.has(id) }
   claim every card in old @stack.cards {
     if (old self).is_held(card.id) { @stack.cards.has(card) }
   }
@@ -787,6 +1118,7 @@ fn Hover.close_abandoned_cards(edit self) {
   }
 
   forget_closed_cards(@stack, edit @pins, edit @closing, edit @crossings)
+  proof pins_hold_no_more(old self, self)
   prove @pointer_target() == (old self).pointer_target()
   prove every card in @stack.cards { @closing.has(card.id) == not held.has(card.id) }
   prove every card in @stack.cards {
@@ -836,6 +1168,7 @@ fn forget_closed_cards(
 fn Hover.held_cards(self) -> List<Text> {
   claim @stack.has_all_parents(result)
   claim every id in @pointed_cards() { result.has(id) }
+  claim every id in @pinned_cards() { result.has(id) }
   claim every card in @stack.cards {
     if @is_held(card.id) { result.has(card.id) }
   }
@@ -846,6 +1179,7 @@ fn Hover.held_cards(self) -> List<Text> {
   for id, crossing in @crossings {
     invariant @stack.has_all_parents(held)
     invariant every other in @pointed_cards() { held.has(other) }
+    invariant every other in @pinned_cards() { held.has(other) }
     invariant every card in @stack.cards {
       if @is_held_by(@pointer_target(), card.id)
           or @is_held_by(@focus, card.id)
@@ -863,14 +1197,11 @@ fn Hover.held_cards(self) -> List<Text> {
 }
 
 // The cards that are pinned, and those that they're nested in.
-fn Hover.pinned_cards(self) -> List<Text> {
-  var ids = List<Text>()
-  for id in @pins { ids += @stack.lineage(id) }
-  ids
-}
+fn Hover.pinned_cards(self) -> List<Text> { @stack.lineages(@pins) }
 
 fn Hover.is_group_pinned(self, group: Str) -> Bool {
-  @pinned_cards().any(id => @layout.trigger(id).group == group)
+  pinned = @pinned_cards()
+  @stack.cards.any(card => card.group == group and pinned.has(card.id))
 }
 
 fn Hover.pointed_cards(self) -> List<Text> { @cards_held_by(@pointer_target()) }
@@ -901,6 +1232,8 @@ fn Hover.cards_held_by(self, target: Target?) -> List<Text> {
 // would hold the card open for good the next time that it opened.
 fn Hover.drop_hidden_focus(edit self) {
   claim if (old self).is_settled() { @is_settled() }
+  claim @is_focus_showing() and (@focus is none or @focus == old @focus)
+  claim @keeps_dismissals_of(old self)
 
   if @focus is some(target) and not @is_showing(target) {
     @focus = none
@@ -921,10 +1254,17 @@ fn Hover.is_showing(self, target: Target) -> Bool {
 
 fn Hover.next_check(self) -> Duration? {
   claim if @is_settled() { @is_next_check(result) }
+  claim if @pause is none
+      and (every card in @stack.cards {
+        @pinned_cards().has(card.id) and not @closing.has(card.id)
+      }) {
+    result is none
+  }
 
   // A pinned card outlasts a crossing to it, so the stall matters only to a pause that's waiting.
   pinned = @pinned_cards()
   is_waiting = @pause is some(pause) and pause.is_due(@now)
+  prove @closing.is_empty() or @stack.has(@closing.key_at(0))
   var times = @closing.values()
   times += @crossings.filter_map((id, crossing) => {
     if is_waiting or not pinned.has(id) { crossing.under_way_until(@now) } else { none }

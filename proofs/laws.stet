@@ -5,9 +5,9 @@ part of hovercards
 // Everything that a caller can do.
 type Call = register(Text, Trigger) | place(Text, Rect, Rect) | remove(Text) | handle(Time, Event)
 
-// A card that wasn't focused opens only once the pointer has been on its trigger for the whole
-// delay, with no fast move. That's `open_delay` unless its group has shown a card lately. The times
-// are taken from the events and the answers, and not from the Hover's own records.
+// A card that wasn't focused or pinned opens only once the pointer has been on its trigger for the
+// whole delay, with no fast move. That's `open_delay` unless its group has shown a card lately. The
+// times are taken from the events and the answers, and not from the Hover's own records.
 fn opens_only_after_a_pause(settings: Settings, calls: [Call], id: Str, group: Str) -> Bool {
   claim result
 
@@ -48,7 +48,8 @@ fn opens_only_after_a_pause(settings: Settings, calls: [Call], id: Str, group: S
         was_open = hover.stack.has(id)
         spec before = hover
         has_opened = hover.handle(at, event).open.has(id) and not was_open
-        if has_opened and event != :focus(id) and trigger?.group == group {
+        is_pinning = event is :pressed(_) and is_on and trigger?.kind == :pinnable
+        if has_opened and event != :focus(id) and not is_pinning and trigger?.group == group {
           // The card is new.
           prove any card in hover.stack.cards {
             card.id == id and card.group == group and not before.stack.cards.has(card)
@@ -78,8 +79,8 @@ fn least_delay(settings: Settings, since: Time, shown_at: Time?) -> Duration {
   if is_warm { min(settings.warm_delay, settings.open_delay) } else { settings.open_delay }
 }
 
-// Whatever came before, resting on a trigger that isn't dismissed opens its card. It takes the
-// group's delay, or as long as a crossing can hold it up.
+// Whatever came before, resting on a trigger that isn't dismissed opens its card, unless a pin
+// holds its group. It takes the group's delay, or as long as a crossing can hold it up.
 fn opens_after_a_pause(edit hover: Hover, at: Time, point: Point, later: Time) -> Bool {
   claim result
 
@@ -88,6 +89,8 @@ fn opens_after_a_pause(edit hover: Hover, at: Time, point: Point, later: Time) -
 
   settings = hover.settings
   group = copy hover.layout.trigger(id).group
+  if hover.is_group_pinned(group) { return true }
+
   has_open_neighbor = hover.stack.cards.any(card => card.group == group)
   delay = if has_open_neighbor { settings.warm_delay } else { settings.open_delay }
   if hover.handle(at, :pointer_moved(point)).open.has(id) { return true }
@@ -119,20 +122,33 @@ fn misses_nothing(edit hover: Hover, at: Time, event: Event, later: Time) -> Boo
   hover.handle(later, :tick).open == view.open
 }
 
-// Whatever came before, every card is gone `close_delay` after the pointer and the focus have left.
+// Whatever came before, every card is gone `close_delay` after the pointer and the focus have left,
+// but for those that a pin holds.
 fn leaves_nothing_open(edit hover: Hover, at: Time) -> Bool {
   claim result
 
   _ = hover.handle(at, :pointer_left)
   _ = hover.handle(at, :blur)
-  prove every i, card in hover.stack.cards { hover.closing.has(card.id) } by {
-    is_held_unless_closing(hover, [], i)
+  pinned = hover.pinned_cards()
+  spec left = hover
+  prove every i, card in hover.stack.cards {
+    hover.closing.has(card.id) or pinned.has(card.id)
+  } by {
+    is_held_unless_closing(hover, pinned, i)
   }
 
   view = hover.handle(hover.now + hover.settings.close_delay, :tick)
-  prove every i, card in hover.stack.cards { hover.closing.has(card.id) } by {
-    is_held_unless_closing(hover, [], i)
+  still_pinned = hover.pinned_cards()
+  prove every i, card in hover.stack.cards {
+    hover.closing.has(card.id) or still_pinned.has(card.id)
+  } by {
+    is_held_unless_closing(hover, still_pinned, i)
   }
 
-  view.open.is_empty()
+  prove every id, _ in left.closing { not hover.closing.has(id) }
+  prove every card in hover.stack.cards { left.stack.cards.has(card) }
+  proof pins_hold_no_more(hover, left)
+  proof pins_hold_no_more(left, hover)
+  prove every card in hover.stack.cards { pinned.has(card.id) }
+  view.open.all(id => pinned.has(id))
 }

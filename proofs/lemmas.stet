@@ -58,6 +58,19 @@ proof fn ancestors_are_among(
   }
 }
 
+// With no new pin, no more cards are held by pins.
+proof fn pins_hold_no_more(before: Hover, after: Hover) {
+  require identical(before.layout, after.layout), every id in after.pins { before.pins.has(id) }
+
+  claim every id in after.pinned_cards() { before.pinned_cards().has(id) }
+
+  prove every i, card in after.stack.cards {
+    if after.pinned_cards().has(card.id) { before.pinned_cards().has(card.id) }
+  } by {
+    ancestors_are_among(after, before, after.pinned_cards(), before.pinned_cards(), i)
+  }
+}
+
 // A card that isn't closing has a line of nested cards that ends in one that's held.
 proof fn is_held_unless_closing(hover: Hover, held: [Text], index: Int) {
   spec cards = hover.stack.cards

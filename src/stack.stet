@@ -86,12 +86,21 @@ pub fn Stack.close_where(edit self, should_close: pure fn(Card) -> Bool) {
     @cards.has(card) or should_close(card) or @lacks_parent_of(card)
   }
 
+  // A card stays unless it's chosen, or one that's under it is.
+  claim every i, card in old @cards {
+    @cards.has(card) or any j in 0..=i { should_close((old @cards)[j]) }
+  }
+
   var kept = List<Card>()
   for at, card in @cards {
     // The cards that have been kept so far make a valid stack by themselves.
     invariant has_one_card_per_group(kept) and has_parents_first(kept) and has_unique_ids(kept)
     invariant is_in_order(kept, self)
-    invariant kept == @cards[..at] or any other in @cards { should_close(other) }
+    invariant kept == @cards[..at] or any j in 0..at { should_close(@cards[j]) }
+    invariant every i in 0..at {
+      kept.has(@cards[i]) or any j in 0..=i { should_close(@cards[j]) }
+    }
+
     invariant every other in kept { @cards[..at].has(other) and not should_close(other) }
     invariant every other in @cards[..at] {
       kept.has(other) or should_close(other) or is_orphan(other, kept)
@@ -135,6 +144,37 @@ pub fn Stack.lineage(self, id: Str) -> List<Text> {
   }
 
   ids
+}
+
+// Lists these open cards and all that they're nested in.
+pub fn Stack.lineages(self, ids: Set<Text>) -> List<Text> {
+  claim every other in result { @has(other) }
+  claim every id in ids { result.has(id) == @has(id) }
+  claim @has_all_parents(result)
+  claim every other in result { ids.has(other) or @has_child_among(other, result) }
+
+  var all = List<Text>(), parents = List<Text>()
+  for at, card in reverse @cards {
+    // A card's children are all above it, so they've been seen by the time that it is.
+    invariant parents.size <= all.size <= @cards.size - at
+    invariant every other in all { @cards[at..].any(done => done.id == other) }
+    invariant every done in @cards[at..] {
+      all.has(done.id) == (ids.has(done.id) or parents.has(done.id))
+    }
+
+    invariant every other in @cards {
+      if all.has(other.id) and other.parent is some(parent) { parents.has(parent) }
+    }
+
+    invariant every parent in parents { @has_child_among(parent, all) }
+
+    if ids.has(card.id) or parents.has(card.id) {
+      all.push(card.id)
+      if card.parent is some(parent) { parents.push(parent) }
+    }
+  }
+
+  all
 }
 
 fn is_orphan(card: Card, open: [Card]) -> Bool {

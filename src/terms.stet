@@ -7,7 +7,24 @@ spec fn Hover.is_pointer_on(self, id: Str) -> Bool {
 
 // The trigger that this event presses, if it presses one.
 spec fn Hover.pressed_trigger(self, event: Event) -> Text? {
-  if event is :pressed(point) and @target_at(point) is some(:trigger(id)) { id } else { none }
+  if event is :pressed(point) { trigger_of(@target_at(point)) } else { none }
+}
+
+spec fn trigger_of(target: Target?) -> Text? {
+  if target is some(:trigger(id)) { id } else { none }
+}
+
+spec fn Hover.is_dismissed_by_press(self, id: Str) -> Bool { @layout.is_plain(id) or @pins.has(id) }
+
+// Whether no dismissal is new or has another cause, and none has ended that knew where the pointer
+// is.
+spec fn Hover.keeps_dismissals_of(self, before: Hover) -> Bool {
+  (every id, kept in @dismissals { before.dismissals.get(id)?.cause == kept.cause })
+    and (every id, was in before.dismissals {
+      if @layout.triggers.has(id) and was.presence.pointer == @is_pointer_on(id) {
+        @dismissals.has(id)
+      }
+    })
 }
 
 spec fn Hover.has_no_pointer(self) -> Bool { @pointer is none and @crossings.is_empty() }
@@ -42,7 +59,10 @@ spec fn Hover.has_ripe_pause(self, at: Time) -> Bool {
 
 // Whether something is holding this card open directly, and not through a nested card.
 spec fn Hover.is_held(self, id: Str) -> Bool {
-  @is_held_by(@pointer_target(), id) or @is_held_by(@focus, id) or @is_crossing_to(id)
+  @is_held_by(@pointer_target(), id)
+    or @is_held_by(@focus, id)
+    or @is_crossing_to(id)
+    or @pins.has(id)
 }
 
 spec fn Hover.is_held_by(self, target: Target?, id: Str) -> Bool {
@@ -87,15 +107,22 @@ spec fn Hover.is_settled(self) -> Bool {
   }
 }
 
+// Whether it matters by this time if a crossing to this card stalls.
+spec fn Hover.is_stall_awaited(self, id: Str, at: Time) -> Bool {
+  not @pinned_cards().has(id) or (@pause is some(pause) and pause.is_due(at))
+}
+
 // Whether no timer runs out from now to this time.
 spec fn Hover.is_quiet_until(self, at: Time) -> Bool {
   opaque
 
   @is_settled()
     and not @has_ripe_pause(at)
-    and (every _, deadline in @closing { at < deadline })
-    and (every _, crossing in @crossings {
-      crossing.under_way_until(at) == crossing.under_way_until(@now)
+    and (every id, deadline in @closing { at < deadline and not @pinned_cards().has(id) })
+    and (every id, crossing in @crossings {
+      if @is_stall_awaited(id, at) {
+        crossing.under_way_until(at) == crossing.under_way_until(@now)
+      }
     })
 }
 
@@ -105,7 +132,9 @@ spec fn Hover.is_next_check(self, check: Duration?) -> Bool {
 
   (if check is some(at) { at > @now })
     and (every _, deadline in @closing { is_by(check, deadline) })
-    and (every _, crossing in @crossings { is_by(check, crossing.under_way_until(@now)) })
+    and (every id, crossing in @crossings {
+      if @is_stall_awaited(id, @now) { is_by(check, crossing.under_way_until(@now)) }
+    })
     and (if @pause is some(pause) and not pause.is_due(@now) { is_by(check, pause.due_at()) })
 }
 
