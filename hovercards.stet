@@ -286,12 +286,12 @@ pub fn Hover.handle(edit self, at: Time, event: Event) -> View {
     }
   }
 
-  // A pause that isn't interrupted opens its card once it's due, and no crossing holds it up.
+  // A pause that isn't interrupted opens its card once it's due, and no crossing holds it up. The
+  // focus moving into a card interrupts it only if the pause would go on to close that card.
   claim if old @pause is some(pause) and (old self).is_pausing(pause) {
     is_steady = not (is_keyboard or is_press or is_fast)
       and (old self).target_at(@pointer) == :trigger(pause.id)
-    may_give_way =
-      event is :focus_in_card(_) and (old @stack.cards).any(card => card.group == pause.group)
+    may_give_way = event is :focus_in_card(id) and (old self).is_card_within(id, pause.group)
     if is_steady
         and not may_give_way
         and not (old self).is_group_pinned(pause.group)
@@ -540,8 +540,7 @@ pub fn Hover.handle(edit self, at: Time, event: Event) -> View {
   prove if old @pause is some(pause) and (old self).is_pausing(pause) {
     is_steady = not (is_keyboard or is_press or is_fast)
       and (old self).target_at(@pointer) == :trigger(pause.id)
-    may_give_way =
-      event is :focus_in_card(_) and (old @stack.cards).any(card => card.group == pause.group)
+    may_give_way = event is :focus_in_card(id) and (old self).is_card_within(id, pause.group)
     if is_steady and not may_give_way { @pause == pause and @is_pausing(pause) }
   }
 

@@ -52,6 +52,12 @@ spec fn Hover.is_pausing(self, pause: Pause) -> Bool {
     and not @dismissals.has(pause.id)
 }
 
+// Whether this card can take the focus, and is in the group or nested in a card that is.
+spec fn Hover.is_card_within(self, id: Str, group: Str) -> Bool {
+  not @layout.is_plain(id)
+    and any outer in @stack.lineage(id) { @layout.triggers.get(outer)?.group == group }
+}
+
 // Whether there's a pause that's due by this time, and that no crossing is holding up.
 spec fn Hover.has_ripe_pause(self, at: Time) -> Bool {
   @pause is some(pause) and pause.is_due(at) and not @is_crossing()

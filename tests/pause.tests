@@ -138,3 +138,12 @@ test "tabbing into a card takes its group from an earlier pause" {
   _ = hover.handle(1010ms, :focus_in_card("ada"))
   expect hover.handle(1060ms, :tick) == View { open: ["ada"], next_check: none }
 }
+
+test "a pause survives the focus moving into an unrelated card, while its own group has one open" {
+  var hover = page()
+  _ = hover.handle(0s, :focus("bold"))
+  _ = rest(edit hover, Point(50.0, 210.0), 0s)
+  _ = hover.handle(1s, point_at(10.0, 235.0))
+  _ = hover.handle(1010ms, :focus_in_card("bold"))
+  expect hover.handle(1060ms, :tick) == View { open: ["bold", "bo"], next_check: none }
+}
