@@ -36,10 +36,16 @@ pub data Observer {
   owed_focus: Set<Text> = Set(),
   // What has come up, so that a test can show that the sessions aren't all quiet.
   met: Set<Text> = Set(),
+  // A hash of every answer so far.
+  fingerprint: Int = 0,
 }
 
 pub fn Observer.watch(edit self, at: Duration, event: Event, view: View) {
   @now = at
+  for byte in "{view.open} {view.next_check else -1s};".bytes {
+    @fingerprint = (@fingerprint * 257 + Int(byte)) % 1_000_000_007
+  }
+
   for id in @open {
     @group_seen_at[@triggers[id].group] = at
     @cooled.swap_remove(@triggers[id].group)

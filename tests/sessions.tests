@@ -174,7 +174,7 @@ fn Session.take_step(edit self) {
   }
 }
 
-fn play(seed: Int, has_defaults: Bool, is_mixed: Bool = false) -> Set<Text> {
+fn play(seed: Int, has_defaults: Bool, is_mixed: Bool = false) -> Observer {
   var rng = random.new(seed)
   settings = if has_defaults { Settings {} } else { random_settings(edit rng) }
   var hover = Hover(settings), observer = Observer { settings }
@@ -196,7 +196,7 @@ fn play(seed: Int, has_defaults: Bool, is_mixed: Bool = false) -> Set<Text> {
   }
 
   expect session.view == idle
-  session.observer.met
+  session.observer
 }
 
 test "the rules hold in any session" (seed: Int) { _ = play(seed, has_defaults: true) }
@@ -210,7 +210,7 @@ test "the rules hold in a mixed session" (seed: Int, has_defaults: Bool) {
 test "sessions reach the cases that the rules are about" {
   var met = Set<Text>()
   has_defaults = each(true, false)
-  for seed in 0..10 { met.add_all(play(seed, has_defaults)) }
+  for seed in 0..10 { met.add_all(play(seed, has_defaults).met) }
   expect met.keys().sorted()
     == ["awaited", "came back", "closed", "cold", "crossed", "crossed back", "nested", "warm"]
 }
@@ -218,7 +218,15 @@ test "sessions reach the cases that the rules are about" {
 test "mixed sessions reach each effect of a press" {
   var met = Set<Text>()
   has_defaults = each(true, false)
-  for seed in 0..10 { met.add_all(play(seed, has_defaults, is_mixed: true)) }
+  for seed in 0..10 { met.add_all(play(seed, has_defaults, is_mixed: true).met) }
   expect met.has_all(Set.of(["pressed outside", "pressed plain", "pinned", "lost a pin"]))
   expect met.has_all(Set.of(["unpinned", "pinned again", "stayed dismissed"]))
+}
+
+// The number was recorded from the package as it was before it had kinds or presses. If you change
+// how sessions are drawn, record it again in a commit that changes nothing else.
+test "with neither kinds nor presses, the answers are as they were before those were added" {
+  var total = 0
+  for seed in 0..100 { total += play(seed, has_defaults: seed % 2 == 0).fingerprint }
+  expect total == 53_693_388_684
 }
