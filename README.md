@@ -33,21 +33,38 @@ demo/main.stet is a longer program, with a toolbar and nested cards.
 - **A corridor leads to the card, and back.** It fans out from 2 pixels around where the pointer left the one, to the whole of the other. While the pointer is in it and keeps getting closer than it has been, the card stays, and triggers on the way don't open.
 - **Cards nest.** A trigger with `parent: "ada"` is inside the card of "ada". A card stays open while the pointer or the focus is on it, its trigger or a card nested in it.
 - **Escape closes the top card,** which stays closed until its trigger is left and entered again.
+- **A press closes the other cards at once.** It counts as a move that leaves no pause, and keeps only the pressed card or the pressed trigger's card, and those that either is nested in. The rest aren't dismissed, and their groups stay warm.
+
+A corridor has a limit. At about 100 pixels a second or less, an approach that wobbles, or runs nearly parallel to the card's edge, can stray from it or stop getting closer, and so lose the card. Keep a card near its trigger, or make it pinnable.
+
+## Kinds of trigger
+Give a trigger its kind as you register it, as in `Trigger { area, card, group, kind: :plain }`.
+
+| Kind | Its card | A press on the trigger |
+|-|-|-|
+| `:hover`, the default | Behaves as above. | Does nothing more. |
+| `:plain` | Is a tooltip that the pointer passes through. It hides nothing, pointing at it doesn't hold it, and it has no corridor. Nothing can be nested in it, and focusing inside it counts as a blur. | Dismisses it as Escape would, even before it has opened. |
+| `:pinnable` | Is a hover card that can be pinned. | Opens it and pins it, or dismisses it if it was pinned. Another press pins it again, but a press doesn't undo Escape. |
+
+A pinned card and its ancestors stay wherever the pointer and the focus go, and ask for no check. A pause that would replace one of them is dropped, but focusing a trigger still takes its group. A pin ends when its card closes.
 
 ## Calls
 | Call | What it does |
 |-|-|
 | `Hover()`, `Hover(Settings { … })` | Starts with no triggers. |
-| `register(id, trigger)` | Adds a trigger. It fails if the id is taken, the parent is unknown, or an ancestor has the same group. |
+| `register(id, trigger)` | Adds a trigger. It fails if the id is taken, the parent is unknown or plain, or an ancestor has the same group. |
 | `place(id, area, card)` | Moves a trigger and its card. It fails if the id is unknown. |
 | `remove(id)` | Removes a trigger and all that's nested in it. It fails if the id is unknown. |
 | `handle(at, event)` | Returns a `View`. Its `open` lists ids from the bottom card to the top, and its `next_check` is when to send `:tick`, if at all. |
 
-The events are `:pointer_moved(point)`, `:pointer_left`, `:focus(id)`, `:focus_in_card(id)`, `:blur`, `:escape` and `:tick`.
+The events are `:pointer_moved(point)`, `:pressed(point)`, `:pointer_left`, `:focus(id)`, `:focus_in_card(id)`, `:blur`, `:escape` and `:tick`.
 
 - Send a `:tick` after changing the layout, too.
 - Send every pointer move. A gap between two of them that's as long as a delay looks like a pause.
-- Send `:focus` for the keyboard's focus, as with CSS's `:focus-visible`, and `:blur` when a click moves it. Otherwise a clicked button keeps its tooltip.
+- Send `:pressed` when a mouse button goes down, anywhere on the page.
+- For a tap, send `:pressed(point)`, and then `:pointer_left` when the finger lifts. Otherwise the pointer seems to rest there, and holds the card. Send no moves for a finger, nor for the mouse events that a browser makes up after a tap. A tap opens only a pinnable card.
+- Send `:focus` for the keyboard's focus, as with CSS's `:focus-visible`, and `:blur` when a click or a tap moves it. Otherwise the focus holds a clicked trigger's card after the pointer has left.
+- On Escape, if the focus is inside the top card, hand it back first. Move it to that card's trigger, which is the last id in `open`, and send `:focus(id)` and then `:escape`. The focus then holds the parent throughout. In the other order, a `close_delay` of zero closes the parent before the focus is back.
 - A time is a Duration since any start that you choose. All rectangles, nested or not, are in the pointer's coordinates.
 - Numbers have to be finite, and times, sizes and settings can't be negative. The types check that at run time, and panic.
 - An event or a removal looks at every trigger. A pointer move took about 3 µs with 1,000 of them, and 2 ms with 100,000.
@@ -66,12 +83,15 @@ The events are `:pointer_moved(point)`, `:pointer_left`, `:focus(id)`, `:focus_i
 These hold for any settings, layout and series of calls, though a timer is cut off at the end of Duration's range, some 36,000 years on. Most are claims on `handle`, and those that span several calls are in proofs/laws.stet.
 - **At most one card of each group is open.**
 - **An open card's parent is open too,** and comes before it. Removing a trigger removes just what's nested in it.
-- **A fast pass opens nothing.** Unless its trigger is focused, a card opens only once the pointer has been on that trigger for `open_delay` with no fast move. `warm_delay` is enough only if its group showed a card within `warm_period` of that wait, or during it.
-- **Escape dismisses the top card,** and a dismissed card isn't shown. While its trigger stays registered, the dismissal ends only when the pointer or the focus enters it after it was seen to be left.
-- **A pause opens its card.** If the pointer moves onto a trigger that isn't dismissed and rests there, a `:tick` after `open_delay` shows its card, or after `warm_delay` if a neighbor's was open. A crossing can hold that up, but not past `corridor_timeout`.
-- **A card stays while it's pointed at.** Only `:escape`, `:focus` or `remove` can close it while the pointer is on it, its trigger or a trigger inside it. Where cards overlap, the pointer is on the top one. A card also stays through a move that gets closer along its corridor, and then until the pointer strays or stalls.
+- **A fast pass opens nothing.** Unless its trigger is focused, or is pinnable and pressed, a card opens only once the pointer has been on that trigger for `open_delay` with no fast move. `warm_delay` is enough only if its group showed a card within `warm_period` of that wait, or during it.
+- **Escape dismisses the top card,** and a dismissed card isn't shown. While its trigger stays registered, the dismissal ends only when the pointer or the focus enters it after it was seen to be left. Only a dismissal by a press can also be undone by a press, on a pinnable trigger.
+- **A pause opens its card.** If the pointer moves onto a trigger that isn't dismissed and rests there, and no pin holds its group, a `:tick` after `open_delay` shows its card, or after `warm_delay` if a neighbor's was open. A crossing can hold that up, but not past `corridor_timeout`. The focus moving into a card doesn't end the pause, unless that card or one that it's nested in is in the pause's group.
+- **A card stays while it's pointed at.** Only `:escape`, `:focus`, `remove` or a press that dismisses it can close it while the pointer is on it, its trigger or a trigger inside it. Where cards overlap, the pointer is on the top one that isn't plain. A card also stays through a move that gets closer along its corridor, and then until the pointer strays or stalls.
+- **A plain tooltip hides nothing.** The card that a move or a press lands on is the top one there that isn't plain, and the trigger is the last one there in that card, or on the page if there's no such card. Nesting a trigger in a plain tooltip is refused, and focusing inside one leaves nothing focused.
+- **A press closes the other cards,** and leaves no pause. Only the cards that the pointer holds there can stay. On a plain trigger or a pinned card's, it dismisses the card and cools the group, and it dismisses and cools nothing else. On any other pinnable trigger it pins the card, unless Escape has dismissed that. Nothing else pins a card.
+- **A pinned card stays,** and stays pinned, through every event but a press, an Escape that finds it on top, or the focus opening a card in a group that a pin holds. With only pinned cards and their ancestors open, and no pause in another group, no check is asked for.
 - **`next_check` misses nothing.** It's always in the future, and with the layout unchanged, a `:tick` before then would show the same cards.
-- **No card is left stuck open.** Each open card is held by the pointer, the focus, a crossing or a nested card, or else a check is asked for within `close_delay`. Once the pointer and the focus have left, a `:tick` after `close_delay` shows no cards. No call leaves the focus on a trigger or a card that's gone.
+- **No card is left stuck open.** Each open card is held by the pointer, the focus, a crossing, a pin or a nested card, or else a check is asked for within `close_delay`. Once the pointer and the focus have left, a `:tick` after `close_delay` shows only pinned cards and their ancestors. No call leaves the focus on a trigger or a card that's gone.
 - **No call panics,** given values that fit their types.
 
 ## What's only tested
@@ -83,11 +103,14 @@ The proofs take these as the code works them out:
 These have no proof:
 - that an early `:tick` makes no difference to later calls
 - that the focus opens a card, holds it, and takes its group from a pause
-- that `:escape`, `:focus` and `remove` close no more cards than they should
+- that `:escape`, `:focus` and `remove` close no more cards than they should, apart from the rule for pinned cards above
+- that a press keeps the order of the cards that stay, keeps their pins, and doesn't move the focus
+- that a plain tooltip has no corridor
+- that a program with neither kinds nor presses gets the answers that it got before those were added
 - that a card stays for the whole of `close_delay`
 - that Escape and a removal cool a group, and the other small rules in NOTES.md
 - that `register` accepts a valid trigger, and which error it gives for another
 
-Random sessions, with random settings and changing layouts, check the early `:tick`, and the seven rules of NOTES.md from the outside. Examples test the rest, and each setting on both sides of its default.
+Random sessions, with random settings and changing layouts, check the early `:tick`, and the rules of NOTES.md from the outside, with and without kinds and presses. For the last rule, they're compared with recorded answers. Examples test the rest, and each setting on both sides of its default.
 
 The ranges of numbers, times and settings are checked at run time, where the caller makes them.

@@ -1,5 +1,5 @@
-import hovercards { Point, Rect, Trigger, View }
-import ./page { idle, page, point_at, rest }
+import hovercards { Point, Rect, Settings, Trigger, View }
+import ./page { idle, page, point_at, rest, steady }
 
 const on_bold = Point(16.0, 16.0)
 
@@ -120,6 +120,17 @@ test "the focus can be handed back after Escape has closed several cards around 
   for id in ["ada", "team", "badge"] { _ = hover.handle(0s, :focus(id)) }
   for _ in 0..3 { _ = hover.handle(1s, :escape) }
   expect hover.handle(1100ms, :focus("ada")) == idle
+}
+
+test "handing the focus back before Escape keeps the parent, even with no close delay" {
+  var hover = page(Settings { close_delay: each(0ms, 150ms) })
+  for id in ["ada", "team"] { _ = hover.handle(0s, :focus(id)) }
+  _ = hover.handle(1s, :focus_in_card("team"))
+  expect hover.handle(2s, :focus("team")) == steady(["ada", "team"])
+  expect hover.handle(2s, :escape) == steady(["ada"])
+
+  // The app's own focus handler may report the same move again.
+  expect hover.handle(2s, :focus("team")) == steady(["ada"])
 }
 
 test "the focus isn't handed back to a card that it was never in" {

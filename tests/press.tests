@@ -1,4 +1,4 @@
-import hovercards { Point, Rect, Settings, Trigger, View }
+import hovercards { Hover, Point, Rect, Settings, Trigger, View }
 import ./page { changes, idle, mixed_page, page, point_at, press_at, rest, steady }
 
 test "a press dismisses a plain tooltip and cools its group, even before it has opened" {
@@ -88,4 +88,20 @@ test "the focus that was in a card that a press closed doesn't hold it the next 
   _ = hover.handle(1s, press_at(900.0, 900.0))
   expect rest(edit hover, Point(40.0, 310.0), 2s) == ["link"]
   expect hover.handle(3s, :pointer_left) == View { open: ["link"], next_check: 3150ms }
+}
+
+fn tap(edit hover: Hover, at: Duration, x: F64, y: F64) -> View {
+  _ = hover.handle(at, press_at(x, y))
+  hover.handle(at + 80ms, :pointer_left)
+}
+
+test "taps pin and unpin a card, even after Escape, and open no other kind" {
+  var hover = mixed_page()
+  expect tap(edit hover, 0s, 240.0, 10.0) == steady(["ada"])
+  expect tap(edit hover, 1s, 240.0, 10.0) == idle
+  expect tap(edit hover, 2s, 240.0, 10.0) == steady(["ada"])
+  expect hover.handle(3s, :escape) == idle
+  expect tap(edit hover, 4s, 240.0, 10.0) == steady(["ada"])
+  expect tap(edit hover, 5s, 400.0, 150.0) == steady(["ada"])
+  expect tap(edit hover, 6s, 16.0, each(16.0, 310.0, 900.0)) == idle
 }
