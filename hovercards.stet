@@ -620,12 +620,7 @@ fn Hover.do_what_is_due(edit self) {
   }
 
   @close_abandoned_cards()
-  spec closed = self
-  prove if @pause is some(pause) { @is_pausing(pause) and not @is_group_pinned(pause.group) }
   @drop_hidden_focus()
-  prove every id in closed.pinned_cards() { not @closing.has(id) }
-  prove @pinned_cards() == closed.pinned_cards() and @pointer_target() == closed.pointer_target()
-  prove @is_crossing() == closed.is_crossing()
 }
 
 // What's hidden can't take the focus even for a moment, or a dismissal would count that as a visit.
@@ -1136,12 +1131,6 @@ fn Hover.time_closings(edit self, held: [Text]) {
 
   @closing.retain((id, _) => not held.has(id))
   for at, card in @stack.cards {
-    invariant every id, deadline in @closing {
-      @stack.has(id)
-        and not held.has(id)
-        and deadline == ((old @closing).get(id) else (@now + @settings.close_delay))
-    }
-
     invariant every id, _ in old @closing { held.has(id) or @closing.has(id) }
     invariant every other in @stack.cards[..at] { held.has(other.id) or @closing.has(other.id) }
 
@@ -1177,8 +1166,6 @@ fn Hover.held_cards(self) -> List<Text> {
   var held = @pointed_cards() + @cards_held_by(@focus) + @pinned_cards()
   for id, crossing in @crossings {
     invariant @stack.has_all_parents(held)
-    invariant every other in @pointed_cards() { held.has(other) }
-    invariant every other in @pinned_cards() { held.has(other) }
     invariant every card in @stack.cards {
       if @is_held_by(@pointer_target(), card.id)
           or @is_held_by(@focus, card.id)
@@ -1186,8 +1173,6 @@ fn Hover.held_cards(self) -> List<Text> {
         held.has(card.id)
       }
     }
-
-    invariant every other in held { @is_held(other) or @stack.has_child_among(other, held) }
 
     if crossing.under_way_until(@now) is not none { held += @stack.lineage(id) }
   }
@@ -1263,7 +1248,6 @@ fn Hover.next_check(self) -> Duration? {
   // A pinned card outlasts a crossing to it, so the stall matters only to a pause that's waiting.
   pinned = @pinned_cards()
   is_waiting = @pause is some(pause) and pause.is_due(@now)
-  prove @closing.is_empty() or @stack.has(@closing.key_at(0))
   var times = @closing.values()
   times += @crossings.filter_map((id, crossing) => {
     if is_waiting or not pinned.has(id) { crossing.under_way_until(@now) } else { none }

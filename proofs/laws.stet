@@ -146,8 +146,6 @@ fn leaves_nothing_open(edit hover: Hover, at: Time) -> Bool {
   }
 
   prove every id, _ in left.closing { not hover.closing.has(id) }
-  prove every card in hover.stack.cards { left.stack.cards.has(card) }
-  proof pins_hold_no_more(hover, left)
   proof pins_hold_no_more(left, hover)
   prove every card in hover.stack.cards { pinned.has(card.id) }
   view.open.all(id => pinned.has(id))

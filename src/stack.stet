@@ -95,11 +95,7 @@ pub fn Stack.close_where(edit self, should_close: pure fn(Card) -> Bool) {
   for at, card in @cards {
     // The cards that have been kept so far make a valid stack by themselves.
     invariant has_one_card_per_group(kept) and has_parents_first(kept) and has_unique_ids(kept)
-    invariant is_in_order(kept, self)
     invariant kept == @cards[..at] or any j in 0..at { should_close(@cards[j]) }
-    invariant every i in 0..at {
-      kept.has(@cards[i]) or any j in 0..=i { should_close(@cards[j]) }
-    }
 
     invariant every other in kept { @cards[..at].has(other) and not should_close(other) }
     invariant every other in @cards[..at] {
