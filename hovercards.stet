@@ -440,6 +440,8 @@ pub fn Hover.handle(edit self, at: Time, event: Event) -> View {
   spec moved = self
   @update_dismissals()
   spec updated = self
+
+  // Each dismissal now knows where the pointer is, so nothing later ends one, short of a press.
   prove every id, dismissal in @dismissals {
     @layout.triggers.has(id) and dismissal.presence.pointer == @is_pointer_on(id)
   }
@@ -549,6 +551,7 @@ pub fn Hover.handle(edit self, at: Time, event: Event) -> View {
     @dismissals.get(id)?.cause == ready.dismissals.get(id)?.cause
   }
 
+  // The timers close no card that a pin, a crossing or the pointer holds.
   prove every id in ready.pins { @stack.has(id) }
   prove every card in old @stack.cards {
     if event is :pointer_moved(point) and (old self).is_on_course(card.id, point, @now) {
@@ -634,6 +637,24 @@ fn Hover.pointer_target(self) -> Target? { @target_at(@pointer) }
 
 // A card hides whatever is under it, and a nested trigger is cut off at its parent card's edges.
 fn Hover.target_at(self, pointer: Point?) -> Target? {
+  // A plain tooltip hides nothing. A trigger is found wherever it's in the top one of the other
+  // cards, or on the page with none of them over it. Failing that, the card is.
+  claim every _, trigger in @layout.triggers {
+    if pointer is some(point)
+        and trigger.area.contains(point)
+        and trigger.parent == @card_at(point) {
+      result is some(:trigger(_))
+    }
+  }
+
+  claim if pointer is some(point) {
+    match result {
+      some(:trigger(id)) => @layout.trigger_at(point, @card_at(point)) == id
+      some(:card(id)) => @card_at(point) == id
+      none => @card_at(point) is none
+    }
+  }
+
   point = try pointer
   top = @card_at(point)
   if @layout.trigger_at(point, top) is some(id) { :trigger(id) } else { :card(try top) }
@@ -829,7 +850,13 @@ fn Hover.finish_pause(edit self) {
   if not is_on_trigger or not @can_open(pause.id) or @is_group_pinned(pause.group) {
     @pause = none
   } else if pause.is_due(@now) and not @is_crossing() {
+    spec opened = pause.id
     @open(pause.id)
+    prove @is_held_by(@pointer_target(), opened) and @pointed_cards().has(opened)
+    prove every card in old @stack.cards {
+      if @is_held_by(:trigger(opened), card.id) { @pointed_cards().has(card.id) }
+    }
+
     prove every i, card in old @stack.cards {
       if (old self).pointed_cards().has(card.id) { @pointed_cards().has(card.id) }
     } by {
