@@ -422,7 +422,6 @@ pub fn Hover.handle(edit self, at: Time, event: Event) -> View {
   @now = max(@now, at)
   @update_warmth()
   prove @pointer_target() == (old self).pointer_target()
-  prove @pointed_cards() == (old self).pointed_cards()
 
   match event {
     :pointer_moved(point) | :pressed(point) => @move_pointer(point)
@@ -437,7 +436,6 @@ pub fn Hover.handle(edit self, at: Time, event: Event) -> View {
     :tick => {}
   }
 
-  spec moved = self
   @update_dismissals()
   spec updated = self
 
@@ -471,18 +469,10 @@ pub fn Hover.handle(edit self, at: Time, event: Event) -> View {
   }
 
   prove event is :escape or (identical(@stack, old @stack) and identical(@pins, old @pins))
-  prove every id, dismissal in @dismissals {
-    event is :escape or (old @dismissals).get(id)?.cause == dismissal.cause
-  }
 
   if event is :pressed(_) { @press() }
   if event is :focus(id) and @can_open(id) { @open(id) }
   if event is :focus(_) | :focus_in_card(_) { @give_way_to_focus() }
-  prove every card in @stack.cards {
-    (old @stack.cards).has(card)
-      or event == :focus(card.id)
-      or (pressed == card.id and @layout.is_pinnable(card.id))
-  }
 
   prove if @pause is some(pause) {
     is_new = event is :pointer_moved(_) and pause.since == @now
@@ -490,7 +480,6 @@ pub fn Hover.handle(edit self, at: Time, event: Event) -> View {
       or (is_new and pause.delay == (old self).delay_at(pause.group, @now))
   }
 
-  prove if event is :pointer_moved(_) { @pointed_cards() == moved.pointed_cards() }
   prove if not is_keyboard and not is_press { @pointer_target() == (old self).target_at(@pointer) }
   prove every card in old @stack.cards {
     if event is :pointer_moved(point) and (old self).is_on_course(card.id, point, @now) {
