@@ -1,20 +1,21 @@
 # Notes
 
 ## Open questions about the spec
-- **Does a pinned card still have a corridor?** Yes, so triggers on the way to it don't open, and nor do those on the way to its ancestors. Such a crossing asks for a check only while it's holding up a pause that's due. With no corridor, a card could open over the one that I'm heading for.
-- **Does a press open a hover card whose pause needs no more time,** because `warm_delay` is zero or the caller is late? No, the press drops that pause like any other. The card could open first, but it might then cover what I pressed.
+- **Should asking for a card undo Escape?** It doesn't. The ticket says that the card opens at once, but it doesn't name Escape, and the brief and rule 4 say that such a card stays closed. So if Escape dismissed the card, or one that it's nested in, the request does only what a tick would, and opens no outer card either. The cost is that a footnote's link does nothing after Escape has closed the footnote, until the pointer or the focus enters the footnote's own trigger.
+- **Should a card stay if a request only takes away what held it?** The new card may cover the pointer, or replace a nested card that held its parent. The request doesn't close that card, but it then goes after `close_delay` like any other that nothing holds. With a delay of zero, that's in the same answer. Keeping it would leave it stuck open, against rule 7.
 
 ## Rules that must always hold
 1. I never see two cards of one group at once.
 2. I never see a card whose parent has closed.
 3. Passing quickly over a cold trigger opens nothing.
-4. A card that I dismissed with Escape stays closed until I leave its trigger and enter it again, even if I press it.
-5. Pausing on a trigger opens its card, and sooner if I was just reading a neighbor's, unless that would close a card that I pinned.
-6. A card doesn't vanish while I'm pointing at it or on my way to it, unless I ask for that by keyboard or by a press, or the app removes it. A plain tooltip stays only while I point at its trigger.
+4. A card that I dismissed with Escape stays closed until I leave its trigger and enter it again, even if I press it or the app asks for it.
+5. Pausing on a trigger opens its card, and sooner if I was just reading a neighbor's, unless that would close a pinned card.
+6. A card doesn't vanish while I'm pointing at it or on my way to it, unless I ask for that by keyboard or by a press, or the app removes it or asks for a card that replaces it. A plain tooltip stays only while I point at its trigger.
 7. A caller that checks at the time it was given misses nothing, and no card is left stuck open, unless a pin holds it.
-8. A card that I pinned closes only by a press, Escape, the focus opening another card, or a removal. Moving the pointer, a blur or waiting never closes it.
+8. A pinned card closes only by a press, Escape, the focus opening another card, the app asking for another, or a removal. Moving the pointer, a blur or waiting never closes it.
 9. A plain tooltip never hides anything from my pointer or my press.
 10. Kinds and presses change no answer for a program that uses neither.
+11. Asking for a card closes only the cards that it replaces, and those nested in them.
 
 ## Other rules that a user would notice
 - Escape dismisses the card that opened last, pinned or not, so nested cards close from the inside out, one at a time.
@@ -29,6 +30,9 @@
 - The latest request wins a group. When the focus takes it, by moving to a trigger or anywhere in its card, a resting pointer doesn't take it back until it moves, and a card that the pointer replaced doesn't return just because its trigger is still focused.
 - Escape also cancels a pause that's under way. Escape, or removing the trigger of an open card, leaves that card's group cold.
 - A pause that a press or a pin has dropped doesn't start again until the pointer moves.
+- A press drops even a pause that needs no more time, because `warm_delay` is zero or the caller is late.
+- A pinned card keeps its corridor, so triggers on the way to it or to its ancestors don't open. Such a crossing asks for a check only while it's holding up a pause that's due.
+- Asking for a nested card opens the closed cards around it, whether they're pinnable or hover cards, and ends their dismissals by a press. One that was pinned already stays pinned.
 - A press on a pinned card, or on something nested in it, leaves it pinned.
 - A press on a pinnable trigger that Escape has dismissed still closes the other cards. A press on a plain trigger that's dismissed already has to be followed by leaving and entering, as the first was.
 - A card that's dismissed with only the pointer inside it opens on the next pause on its trigger. If the focus was inside it, at any depth, the focus counts as being on the trigger until it turns up on some trigger or card. So handing it back doesn't reopen the card.
