@@ -230,3 +230,13 @@ test "with neither kinds nor presses, the answers are as they were before those 
   for seed in 0..100 { total += play(seed, has_defaults: seed % 2 == 0).fingerprint }
   expect total == 53_693_388_684
 }
+
+// This one was recorded before the app could ask for a card.
+test "with no requests, the answers are as they were before those were added" {
+  var total = 0
+  for seed in 0..100 {
+    total += play(seed, has_defaults: seed % 2 == 0, is_mixed: true).fingerprint
+  }
+
+  expect total == 55_085_662_777
+}
