@@ -67,6 +67,10 @@ pub type Event =
   | blur
   // The Escape key was pressed. No other key affects a card, except by moving the focus.
   | escape
+  // The app asks for the card of the pinnable trigger with this id. That opens, after any that it's
+  // nested in, and is pinned. It counts as a tick for any other id, or if Escape has dismissed one
+  // of those cards.
+  | requested(Text)
   // Time has passed, or the layout has changed.
   | tick
 
@@ -102,7 +106,7 @@ pub type Hover {
   pointer: Point? = none,
   focus: Target? = none,
   pause: Pause? = none,
-  // The open cards that a press has pinned.
+  // The open cards that a press or a request has pinned.
   pins: Set<Text> = Set(),
   // The open cards that the pointer has moved off, and may be on its way back to.
   crossings: Map<Text, Crossing> = Map(),
@@ -433,7 +437,7 @@ pub fn Hover.handle(edit self, at: Time, event: Event) -> View {
     :focus_in_card(id) => @move_focus(:card(id))
     :blur => @focus = none
     :escape => @dismiss_top_card()
-    :tick => {}
+    :requested(_) | :tick => {}
   }
 
   @update_dismissals()
@@ -471,6 +475,7 @@ pub fn Hover.handle(edit self, at: Time, event: Event) -> View {
   prove event is :escape or (identical(@stack, old @stack) and identical(@pins, old @pins))
 
   if event is :pressed(_) { @press() }
+  if event is :requested(id) { @request(id) }
   if event is :focus(id) and @can_open(id) { @open(id) }
   if event is :focus(_) | :focus_in_card(_) { @give_way_to_focus() }
 
@@ -951,12 +956,33 @@ fn Hover.pin(edit self, id: Str) {
   claim every other in @pins { (old @pins).has(other) or other == id }
   claim if @dismissals.has(id) { identical(self, old self) } else { @pins.has(id) }
 
-  if @dismissals.get(id)?.cause == :escape { return }
+  if @is_escaped(id) { return }
+
+  @show(id)
+  @pins.add(id)
+}
+
+// It's all or nothing, since an outer card that opened by itself would replace its group's card,
+// only to close again.
+fn Hover.request(edit self, id: Str) {
+  if not @layout.is_pinnable(id) { return }
+
+  lineage = @layout.lineage(id)
+  if lineage.any(other => @is_escaped(other)) { return }
+
+  for other in reverse lineage { @show(other) }
+  @pins.add(id)
+}
+
+// Opens a card unless it's open already, and undoes a dismissal by a press.
+fn Hover.show(edit self, id: Str) {
+  proved require @is_showing(:trigger(id)) and not @is_escaped(id)
 
   @dismissals.swap_remove(id)
   if not @stack.has(id) { @open(id) }
-  @pins.add(id)
 }
+
+fn Hover.is_escaped(self, id: Str) -> Bool { @dismissals.get(id)?.cause == :escape }
 
 fn Hover.dismiss_top_card(edit self) {
   claim every card in @stack.cards { (old @stack.cards).has(card) }

@@ -3,7 +3,7 @@
 // What's on a trigger.
 pub data Presence { pointer: Bool, focus: Bool }
 
-// A press can undo a dismissal by a press, but not one by Escape.
+// A press or a request can undo a dismissal by a press, but not one by Escape.
 pub type Cause = escape | press
 
 pub data Dismissal {

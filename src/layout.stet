@@ -91,6 +91,17 @@ pub fn Layout.is_plain(self, id: Str) -> Bool { @triggers.get(id)?.kind == :plai
 
 pub fn Layout.is_pinnable(self, id: Str) -> Bool { @triggers.get(id)?.kind == :pinnable }
 
+// Lists a trigger and those that it's nested in, from the inside out.
+pub fn Layout.lineage(self, id: Str) -> List<Text> {
+  var ids = List<Text>(), next: Text? = id
+  while next is some(inner) and @triggers.get(inner) is some(trigger) {
+    ids.push(inner)
+    next = trigger.parent
+  }
+
+  ids
+}
+
 pub fn Layout.register(edit self, id: Str, take trigger: Trigger) fails LayoutError {
   claim every other, was in old @triggers { identical(@triggers.get(other), some(was)) }
   claim if succeeds { identical(@triggers.get(id), some(old trigger)) }

@@ -27,6 +27,10 @@ test "a change that's refused says why, and changes nothing" {
   expect layout == family()
 }
 
+expect family().lineage("badge") == ["badge", "team", "author"]
+expect family().lineage("editor") == ["editor"]
+expect family().lineage("new").is_empty()
+
 test "the first trigger can't have a parent" {
   var layout = Layout()
   expect layout.register("team", trigger_in("teams", "author")) fails :unknown_parent("author")

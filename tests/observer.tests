@@ -275,7 +275,7 @@ fn Observer.follow(edit self, event: Event) {
       if @open.has(id) and @triggers[id].kind is not :plain { @focused_card = id }
     }
     :blur => @move_focus(none)
-    :escape | :tick => {}
+    :escape | :requested(_) | :tick => {}
   }
 
   // Once the focus turns up, it has left each trigger that it wasn't handed back to.

@@ -1,0 +1,137 @@
+import hovercards { Rect, Settings, Trigger, View }
+import ./page { changes, idle, mixed_page, point_at, press_at, steady }
+
+const press_ada = press_at(240.0, 10.0)
+
+test "a request pins a card, just as a press does" {
+  var hover = mixed_page()
+  for at in [0ms, 100ms] {
+    expect hover.handle(at, :requested("ada")) == steady(["ada"])
+  }
+
+  expect hover.handle(1s, press_ada) == idle
+  expect hover.handle(2s, :requested("ada")) == steady(["ada"])
+  expect hover.handle(3s, :escape) == idle
+}
+
+test "the cards around a requested one open first, and aren't pinned" {
+  var hover = mixed_page()
+  expect hover.handle(0s, :requested("team")) == steady(["ada", "team"])
+  expect hover.handle(1s, press_at(400.0, 150.0)) == steady(["ada"])
+  expect changes(edit hover, 2s, :pointer_left) == ["2150: nothing"]
+}
+
+test "a request replaces a card that's pinned and pointed at" {
+  var hover = mixed_page()
+  _ = hover.handle(0s, press_ada)
+  expect hover.handle(100ms, point_at(400.0, 150.0)) == steady(["ada"])
+  expect hover.handle(1s, :requested("bo")) == steady(["bo"])
+  expect hover.handle(2s, :requested("team")) == steady(["ada", "team"])
+  expect hover.handle(3s, :requested("bo")) == steady(["bo"])
+}
+
+test "a pause carries on through a request, and open cards keep their order" {
+  var hover = mixed_page()
+  _ = hover.handle(0s, point_at(16.0, 16.0))
+  expect hover.handle(200ms, :requested("ada")) == View { open: ["ada"], next_check: 500ms }
+  expect hover.handle(500ms, :tick) == steady(["ada", "r0"])
+  expect hover.handle(1s, :requested("ada")) == steady(["ada", "r0"])
+  expect hover.handle(2s, :requested("team")) == steady(["ada", "r0", "team"])
+}
+
+test "a request drops a pause that would replace its card" {
+  var hover = mixed_page()
+  _ = hover.handle(0s, point_at(240.0, 50.0))
+  expect hover.handle(200ms, :requested("ada")) == steady(["ada"])
+  expect hover.handle(1s, point_at(250.0, 50.0)) == steady(["ada"])
+}
+
+test "only a pinnable card can be asked for, and the focus stays where it is" {
+  var hover = mixed_page()
+  _ = hover.handle(0s, :focus("link"))
+  expect hover.handle(100ms, :requested("link")) == steady(["link"])
+  expect hover.handle(200ms, :requested("r0")) == steady(["link"])
+  expect hover.handle(300ms, :requested("nobody")) == steady(["link"])
+  expect hover.handle(400ms, :requested("ada")) == steady(["link", "ada"])
+  expect changes(edit hover, 1s, :blur) == ["1150: ada"]
+}
+
+test "a request saves a card that's about to close" {
+  var hover = mixed_page()
+  expect changes(edit hover, 0s, point_at(240.0, 10.0)) == ["500: ada"]
+  expect hover.handle(1s, :pointer_left) == View { open: ["ada"], next_check: 1150ms }
+  at = each(1100ms, 5s)  // At the second, the caller is late with its tick.
+  expect hover.handle(at, :requested("ada")) == steady(["ada"])
+}
+
+test "an outer card that a press closed opens like any other" {
+  var hover = mixed_page()
+  expect hover.handle(0s, press_ada) == steady(["ada"])
+  expect hover.handle(1s, press_ada) == idle
+  expect hover.handle(2s, :requested("team")) == steady(["ada", "team"])
+}
+
+test "a request doesn't undo Escape, for its card or for one around it" {
+  var hover = mixed_page()
+  _ = hover.handle(0s, :requested("ada"))
+  _ = hover.handle(1s, :escape)
+  _ = hover.handle(2s, :requested("bo"))
+  expect hover.handle(3s, :requested(each("ada", "team"))) == steady(["bo"])
+
+  // Entering the trigger ends the dismissal.
+  expect hover.handle(4s, point_at(240.0, 10.0)) == steady(["bo"])
+  expect hover.handle(5s, :requested("team")) == steady(["ada", "team"])
+}
+
+test "a request for a card that Escape has dismissed opens no outer card" {
+  var hover = mixed_page()
+  _ = hover.handle(0s, :requested("team"))
+  expect changes(edit hover, 1s, :escape) == ["1150: nothing"]
+  _ = hover.handle(2s, :requested("bo"))
+  expect hover.handle(3s, :requested("team")) == steady(["bo"])
+}
+
+test "a request replaces a card that's being crossed to" {
+  var hover = mixed_page()
+  _ = changes(edit hover, 0s, point_at(240.0, 10.0))
+  expect hover.handle(1s, point_at(290.0, 10.0)) == View { open: ["ada"], next_check: 1300ms }
+  expect hover.handle(1100ms, :requested("bo")) == steady(["bo"])
+}
+
+test "each card that a request opens replaces its group's, and an outer one needn't be pinnable" {
+  var hover = mixed_page()
+  card = Rect(700.0, 0.0, 50.0, 50.0)
+  hover.register("help", Trigger { area: card, card, group: "links", kind: :pinnable })
+  hover.register("note", Trigger {
+    area: card,
+    card,
+    group: "teams",
+    parent: "link",
+    kind: :pinnable,
+  })
+
+  for id in ["help", "ada", "team"] { _ = hover.handle(0s, :requested(id)) }
+  expect hover.handle(1s, :requested("note")) == steady(["ada", "link", "note"])
+}
+
+test "a card that a request covers closes as if the pointer had left it" {
+  close_delay = each(150ms, 0ms)
+  var hover = mixed_page(Settings { close_delay })
+  hover.place("ada", Rect(200.0, 0.0, 80.0, 20.0), Rect(0.0, 290.0, 100.0, 40.0))
+  _ = changes(edit hover, 0s, point_at(40.0, 310.0))
+  if close_delay > 0s {
+    expect hover.handle(1s, :requested("ada")) == View { open: ["link", "ada"], next_check: 1150ms }
+    expect hover.handle(1150ms, :tick) == steady(["ada"])
+  } else {
+    expect hover.handle(1s, :requested("ada")) == steady(["ada"])
+  }
+}
+
+test "the focus is forgotten with a card that a request replaces" {
+  var hover = mixed_page()
+  _ = hover.handle(0s, :focus("ada"))
+  _ = hover.handle(0s, :focus_in_card("ada"))
+  expect hover.handle(1s, :requested("bo")) == steady(["bo"])
+  _ = hover.handle(2s, :requested("team"))
+  expect changes(edit hover, 3s, :escape) == ["3150: nothing"]
+}
