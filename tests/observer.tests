@@ -53,6 +53,7 @@ pub fn Observer.watch(edit self, at: Duration, event: Event, view: View) {
 
   was_on = @trigger_under_pointer()
   @follow(event)
+  if event is :requested(id) { @check_request(id, view) }
   if event is :pressed(_) { @check_press(view) } else { @check_pins(event, view) }
   @check_opening(event, was_on, view)
 
@@ -79,9 +80,13 @@ pub fn Observer.watch(edit self, at: Duration, event: Event, view: View) {
   @check_closing(event, view)
   @open = view.open
   @pins.retain(id => view.open.has(id))
+  @forget_hidden_focus()
+  @check_lingering(view)
+}
+
+fn Observer.forget_hidden_focus(edit self) {
   if @focus is some(id) and not @is_showing(id) { @move_focus(none) }
   if @focused_card is some(id) and not @open.has(id) { @focused_card = none }
-  @check_lingering(view)
 }
 
 fn Observer.dismiss(edit self, id: Str) {
@@ -118,6 +123,41 @@ fn Observer.check_press(edit self, view: View) {
   }
 
   expect view == View { open: kept, next_check: none }
+}
+
+// The ticket says just what a request opens and closes. The observer does that itself, and then
+// judges the answer as it would a tick's.
+fn Observer.check_request(edit self, id: Str, view: View) {
+  if @triggers.get(id)?.kind != :pinnable { return }
+
+  // A parent is always registered before what's nested in it.
+  wanted = @triggers.keys().filter(other => @is_inside(other, id, none))
+  if wanted.any(other => @dismissed.has(other) and @escaped.has(other)) {
+    @met.add("request refused")
+    return
+  }
+
+  for other in wanted.filter(other => not @open.has(other)) {
+    if other != id { @met.add("opened an outer card") }
+    if @dismissed.has(other) { @met.add("undid a press") }
+    @dismissed.swap_remove(other)
+    @owed_focus.swap_remove(other)
+    if copy @open.first_where(open => @triggers[open].group == @triggers[other].group)
+        is some(rival) {
+      @met.add(if @is_pinned(rival) { "replaced a pin" } else { "replaced a card" })
+      @open = @open.filter(open => not @is_inside(rival, open, none))
+      @pins.retain(pin => @open.has(pin))
+    }
+
+    @open.push(other)
+  }
+
+  @pins.add(id)
+  @forget_hidden_focus()
+
+  // Only a pause that was due can put a card over these.
+  kept = @open.filter(other => view.open.has(other))
+  expect kept.has(id) and view.open[..kept.size] == kept
 }
 
 // Short of a press, a pinned card closes only if Escape finds it on top, or the focus opens a card

@@ -78,7 +78,14 @@ fn random_settings(edit rng: Rng) -> Settings {
 }
 
 // A mixed session has presses, and every kind of trigger. The others have only hover triggers.
-type Session { rng: Rng, hover: Hover, observer: Observer, is_mixed: Bool, view: View = idle }
+type Session {
+  rng: Rng,
+  hover: Hover,
+  observer: Observer,
+  is_mixed: Bool,
+  has_requests: Bool,
+  view: View = idle,
+}
 
 fn Session.send(edit self, at: Duration, event: Event) {
   // A tick just before the next check shows nothing new, and makes no difference afterward.
@@ -153,6 +160,15 @@ fn Session.press(edit self, at: Duration) {
   }
 }
 
+// Asks for a card, which is usually a pinnable one. Asking for any other is no more than a tick.
+fn Session.request(edit self, at: Duration) {
+  pinnable = @observer.triggers.filter((_, trigger) => trigger.kind is :pinnable).keys()
+  id = (if @rng.chance(0.7) { @rng.choice(pinnable) } else { none }) else ids[@rng.below(ids.size)]
+  var ticked = copy @hover
+  @send(at, :requested(id))
+  if not pinnable.has(id) { expect ticked.handle(at, :tick) == @view }
+}
+
 fn Session.take_step(edit self) {
   at = @observer.now + [0ms, 8ms, 8ms, 30ms, 60ms, 150ms, 600ms][@rng.below(7)]
 
@@ -169,12 +185,19 @@ fn Session.take_step(edit self) {
     @interrupt()
   } else if @is_mixed and @rng.chance(0.1) {
     @press(at)
+  } else if @has_requests and @rng.chance(0.1) {
+    @request(at)
   } else {
     @send(at, random_event(edit @rng, @observer))
   }
 }
 
-fn play(seed: Int, has_defaults: Bool, is_mixed: Bool = false) -> Observer {
+fn play(
+  seed: Int,
+  has_defaults: Bool,
+  is_mixed: Bool = false,
+  has_requests: Bool = false,
+) -> Observer {
   var rng = random.new(seed)
   settings = if has_defaults { Settings {} } else { random_settings(edit rng) }
   var hover = Hover(settings), observer = Observer { settings }
@@ -182,7 +205,7 @@ fn play(seed: Int, has_defaults: Bool, is_mixed: Bool = false) -> Observer {
     change_layout(edit rng, edit hover, edit observer, id, is_mixed)
   }
 
-  var session = Session { rng, hover, observer, is_mixed }
+  var session = Session { rng, hover, observer, is_mixed, has_requests }
   for _ in 0..300 { session.take_step() }
 
   // Nothing is left stuck open, but for what's pinned, and a press off the page closes that.
@@ -207,6 +230,10 @@ test "the rules hold in a mixed session" (seed: Int, has_defaults: Bool) {
   _ = play(seed, has_defaults, is_mixed: true)
 }
 
+test "the rules hold in a session with requests" (seed: Int, has_defaults: Bool) {
+  _ = play(seed, has_defaults, is_mixed: true, has_requests: true)
+}
+
 test "sessions reach the cases that the rules are about" {
   var met = Set<Text>()
   has_defaults = each(true, false)
@@ -221,6 +248,17 @@ test "mixed sessions reach each effect of a press" {
   for seed in 0..10 { met.add_all(play(seed, has_defaults, is_mixed: true).met) }
   expect met.has_all(Set.of(["pressed outside", "pressed plain", "pinned", "lost a pin"]))
   expect met.has_all(Set.of(["unpinned", "pinned again", "stayed dismissed"]))
+}
+
+test "sessions with requests reach each effect of one" {
+  var met = Set<Text>()
+  has_defaults = each(true, false)
+  for seed in 0..40 {
+    met.add_all(play(seed, has_defaults, is_mixed: true, has_requests: true).met)
+  }
+
+  expect met.has_all(Set.of(["opened an outer card", "replaced a card", "replaced a pin"]))
+  expect met.has_all(Set.of(["undid a press", "request refused"]))
 }
 
 // The number was recorded from the package as it was before it had kinds or presses. If you change
