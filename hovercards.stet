@@ -252,14 +252,16 @@ pub fn Hover.handle(edit self, at: Time, event: Event) -> View {
   spec is_keyboard = event is :escape | :focus(_)
   spec is_press = event is :pressed(_)
   spec pressed = (old self).pressed_trigger(event)
+  spec asked = (old self).granted_request(event)
   spec is_fast =
     event is :pointer_moved(point) and (old @speedometer).pace(point, max(old @now, at)) is :fast
 
-  // A card opens only for the focus, or with the pointer on its trigger. Then either a pause has
-  // run its time and this is no fast move, or its group is warm and `warm_delay` is zero, or it's
-  // pinnable and has been pressed.
+  // A card opens only for the focus, for a request, or with the pointer on its trigger. Then either
+  // a pause has run its time and this is no fast move, or its group is warm and `warm_delay` is
+  // zero, or it's pinnable and has been pressed.
   claim every card in @stack.cards {
-    if not (old @stack.cards).has(card) and event != :focus(card.id) {
+    is_called_for = event == :focus(card.id) or (old self).is_needed_for(asked, card.id)
+    if not (old @stack.cards).has(card) and not is_called_for {
       has_paused = old @pause is some(pause)
         and (pause.id == card.id and pause.group == card.group)
         and @now - pause.since >= pause.delay
@@ -291,13 +293,15 @@ pub fn Hover.handle(edit self, at: Time, event: Event) -> View {
   }
 
   // A pause that isn't interrupted opens its card once it's due, and no crossing holds it up. The
-  // focus moving into a card interrupts it only if the pause would go on to close that card.
+  // focus moving into a card interrupts it only if the pause would go on to close that card. A
+  // request does only if it takes the group, covers the pointer or closes the trigger's parent.
   claim if old @pause is some(pause) and (old self).is_pausing(pause) {
     is_steady = not (is_keyboard or is_press or is_fast)
       and (old self).target_at(@pointer) == :trigger(pause.id)
     may_give_way = event is :focus_in_card(id) and (old self).is_card_within(id, pause.group)
     if is_steady
         and not may_give_way
+        and not (old self).is_interrupted_for(asked, pause)
         and not (old self).is_group_pinned(pause.group)
         and not result.open.has(pause.id) {
       @pause == pause and (@now - pause.since < pause.delay or @is_crossing())
@@ -307,9 +311,12 @@ pub fn Hover.handle(edit self, at: Time, event: Event) -> View {
   claim if @pause is some(pause) { @is_pausing(pause) and not @is_group_pinned(pause.group) }
 
   // Only the keyboard, or a press that dismisses it, can close the card that the pointer is on, or
-  // whose trigger it's on.
+  // whose trigger it's on, unless a request replaces that card or puts another under the pointer.
   claim every card in old @stack.cards {
-    if not is_keyboard and @is_held_by((old self).target_at(@pointer), card.id) {
+    is_displaced = (old self).is_replaced_for(asked, card.id) or (old self).is_covered_for(asked)
+    if not is_keyboard
+        and not is_displaced
+        and @is_held_by((old self).target_at(@pointer), card.id) {
       result.open.has(card.id) or (pressed == card.id and (old self).is_dismissed_by_press(card.id))
     }
   }
@@ -323,6 +330,7 @@ pub fn Hover.handle(edit self, at: Time, event: Event) -> View {
 
   claim every id, crossing in old @crossings {
     is_waiting = event is :tick | :blur | :focus_in_card(_)
+      or (event is :requested(_) and not (old self).is_replaced_for(asked, id))
     if is_waiting and crossing.under_way_until(@now) is not none { result.open.has(id) }
   }
 
@@ -344,9 +352,22 @@ pub fn Hover.handle(edit self, at: Time, event: Event) -> View {
     @pins.has(id) or ((old @dismissals).get(id)?.cause == :escape and @dismissals.has(id))
   }
 
+  // A request opens its card and pins it, and the focus stays on whatever is still showing.
+  claim if asked is some(id) { result.open.has(id) and @pins.has(id) }
+  claim if event is :requested(_) {
+    @focus == if old @focus is some(target) and @is_showing(target) { some(target) } else { none }
+  }
+
+  // Unless a timer runs out with it, it closes only the cards that it replaces, and those in them.
+  claim every card in old @stack.cards {
+    if event is :requested(_) and (old self).has_nothing_due(@now) {
+      result.open.has(card.id) or (old self).is_replaced_for(asked, card.id)
+    }
+  }
+
   // Nothing else pins a card, and only Escape and those presses dismiss one.
   claim every id in @pins {
-    (old @pins).has(id) or (pressed == id and @layout.is_pinnable(id))
+    (old @pins).has(id) or (pressed == id and @layout.is_pinnable(id)) or asked == id
   }
 
   claim every id, _ in @dismissals {
@@ -355,8 +376,8 @@ pub fn Hover.handle(edit self, at: Time, event: Event) -> View {
       or (pressed == id and (old self).is_dismissed_by_press(id))
   }
 
-  // A pinned card stays, and stays pinned, unless there's a press, Escape finds it on top, or the
-  // focus opens a card in a group that a pin holds.
+  // A pinned card stays, and stays pinned, unless there's a press, Escape finds it on top, the
+  // focus opens a card in a group that a pin holds, or a request replaces it or a card around it.
   claim every id in old @pins {
     is_escaped = event is :escape and (old @stack.cards).last()?.id == id
     is_replaced = event is :focus(other)
@@ -364,7 +385,11 @@ pub fn Hover.handle(edit self, at: Time, event: Event) -> View {
       and not (old @stack).has(other)
       and not @dismissals.has(other)
       and (old self).is_group_pinned(@layout.triggers[other].group)
-    is_press or is_escaped or is_replaced or (@pins.has(id) and result.open.has(id))
+    is_press
+      or is_escaped
+      or is_replaced
+      or (old self).is_replaced_for(asked, id)
+      or (@pins.has(id) and result.open.has(id))
   }
 
   // Neither it nor its ancestors ask for a check.
@@ -411,10 +436,11 @@ pub fn Hover.handle(edit self, at: Time, event: Event) -> View {
 
   claim every id in result.open { not @dismissals.has(id) }
 
-  // A dismissal ends only when its trigger, having been left, is entered, or when a press undoes
-  // one by a press. Until then it keeps its cause.
+  // A dismissal ends only when its trigger, having been left, is entered, or when a press or a
+  // request undoes one by a press. Until then it keeps its cause.
   claim every id, was in old @dismissals {
-    is_undone = was.cause is :press and pressed == id and @layout.is_pinnable(id)
+    is_undone = was.cause is :press
+      and ((pressed == id and @layout.is_pinnable(id)) or (old self).is_needed_for(asked, id))
     if @layout.triggers.has(id) and @dismissals.get(id)?.cause != was.cause and not is_undone {
       pointer_entered = not was.presence.pointer and @presence(id).pointer
       focus_entered = not was.presence.focus and (event == :focus(id) or old @focus == :trigger(id))
@@ -475,7 +501,16 @@ pub fn Hover.handle(edit self, at: Time, event: Event) -> View {
   prove event is :escape or (identical(@stack, old @stack) and identical(@pins, old @pins))
 
   if event is :pressed(_) { @press() }
-  if event is :requested(id) { @request(id) }
+  if event is :requested(id) {
+    prove asked == @grantable(id)
+    @request(id)
+    prove every other: Text {
+      updated.is_replaced_for(asked, other) == (old self).is_replaced_for(asked, other)
+    }
+
+    prove updated.is_covered_for(asked) == (old self).is_covered_for(asked)
+  }
+
   if event is :focus(id) and @can_open(id) { @open(id) }
   if event is :focus(_) | :focus_in_card(_) { @give_way_to_focus() }
 
@@ -485,7 +520,10 @@ pub fn Hover.handle(edit self, at: Time, event: Event) -> View {
       or (is_new and pause.delay == (old self).delay_at(pause.group, @now))
   }
 
-  prove if not is_keyboard and not is_press { @pointer_target() == (old self).target_at(@pointer) }
+  prove if not is_keyboard and not is_press and asked is none {
+    @pointer_target() == (old self).target_at(@pointer)
+  }
+
   prove every card in old @stack.cards {
     if event is :pointer_moved(point) and (old self).is_on_course(card.id, point, @now) {
       @is_crossing_to(card.id) or @pointed_cards().has(card.id)
@@ -516,6 +554,7 @@ pub fn Hover.handle(edit self, at: Time, event: Event) -> View {
   prove every id, was in updated.dismissals {
     @dismissals.get(id)?.cause == was.cause
       or (was.cause is :press and pressed == id and @layout.is_pinnable(id))
+      or (was.cause is :press and (old self).is_needed_for(asked, id))
   }
 
   prove if event is :focus_in_card(id) and @layout.is_plain(id) { @focus is none }
@@ -525,11 +564,11 @@ pub fn Hover.handle(edit self, at: Time, event: Event) -> View {
       or (may_cool and not @warm_groups.has(group))
   }
 
-  prove if not is_keyboard and not is_press {
+  prove if not is_keyboard and not is_press and asked is none {
     identical(@stack, old @stack) and identical(@pins, old @pins)
   }
 
-  prove if not is_keyboard and not is_press and @pause is some(pause) {
+  prove if not is_keyboard and not is_press and asked is none and @pause is some(pause) {
     @is_group_pinned(pause.group) == (old self).is_group_pinned(pause.group)
   }
 
@@ -537,8 +576,31 @@ pub fn Hover.handle(edit self, at: Time, event: Event) -> View {
     is_steady = not (is_keyboard or is_press or is_fast)
       and (old self).target_at(@pointer) == :trigger(pause.id)
     may_give_way = event is :focus_in_card(id) and (old self).is_card_within(id, pause.group)
-    if is_steady and not may_give_way { @pause == pause and @is_pausing(pause) }
+    if is_steady and not may_give_way and not (old self).is_interrupted_for(asked, pause) {
+      @pause == pause
+        and @is_pausing(pause)
+        and (if @is_group_pinned(pause.group) { (old self).is_group_pinned(pause.group) })
+    }
   }
+
+  prove every card in old @stack.cards {
+    if event is :requested(_) and not (old self).is_replaced_for(asked, card.id) {
+      @stack.cards.has(card)
+        and (if (old @pins).has(card.id) { @pins.has(card.id) })
+        and identical(@crossings.get(card.id), (old @crossings).get(card.id))
+    }
+  }
+
+  prove every card in old @stack.cards {
+    is_displaced = (old self).is_replaced_for(asked, card.id) or (old self).is_covered_for(asked)
+    if event is :requested(_)
+        and not is_displaced
+        and @is_held_by((old self).pointer_target(), card.id) {
+      @pointer_target() == (old self).pointer_target()
+    }
+  }
+
+  prove if event is :requested(_) and (old self).has_nothing_due(@now) { @has_nothing_due(@now) }
 
   @do_what_is_due()
   prove every id: Text {
@@ -554,7 +616,11 @@ pub fn Hover.handle(edit self, at: Time, event: Event) -> View {
   }
 
   prove every card in old @stack.cards {
-    if not is_keyboard and not is_press and @is_held_by((old self).target_at(@pointer), card.id) {
+    is_displaced = (old self).is_replaced_for(asked, card.id) or (old self).is_covered_for(asked)
+    if not is_keyboard
+        and not is_press
+        and not is_displaced
+        and @is_held_by((old self).target_at(@pointer), card.id) {
       @stack.has(card.id)
     }
   }
@@ -584,6 +650,8 @@ fn Hover.do_what_is_due(edit self) {
     @stack.cards == old @stack.cards
   }
 
+  claim if (old self).has_nothing_due(@now) { @stack.cards == old @stack.cards }
+  claim if old @focus is some(target) and @is_showing(target) { @focus == old @focus }
   claim @is_settled()
   claim every id, deadline in old @closing { (@closing.get(id) else deadline) == deadline }
   claim if @pause is some(pause) {
@@ -965,18 +1033,101 @@ fn Hover.pin(edit self, id: Str) {
 // It's all or nothing, since an outer card that opened by itself would replace its group's card,
 // only to close again.
 fn Hover.request(edit self, id: Str) {
+  spec asked = (old self).grantable(id)
+
+  claim if asked is none { identical(self, old self) } else { @pins.has(id) }
+  claim every other in @pins { (old @pins).has(other) or asked == other }
+  claim every card in @stack.cards {
+    (old @stack.cards).has(card) or (old self).is_needed_for(asked, card.id)
+  }
+
+  claim every other: Text {
+    @dismissals.get(other)
+      == if (old self).is_needed_for(asked, other) { none } else { (old @dismissals).get(other) }
+  }
+
+  claim every other, deadline in @closing { (old @closing).get(other) == deadline }
+  claim every card in old @stack.cards {
+    (old self).is_replaced_for(asked, card.id) or @keeps_card_of(old self, card.id)
+  }
+
+  claim (old self).is_covered_for(asked) or @keeps_surface_of(old self)
+  claim every group: Text {
+    if @is_group_pinned(group) {
+      (old self).is_group_pinned(group) or (old self).is_group_needed_for(asked, group)
+    }
+  }
+
   if not @layout.is_pinnable(id) { return }
 
   lineage = @layout.lineage(id)
   if lineage.any(other => @is_escaped(other)) { return }
 
-  for other in reverse lineage { @show(other) }
+  for at, next in reverse lineage {
+    invariant if at < lineage.size { @stack.has(lineage[at]) }
+
+    // The cards that were open already come first, and change nothing.
+    invariant if at == lineage.size or (old @stack).has(lineage[at]) {
+      identical(@stack, old @stack)
+    }
+
+    invariant every other in @pins { (old @pins).has(other) }
+    invariant every card in @stack.cards { (old @stack.cards).has(card) or lineage.has(card.id) }
+    invariant every other: Text {
+      @dismissals.get(other)
+        == if lineage[at..].has(other) { none } else { (old @dismissals).get(other) }
+    }
+
+    invariant every other, deadline in @closing { (old @closing).get(other) == deadline }
+    invariant every card in old @stack.cards {
+      (old self).is_replaced_for(asked, card.id) or @keeps_card_of(old self, card.id)
+    }
+
+    invariant (old self).is_covered_for(asked) or @keeps_surface_of(old self)
+
+    spec before = self
+    prove if (old @stack).has(next) { @stack.has(next) }
+    @show(next)
+    prove every card in old @stack.cards {
+      if not before.stack.has(next) and not (old self).is_replaced_for(asked, card.id) {
+        @stack.has(card.id)
+      }
+    } by {
+      stays_unless_replaced(old self, before, @stack, @layout.triggers[next].group, card.id)
+    }
+  }
+
   @pins.add(id)
+  proof pins_hold_a_lineage_more(old self, self, id)
 }
 
 // Opens a card unless it's open already, and undoes a dismissal by a press.
 fn Hover.show(edit self, id: Str) {
   proved require @is_showing(:trigger(id)) and not @is_escaped(id)
+
+  claim @stack.has(id)
+  claim if (old @stack).has(id) { identical(@stack, old @stack) }
+  claim every card in @stack.cards { (old @stack.cards).has(card) or card.id == id }
+  claim every card in old @stack.cards {
+    @stack.cards.has(card)
+      or card.group == @layout.triggers[id].group
+      or @stack.lacks_parent_of(card)
+  }
+
+  claim every card in old @stack.cards {
+    if @stack.has(card.id) { @keeps_card_of(old self, card.id) }
+  }
+
+  claim every other in @pins { (old @pins).has(other) }
+  claim every other, deadline in @closing { (old @closing).get(other) == deadline }
+  claim every other: Text {
+    @dismissals.get(other) == if other == id { none } else { (old @dismissals).get(other) }
+  }
+
+  claim @keeps_surface_of(old self)
+    or (not (old @stack).has(id)
+      and @pointer is some(point)
+      and @layout.triggers[id].card.contains(point))
 
   @dismissals.swap_remove(id)
   if not @stack.has(id) { @open(id) }
@@ -1085,6 +1236,17 @@ fn Hover.open(edit self, id: Str) {
 
   claim every card in @stack.cards { (old @stack.cards).has(card) or card.id == id }
   claim @stack.has(id) and @stack.keeps_order_of(old @stack)
+  claim every card in old @stack.cards {
+    @stack.cards.has(card)
+      or card.group == @layout.triggers[id].group
+      or @stack.lacks_parent_of(card)
+  }
+
+  claim every card in old @stack.cards {
+    if @stack.has(card.id) { @keeps_card_of(old self, card.id) }
+  }
+
+  claim every other, deadline in @closing { (old @closing).get(other) == deadline }
   claim every other in @pins { (old @pins).has(other) }
   claim if not (old self).is_group_pinned(@layout.triggers[id].group) {
     every other in old @pins { @pins.has(other) }
@@ -1137,6 +1299,7 @@ fn Hover.close_abandoned_cards(edit self) {
   claim every id, deadline in old @closing { (@closing.get(id) else deadline) == deadline }
   claim @is_settled()
   claim if (old self).is_settled() { @stack.cards == old @stack.cards }
+  claim if (old self).has_nothing_due(@now) { @stack.cards == old @stack.cards }
 
   held = @held_cards()
   prove every i, card in @stack.cards {
@@ -1170,6 +1333,9 @@ fn Hover.close_abandoned_cards(edit self) {
 fn Hover.time_closings(edit self, held: [Text]) {
   claim every card in @stack.cards { @closing.has(card.id) == not held.has(card.id) }
   claim every id, deadline in old @closing { (@closing.get(id) else deadline) == deadline }
+  claim every id, deadline in @closing {
+    (old @closing).get(id) == deadline or deadline == @now + @settings.close_delay
+  }
 
   @closing.retain((id, _) => not held.has(id))
   for at, card in @stack.cards {

@@ -5,9 +5,10 @@ part of hovercards
 // Everything that a caller can do.
 type Call = register(Text, Trigger) | place(Text, Rect, Rect) | remove(Text) | handle(Time, Event)
 
-// A card that wasn't focused or pinned opens only once the pointer has been on its trigger for the
-// whole delay, with no fast move. That's `open_delay` unless its group has shown a card lately. The
-// times are taken from the events and the answers, and not from the Hover's own records.
+// A card that wasn't focused, pinned or needed for a request opens only once the pointer has been
+// on its trigger for the whole delay, with no fast move. That's `open_delay` unless its group has
+// shown a card lately. The times are taken from the events and the answers, and not from the
+// Hover's own records.
 fn opens_only_after_a_pause(settings: Settings, calls: [Call], id: Str, group: Str) -> Bool {
   claim result
 
@@ -49,7 +50,11 @@ fn opens_only_after_a_pause(settings: Settings, calls: [Call], id: Str, group: S
         spec before = hover
         has_opened = hover.handle(at, event).open.has(id) and not was_open
         is_pinning = event is :pressed(_) and is_on and trigger?.kind == :pinnable
-        if has_opened and event != :focus(id) and not is_pinning and trigger?.group == group {
+        is_requested = event is :requested(asked)
+          and hover.layout.is_pinnable(asked)
+          and hover.layout.lineage(asked).has(id)
+        is_at_once = event == :focus(id) or is_pinning or is_requested
+        if has_opened and not is_at_once and trigger?.group == group {
           // The card is new.
           prove any card in hover.stack.cards {
             card.id == id and card.group == group and not before.stack.cards.has(card)

@@ -35,6 +35,19 @@ proof fn stays_with_parents(before: Stack, after: Stack, ids: [Text], index: Int
   }
 }
 
+// A card stays as another opens, unless that has the group of a card in its lineage.
+proof fn stays_unless_replaced(start: Hover, before: Hover, after: Stack, group: Str, id: Str) {
+  require identical(start.layout, before.layout), start.stack.has(id), before.stack.has(id)
+  require every outer in start.stack.lineage(id) { start.layout.triggers[outer].group != group }
+  require every card in before.stack.cards {
+    after.cards.has(card) or card.group == group or after.lacks_parent_of(card)
+  }
+
+  claim after.has(id)
+
+  stays_with_parents(before.stack, after, start.stack.lineage(id), before.stack.level(id))
+}
+
 // If `outer` includes its parents, and the innermost cards of `inner`, it has the rest of them too.
 proof fn ancestors_are_among(
   before: Hover,
@@ -68,6 +81,46 @@ proof fn pins_hold_no_more(before: Hover, after: Hover) {
     if after.pinned_cards().has(card.id) { before.pinned_cards().has(card.id) }
   } by {
     ancestors_are_among(after, before, after.pinned_cards(), before.pinned_cards(), i)
+  }
+}
+
+// With one new pin, the only other groups that pins hold are those of its lineage.
+proof fn pins_hold_a_lineage_more(before: Hover, after: Hover, id: Str) {
+  require identical(before.layout, after.layout), before.layout.triggers.has(id)
+  require every other in after.pins { before.pins.has(other) or other == id }
+
+  claim every group: Text {
+    if after.is_group_pinned(group) {
+      before.is_group_pinned(group) or before.is_group_needed_for(id, group)
+    }
+  }
+
+  prove every i, card in after.stack.cards {
+    if after.pinned_cards().has(card.id) {
+      before.pinned_cards().has(card.id) or before.layout.lineage(id).has(card.id)
+    }
+  } by {
+    was_pinned_or_needed(before, after, id, i)
+  }
+}
+
+proof fn was_pinned_or_needed(before: Hover, after: Hover, id: Str, index: Int) {
+  spec cards = after.stack.cards
+  spec pinned = after.pinned_cards()
+
+  require 0 <= index < cards.size
+  require identical(before.layout, after.layout), before.layout.triggers.has(id)
+  require every other in after.pins { before.pins.has(other) or other == id }
+
+  spec outer = cards[index].id
+  claim if pinned.has(outer) {
+    before.pinned_cards().has(outer) or before.layout.lineage(id).has(outer)
+  }
+
+  decreases cards.size - index
+
+  if cards.find_where(card => card.parent == outer and pinned.has(card.id)) is some(child) {
+    was_pinned_or_needed(before, after, id, child)
   }
 }
 

@@ -93,8 +93,28 @@ pub fn Layout.is_pinnable(self, id: Str) -> Bool { @triggers.get(id)?.kind == :p
 
 // Lists a trigger and those that it's nested in, from the inside out.
 pub fn Layout.lineage(self, id: Str) -> List<Text> {
+  claim terminates
+  claim result.first() == if @triggers.has(id) { some(id) } else { none }
+  claim every at, inner in result {
+    @triggers.get(inner) is some(trigger) and trigger.parent == result.get(at + 1)
+  }
+
   var ids = List<Text>(), next: Text? = id
   while next is some(inner) and @triggers.get(inner) is some(trigger) {
+    // Each ancestor was registered before the last, so the list can't outgrow the triggers.
+    invariant ids.size <= @triggers.size
+    invariant if ids.is_empty() { next == id } else { ids[0] == id }
+    invariant if not ids.is_empty() and next is some(ahead) {
+      @triggers.position(ahead) is some(at) and at < @triggers.size - ids.size
+    }
+
+    invariant every at, listed in ids {
+      @triggers.get(listed) is some(found)
+        and found.parent == if at + 1 < ids.size { some(ids[at + 1]) } else { next }
+    }
+
+    decreases @triggers.size - ids.size
+
     ids.push(inner)
     next = trigger.parent
   }

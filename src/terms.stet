@@ -16,6 +16,80 @@ spec fn trigger_of(target: Target?) -> Text? {
 
 spec fn Hover.is_dismissed_by_press(self, id: Str) -> Bool { @layout.is_plain(id) or @pins.has(id) }
 
+// The pinnable card that this event asks for, unless Escape's dismissal of it, or of a card that
+// it's nested in, outlasts the event.
+spec fn Hover.granted_request(self, event: Event) -> Text? {
+  :requested(id) = event else return none
+  is_barred = any other in @layout.lineage(id) {
+    @dismissals.get(other) is some(dismissal)
+      and dismissal.cause is :escape
+      and dismissal.after(@presence(other), @focus is not none) is not none
+  }
+
+  if @layout.is_pinnable(id) and not is_barred { id } else { none }
+}
+
+// The same, once the dismissals are up to date.
+spec fn Hover.grantable(self, id: Str) -> Text? {
+  is_barred = any other in @layout.lineage(id) { @is_escaped(other) }
+  if @layout.is_pinnable(id) and not is_barred { id } else { none }
+}
+
+// Whether this is the card that's asked for, or one that that's nested in.
+spec fn Hover.is_needed_for(self, asked: Text?, id: Str) -> Bool {
+  asked is some(inner) and @layout.lineage(inner).has(id)
+}
+
+// Whether the card that's asked for, or one that it's nested in, is in this group.
+spec fn Hover.is_group_needed_for(self, asked: Text?, group: Str) -> Bool {
+  asked is some(inner) and any id in @layout.lineage(inner) { @layout.triggers[id].group == group }
+}
+
+// Whether a request opens a card in the group of this open one, or of one that it's nested in.
+spec fn Hover.is_replaced_for(self, asked: Text?, id: Str) -> Bool {
+  asked is some(inner) and any opened in @layout.lineage(inner) {
+    not @stack.has(opened) and any outer in @stack.lineage(id) {
+      @layout.triggers.get(outer)?.group == @layout.triggers.get(opened)?.group
+    }
+  }
+}
+
+// Whether a request opens a card over the pointer.
+spec fn Hover.is_covered_for(self, asked: Text?) -> Bool {
+  asked is some(inner) and @pointer is some(point) and any opened in @layout.lineage(inner) {
+    not @stack.has(opened) and @layout.triggers[opened].card.contains(point)
+  }
+}
+
+// Whether a request takes this pause's group, or takes its trigger from under the pointer.
+spec fn Hover.is_interrupted_for(self, asked: Text?, pause: Pause) -> Bool {
+  @is_group_needed_for(asked, pause.group)
+    or @is_covered_for(asked)
+    or (@layout.triggers.get(pause.id)?.parent is some(parent) and @is_replaced_for(asked, parent))
+}
+
+// Whether this card is still open, with the pin and the crossing that it had.
+spec fn Hover.keeps_card_of(self, before: Hover, id: Str) -> Bool {
+  @stack.has(id)
+    and (if before.pins.has(id) { @pins.has(id) })
+    and identical(@crossings.get(id), before.crossings.get(id))
+}
+
+// Whether the pointer is still over the page, or over the same card unless that has closed.
+spec fn Hover.keeps_surface_of(self, before: Hover) -> Bool {
+  if @pointer is some(point) {
+    @card_at(point) == before.card_at(point)
+      or (before.card_at(point) is some(id) and not @stack.has(id))
+  }
+}
+
+// Whether no pause and no closing is due by this time, not even a closing that starts then.
+spec fn Hover.has_nothing_due(self, at: Time) -> Bool {
+  at < at + @settings.close_delay
+    and not (@pause is some(pause) and pause.is_due(at))
+    and every _, deadline in @closing { at < deadline }
+}
+
 // Whether no dismissal is new or has another cause, and none has ended that knew where the pointer
 // is.
 spec fn Hover.keeps_dismissals_of(self, before: Hover) -> Bool {
