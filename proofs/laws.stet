@@ -155,3 +155,12 @@ fn leaves_nothing_open(edit hover: Hover, at: Time) -> Bool {
   prove every card in hover.stack.cards { pinned.has(card.id) }
   view.open.all(id => pinned.has(id))
 }
+
+// Asking for a card that isn't pinnable, or that Escape keeps closed, does just what a tick would.
+fn counts_as_a_tick(edit hover: Hover, edit twin: Hover, at: Time, id: Text) -> Bool {
+  claim if identical(old hover, old twin) and (old hover).granted_request(:requested(id)) is none {
+    result and identical(hover, twin)
+  }
+
+  hover.handle(at, :requested(id)) == twin.handle(at, :tick)
+}
