@@ -48,6 +48,21 @@ Give a trigger its kind as you register it, as in `Trigger { area, card, group, 
 
 A pinned card and its ancestors stay wherever the pointer and the focus go, and ask for no check. A pause that would replace one of them is dropped, but focusing a trigger still takes its group. A pin ends when its card closes.
 
+## Asking for a card
+For a guided tour or a link to a footnote, register the trigger as `:pinnable`, and send `:requested` with its id:
+
+```stet
+view = hover.handle(at, :requested("team"))  // If "team" is nested in "ada", both are now open.
+```
+
+- The card opens at once and is pinned, just as by a press, even if its trigger is covered or a press had closed it. Any closed cards that it's nested in open first, outermost first, and aren't pinned themselves.
+- Each card that opens goes on top and replaces its group's card, even one that's pinned, pointed at or being crossed to. One that's open already keeps its place, and asking again leaves it pinned.
+- Other cards stay, so give a tour's steps one group if each should replace the last. A card that nothing holds any more, as when the new one covers the pointer, closes after `close_delay`.
+- The pointer and the focus don't move. A pause carries on, unless its trigger is now hidden or a pin holds its group.
+- For an unknown id, or a hover or plain trigger, it's only a `:tick`.
+- **A request doesn't undo Escape.** If that dismissed the card or one that it's nested in, the request is only a `:tick` too, until that trigger is left and entered again. Look for the id in `open` to tell whether it worked.
+- If a click is what asks for the card, send `:pressed` first. A press that came afterward would close the card.
+
 ## Calls
 | Call | What it does |
 |-|-|
@@ -57,7 +72,7 @@ A pinned card and its ancestors stay wherever the pointer and the focus go, and 
 | `remove(id)` | Removes a trigger and all that's nested in it. It fails if the id is unknown. |
 | `handle(at, event)` | Returns a `View`. Its `open` lists ids from the bottom card to the top, and its `next_check` is when to send `:tick`, if at all. |
 
-The events are `:pointer_moved(point)`, `:pressed(point)`, `:pointer_left`, `:focus(id)`, `:focus_in_card(id)`, `:blur`, `:escape` and `:tick`.
+The events are `:pointer_moved(point)`, `:pressed(point)`, `:pointer_left`, `:focus(id)`, `:focus_in_card(id)`, `:blur`, `:escape`, `:requested(id)` and `:tick`.
 
 - Send a `:tick` after changing the layout, too.
 - Send every pointer move. A gap between two of them that's as long as a delay looks like a pause.
@@ -67,7 +82,7 @@ The events are `:pointer_moved(point)`, `:pressed(point)`, `:pointer_left`, `:fo
 - On Escape, if the focus is inside the top card, hand it back first. Move it to that card's trigger, which is the last id in `open`, and send `:focus(id)` and then `:escape`. The focus then holds the parent throughout. In the other order, a `close_delay` of zero closes the parent before the focus is back.
 - A time is a Duration since any start that you choose. All rectangles, nested or not, are in the pointer's coordinates.
 - Numbers have to be finite, and times, sizes and settings can't be negative. The types check that at run time, and panic.
-- An event or a removal looks at every trigger. A pointer move took about 3 µs with 1,000 of them, and 2 ms with 100,000.
+- An event or a removal looks at every trigger. A pointer move took about 3 µs with 1,000 of them, and 2 ms with 100,000. A request that opened 100 nested cards took 0.5 ms, and one that opened 1,000 took 250 ms.
 
 | Setting | Default | Meaning |
 |-|-|-|
@@ -83,13 +98,15 @@ The events are `:pointer_moved(point)`, `:pressed(point)`, `:pointer_left`, `:fo
 These hold for any settings, layout and series of calls, though a timer is cut off at the end of Duration's range, some 36,000 years on. Most are claims on `handle`, and those that span several calls are in proofs/laws.stet.
 - **At most one card of each group is open.**
 - **An open card's parent is open too,** and comes before it. Removing a trigger removes just what's nested in it.
-- **A fast pass opens nothing.** Unless its trigger is focused, or is pinnable and pressed, a card opens only once the pointer has been on that trigger for `open_delay` with no fast move. `warm_delay` is enough only if its group showed a card within `warm_period` of that wait, or during it.
-- **Escape dismisses the top card,** and a dismissed card isn't shown. While its trigger stays registered, the dismissal ends only when the pointer or the focus enters it after it was seen to be left. Only a dismissal by a press can also be undone by a press, on a pinnable trigger.
-- **A pause opens its card.** If the pointer moves onto a trigger that isn't dismissed and rests there, and no pin holds its group, a `:tick` after `open_delay` shows its card, or after `warm_delay` if a neighbor's was open. A crossing can hold that up, but not past `corridor_timeout`. The focus moving into a card doesn't end the pause, unless that card or one that it's nested in is in the pause's group.
-- **A card stays while it's pointed at.** Only `:escape`, `:focus`, `remove` or a press that dismisses it can close it while the pointer is on it, its trigger or a trigger inside it. Where cards overlap, the pointer is on the top one that isn't plain. A card also stays through a move that gets closer along its corridor, and then until the pointer strays or stalls.
+- **A fast pass opens nothing.** Unless its trigger is focused, or is pinnable and pressed, or the app asks for it or for a card nested in it, a card opens only once the pointer has been on that trigger for `open_delay` with no fast move. `warm_delay` is enough only if its group showed a card within `warm_period` of that wait, or during it.
+- **Escape dismisses the top card,** and a dismissed card isn't shown. While its trigger stays registered, the dismissal ends only when the pointer or the focus enters it after it was seen to be left. Only a dismissal by a press can also be undone, by a press on a pinnable trigger or by a request that needs the card.
+- **A pause opens its card.** If the pointer moves onto a trigger that isn't dismissed and rests there, and no pin holds its group, a `:tick` after `open_delay` shows its card, or after `warm_delay` if a neighbor's was open. A crossing can hold that up, but not past `corridor_timeout`. The focus moving into a card doesn't end the pause, unless that card or one that it's nested in is in the pause's group. Nor does a request, unless it takes that group, covers the pointer or closes the card that the trigger is in.
+- **A card stays while it's pointed at.** Only `:escape`, `:focus`, `remove`, a press that dismisses it, or a request that replaces it or covers the pointer can close it while the pointer is on it, its trigger or a trigger inside it. Where cards overlap, the pointer is on the top one that isn't plain. A card also stays through a move that gets closer along its corridor, and then until the pointer strays or stalls. A request ends that only by replacing it.
 - **A plain tooltip hides nothing.** The card that a move or a press lands on is the top one there that isn't plain, and the trigger is the last one there in that card, or on the page if there's no such card. Nesting a trigger in a plain tooltip is refused, and focusing inside one leaves nothing focused.
-- **A press closes the other cards,** and leaves no pause. Only the cards that the pointer holds there can stay. On a plain trigger or a pinned card's, it dismisses the card and cools the group, and it dismisses and cools nothing else. On any other pinnable trigger it pins the card, unless Escape has dismissed that. Nothing else pins a card.
-- **A pinned card stays,** and stays pinned, through every event but a press, an Escape that finds it on top, or the focus opening a card in a group that a pin holds. With only pinned cards and their ancestors open, and no pause in another group, no check is asked for.
+- **A press closes the other cards,** and leaves no pause. Only the cards that the pointer holds there can stay. On a plain trigger or a pinned card's, it dismisses the card and cools the group, and it dismisses and cools nothing else. On any other pinnable trigger it pins the card, unless Escape has dismissed that. Only that and a request pin a card.
+- **A request opens its card and pins it,** if it's pinnable and Escape hasn't dismissed it or a card around it. Any other request does exactly what a `:tick` would. It pins no other card, and doesn't move the pointer, or the focus unless what had that has closed.
+- **A request closes only the cards that it replaces,** which are those in the group of a card that it opens, and those nested in them. That's proved when no pause or closing is due at the same moment, and `close_delay` isn't zero. For a pinned card it's proved always.
+- **A pinned card stays,** and stays pinned, through every event but a press, an Escape that finds it on top, the focus opening a card in a group that a pin holds, or a request that replaces it. With only pinned cards and their ancestors open, and no pause in another group, no check is asked for.
 - **`next_check` misses nothing.** It's always in the future, and with the layout unchanged, a `:tick` before then would show the same cards.
 - **No card is left stuck open.** Each open card is held by the pointer, the focus, a crossing, a pin or a nested card, or else a check is asked for within `close_delay`. Once the pointer and the focus have left, a `:tick` after `close_delay` shows only pinned cards and their ancestors. No call leaves the focus on a trigger or a card that's gone.
 - **No call panics,** given values that fit their types.
@@ -105,12 +122,13 @@ These have no proof:
 - that the focus opens a card, holds it, and takes its group from a pause
 - that `:escape`, `:focus` and `remove` close no more cards than they should, apart from the rule for pinned cards above
 - that a press keeps the order of the cards that stay, keeps their pins, and doesn't move the focus
+- that a request keeps the order of the cards that stay and puts the new ones on top, and that if a timer runs out with it, no other card closes early
 - that a plain tooltip has no corridor
-- that a program with neither kinds nor presses gets the answers that it got before those were added
+- that a program with neither kinds nor presses gets the answers that it got before those were added, and likewise one with no requests
 - that a card stays for the whole of `close_delay`
 - that Escape and a removal cool a group, and the other small rules in NOTES.md
 - that `register` accepts a valid trigger, and which error it gives for another
 
-Random sessions, with random settings and changing layouts, check the early `:tick`, and the rules of NOTES.md from the outside, with and without kinds and presses. For the last rule, they're compared with recorded answers. Examples test the rest, and each setting on both sides of its default.
+Random sessions, with random settings and changing layouts, check the early `:tick`, and the rules of NOTES.md from the outside, with and without kinds, presses and requests. To show that older programs get the same answers, they're compared with recorded answers. Examples test the rest, and each setting on both sides of its default.
 
 The ranges of numbers, times and settings are checked at run time, where the caller makes them.
