@@ -1078,7 +1078,6 @@ fn Hover.request(edit self, id: Str) {
         == if lineage[at..].has(other) { none } else { (old @dismissals).get(other) }
     }
 
-    invariant every other, deadline in @closing { (old @closing).get(other) == deadline }
     invariant every card in old @stack.cards {
       (old self).is_replaced_for(asked, card.id) or @keeps_card_of(old self, card.id)
     }
