@@ -96,16 +96,20 @@ The events are `:pointer_moved(point)`, `:pressed(point)`, `:pointer_left`, `:fo
 
 ## What's proved
 These hold for any settings, layout and series of calls, though a timer is cut off at the end of Duration's range, some 36,000 years on. Most are claims on `handle`, and those that span several calls are in proofs/laws.stet.
+
+Below, a request *replaces* a card if it opens another in that card's group, or in the group of a card that it's nested in. A pin *holds* the groups of the pinned card and of the cards that it's nested in.
 - **At most one card of each group is open.**
 - **An open card's parent is open too,** and comes before it. Removing a trigger removes just what's nested in it.
-- **A fast pass opens nothing.** Unless its trigger is focused, or is pinnable and pressed, or the app asks for it or for a card nested in it, a card opens only once the pointer has been on that trigger for `open_delay` with no fast move. `warm_delay` is enough only if its group showed a card within `warm_period` of that wait, or during it.
-- **Escape dismisses the top card,** and a dismissed card isn't shown. While its trigger stays registered, the dismissal ends only when the pointer or the focus enters it after it was seen to be left. Only a dismissal by a press can also be undone, by a press on a pinnable trigger or by a request that needs the card.
-- **A pause opens its card.** If the pointer moves onto a trigger that isn't dismissed and rests there, and no pin holds its group, a `:tick` after `open_delay` shows its card, or after `warm_delay` if a neighbor's was open. A crossing can hold that up, but not past `corridor_timeout`. The focus moving into a card doesn't end the pause, unless that card or one that it's nested in is in the pause's group. Nor does a request, unless it takes that group, covers the pointer or closes the card that the trigger is in.
-- **A card stays while it's pointed at.** Only `:escape`, `:focus`, `remove`, a press that dismisses it, or a request that replaces it or covers the pointer can close it while the pointer is on it, its trigger or a trigger inside it. Where cards overlap, the pointer is on the top one that isn't plain. A card also stays through a move that gets closer along its corridor, and then until the pointer strays or stalls. A request ends that only by replacing it.
-- **A plain tooltip hides nothing.** The card that a move or a press lands on is the top one there that isn't plain, and the trigger is the last one there in that card, or on the page if there's no such card. Nesting a trigger in a plain tooltip is refused, and focusing inside one leaves nothing focused.
+- **A fast pass opens nothing.** A card opens only once the pointer has been on its trigger for `open_delay` with no fast move. `warm_delay` is enough only if its group showed a card during that wait, or within `warm_period` before it. Only the focus, a press on a pinnable trigger, or a request for the card or one nested in it can skip the wait.
+- **Escape dismisses the top card,** and a dismissed card isn't shown. While its trigger stays registered, the dismissal lasts until the trigger has been left and the pointer or the focus enters it. Here the pointer enters by coming inside the trigger's rectangle, even if that's covered or in a closed card, which is a bug (see REVIEWS.md). A dismissal by a press can also be undone by a press on a pinnable trigger, or by a request for that card or one nested in it.
+- **A pause opens its card.** If the pointer moves onto a trigger that isn't dismissed and rests there, and no pin holds its group, a `:tick` after `open_delay` shows its card, or after `warm_delay` if a neighbor's was open. A crossing can hold that up, but not past `corridor_timeout`.
+- **A pause carries on.** A request ends it only by taking its group, covering the pointer or replacing the card that the trigger is in. `:focus_in_card` ends it only if that card, or one that it's nested in, is in the pause's group. That isn't proved of `:focus`, even on a trigger inside a card.
+- **A card stays while it's pointed at,** which means that the pointer is on it, its trigger or a trigger inside it. Only `:escape`, `:focus`, `remove`, a press that dismisses it, or a request that replaces it or covers the pointer can close it then. For a plain tooltip, only its trigger counts.
+- **A card stays while it's being crossed to.** A move that gets closer along its corridor doesn't close it, unless `corridor_timeout` is zero. Until the pointer strays or stalls, nor does a `:tick`, a `:blur`, `:focus_in_card` or a request that doesn't replace it. A press on the way does.
+- **A plain tooltip hides nothing.** A move or a press lands on the top card there that isn't plain, or else on the page. It finds the trigger there that was registered last. Nesting a trigger in a plain tooltip is refused, and focusing inside one leaves nothing focused.
 - **A press closes the other cards,** and leaves no pause. Only the cards that the pointer holds there can stay. On a plain trigger or a pinned card's, it dismisses the card and cools the group, and it dismisses and cools nothing else. On any other pinnable trigger it pins the card, unless Escape has dismissed that. Only that and a request pin a card.
-- **A request opens its card and pins it,** if it's pinnable and Escape hasn't dismissed it or a card around it. Any other request does exactly what a `:tick` would. It pins no other card, and doesn't move the pointer, or the focus unless what had that has closed.
-- **A request closes only the cards that it replaces,** which are those in the group of a card that it opens, and those nested in them. That's proved when no pause or closing is due at the same moment, and `close_delay` isn't zero. For a pinned card it's proved always.
+- **A request opens its card and pins it,** if it's pinnable and Escape hasn't dismissed it or a card around it. Any other request does exactly what a `:tick` would. It pins no other card, and doesn't move the pointer. The focus stays too, unless it was in a card that has closed.
+- **A request closes only the cards that it replaces.** That's proved of the request's own answer, when no pause or closing is due and `close_delay` isn't zero. A card can still close afterward, if the request took away what held it. And a pause that was waiting for a crossing can open with the request, and close its own group's card.
 - **A pinned card stays,** and stays pinned, through every event but a press, an Escape that finds it on top, the focus opening a card in a group that a pin holds, or a request that replaces it. With only pinned cards and their ancestors open, and no pause in another group, no check is asked for.
 - **`next_check` misses nothing.** It's always in the future, and with the layout unchanged, a `:tick` before then would show the same cards.
 - **No card is left stuck open.** Each open card is held by the pointer, the focus, a crossing, a pin or a nested card, or else a check is asked for within `close_delay`. Once the pointer and the focus have left, a `:tick` after `close_delay` shows only pinned cards and their ancestors. No call leaves the focus on a trigger or a card that's gone.
@@ -119,10 +123,11 @@ The proofs take these as the code works them out:
 
 These have no proof:
 - that an early `:tick` makes no difference to later calls
+- that leaving a dismissed trigger and entering it again does end the dismissal
 - that the focus opens a card, holds it, and takes its group from a pause
 - that `:escape`, `:focus` and `remove` close no more cards than they should, apart from the rule for pinned cards above
 - that a press keeps the order of the cards that stay, keeps their pins, and doesn't move the focus
-- that a request keeps the order of the cards that stay and puts the new ones on top, and that if a timer runs out with it, no other card closes early
+- that a request keeps the order of the cards that stay and puts the new ones on top, and that if a timer runs out with it, only that timer closes any other card
 - that a plain tooltip has no corridor
 - that a program with neither kinds nor presses gets the answers that it got before those were added, and likewise one with no requests
 - that a card stays for the whole of `close_delay`
