@@ -74,12 +74,34 @@ pub fn changes(edit hover: Hover, at: Duration, event: Event) -> List<Text> {
   var seen = List<Text>(), view = hover.handle(at, event)
   while view.next_check is some(check) {
     next = hover.handle(check, :tick)
-    shown = if next.open.is_empty() { "nothing" } else { next.open.join(", ") }
-    if next.open != view.open { seen.push("{check.ms()}: {shown}") }
+    if next.open != view.open { seen.push(describe(check, next)) }
     view = next
   }
 
   seen
+}
+
+// Sends events to a Hover that has nothing open, with each tick that's asked for between and after
+// them. It lists every change, as `changes` does.
+pub fn replay(edit hover: Hover, events: [(Duration, Event)]) -> List<Text> {
+  var seen = List<Text>(), view = idle, sent = 0
+  loop {
+    var next: (Duration, Event)? = events.get(sent)
+    if view.next_check is some(check) and check <= (next?.0 else check) {
+      next = (check, :tick)
+    } else {
+      sent += 1
+    }
+
+    (at, event) = next else return seen
+    before = replace(edit view, hover.handle(at, event))
+    if view.open != before.open { seen.push(describe(at, view)) }
+  }
+}
+
+fn describe(at: Duration, view: View) -> Text {
+  shown = if view.open.is_empty() { "nothing" } else { view.open.join(", ") }
+  "{at.ms()}: {shown}"
 }
 
 // The answer when these cards are open, and there's no next check.

@@ -1,0 +1,69 @@
+// What counts as leaving a dismissed trigger, and as entering it again.
+import hovercards { Hover, Rect, Trigger }
+import ./page { mixed_page, point_at, replay }
+
+// The note's card covers the right half of the link.
+fn page_with_note() -> Hover {
+  var hover = mixed_page()
+  hover.register("note", Trigger {
+    area: Rect(600.0, 600.0, 20.0, 20.0),
+    card: Rect(40.0, 250.0, 100.0, 75.0),
+    group: "notes",
+    kind: :pinnable,
+  })
+
+  hover
+}
+
+test "passing over the empty spot where a trigger was doesn't enter it" {
+  var hover = mixed_page()
+  seen = replay(edit hover, [
+    (0s, :requested("team")),
+    (1s, :escape),
+    (2s, point_at(340.0, 20.0)),
+    (2010ms, point_at(340.0, 100.0)),
+    (3s, :requested("team")),
+  ])
+
+  expect seen == ["0: ada, team", "1000: ada", "1150: nothing"]
+}
+
+test "nor does passing over that spot on another card" {
+  var hover = mixed_page()
+  seen = replay(edit hover, [
+    (0s, :requested("team")),
+    (1s, :escape),
+    (1500ms, :requested("bo")),
+    (2s, point_at(340.0, 20.0)),
+    (2010ms, point_at(340.0, 100.0)),
+    (3s, :requested("team")),
+  ])
+
+  expect seen == ["0: ada, team", "1000: ada", "1150: nothing", "1500: bo"]
+}
+
+test "moving onto a card that covers part of a trigger is leaving it" {
+  var hover = page_with_note()
+  seen = replay(edit hover, [
+    (0s, :requested("note")),
+    (100ms, point_at(20.0, 310.0)),
+    (1s, :escape),
+    (2s, point_at(60.0, 310.0)),
+    (3s, point_at(20.0, 310.0)),
+  ])
+
+  expect seen == ["0: note", "600: note, link", "1000: note", "3500: note, link"]
+}
+
+test "a card that opens and closes over a resting pointer is neither leaving nor entering" {
+  var hover = page_with_note()
+  seen = replay(edit hover, [
+    (0s, point_at(60.0, 310.0)),
+    (1s, :escape),
+    (2s, :requested("note")),
+    (3s, :escape),
+    (4s, point_at(70.0, 310.0)),
+  ])
+
+  expect seen == ["500: link", "1000: nothing", "2000: note", "3000: nothing"]
+}
