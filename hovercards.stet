@@ -251,6 +251,7 @@ pub fn Hover.handle(edit self, at: Time, event: Event) -> View {
 
   spec is_keyboard = event is :escape | :focus(_)
   spec is_press = event is :pressed(_)
+  spec landed = (old self).landing_trigger(event)
   spec pressed = (old self).pressed_trigger(event)
   spec asked = (old self).granted_request(event)
   spec is_fast =
@@ -437,14 +438,33 @@ pub fn Hover.handle(edit self, at: Time, event: Event) -> View {
   claim every id in result.open { not @dismissals.has(id) }
 
   // A dismissal ends only when its trigger, having been left, is entered, or when a press or a
-  // request undoes one by a press. Until then it keeps its cause.
+  // request undoes one by a press. Until then it keeps its cause. The pointer enters only by
+  // landing on the trigger.
   claim every id, was in old @dismissals {
     is_undone = was.cause is :press
       and ((pressed == id and @layout.is_pinnable(id)) or (old self).is_needed_for(asked, id))
     if @layout.triggers.has(id) and @dismissals.get(id)?.cause != was.cause and not is_undone {
-      pointer_entered = not was.presence.pointer and @presence(id).pointer
+      pointer_entered = not was.presence.pointer and landed == id
       focus_entered = not was.presence.focus and (event == :focus(id) or old @focus == :trigger(id))
       was.was_left and (pointer_entered or focus_entered)
+    }
+  }
+
+  // A move onto anything else leaves the trigger, and a move back onto it then ends the dismissal.
+  claim every id, was in old @dismissals {
+    if event is :pointer_moved(_) and @dismissals.get(id) is some(kept) {
+      if landed == id {
+        was.presence.pointer or not was.was_left
+      } else {
+        not kept.presence.pointer and (if was.presence.pointer or was.was_left { kept.was_left })
+      }
+    }
+  }
+
+  // While the pointer rests, it neither leaves nor enters, whatever opens or closes over it.
+  claim every id, was in old @dismissals {
+    if event is not :pointer_moved(_) | :pressed(_) and @dismissals.get(id) is some(kept) {
+      kept.presence.pointer == (was.presence.pointer and @is_pointer_on(id))
     }
   }
 

@@ -5,6 +5,11 @@ spec fn Hover.is_pointer_on(self, id: Str) -> Bool {
   @pointer is some(point) and @layout.triggers.get(id) is some(found) and found.area.contains(point)
 }
 
+// The trigger that this move or press lands on, where that's showing and nothing covers it.
+spec fn Hover.landing_trigger(self, event: Event) -> Text? {
+  if event is :pointer_moved(point) | :pressed(point) { trigger_of(@target_at(point)) } else { none }
+}
+
 // The trigger that this event presses, if it presses one.
 spec fn Hover.pressed_trigger(self, event: Event) -> Text? {
   if event is :pressed(point) { trigger_of(@target_at(point)) } else { none }

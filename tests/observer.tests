@@ -14,6 +14,8 @@ pub data Observer {
   focused_card: Text? = none,
   // When the pointer entered each trigger's area that it's in.
   entered: Map<Text, Duration> = Map(),
+  // The trigger that the last move or press landed on.
+  landed_on: Text? = none,
   moved_at: Duration = 0s,
   rushed_at: Duration = -1h,
   group_seen_at: Map<Text, Duration> = Map(),
@@ -29,6 +31,8 @@ pub data Observer {
   // The same, but once the pointer can't be on its way there either.
   abandoned_at: Map<Text, Duration> = Map(),
   dismissed: Map<Text, Progress> = Map(),
+  // The dismissed triggers that the pointer was on or has landed on, and hasn't left.
+  visited: Set<Text> = Set(),
   // The triggers whose latest dismissal was by Escape.
   escaped: Set<Text> = Set(),
   pins: Set<Text> = Set(),
@@ -94,7 +98,12 @@ fn Observer.dismiss(edit self, id: Str) {
   is_owed = @owed_focus.any(inner => @is_showing(inner) and @is_inside(id, inner, none))
   if loses_focus or is_owed { @owed_focus.add(id) }
   if not @dismissed.has(id) { @escaped.swap_remove(id) }
-  is_present = @entered.has(id) or @focus == id or @owed_focus.has(id)
+
+  // The pointer is on the trigger if it landed there, or if only the closing card was in the way.
+  under = (Observer { ..self, open: @open.filter(other => other != id) }).trigger_under_pointer()
+  @visited.swap_remove(id)
+  if @entered.has(id) and (@landed_on == id or under == id) { @visited.add(id) }
+  is_present = @visited.has(id) or @focus == id or @owed_focus.has(id)
   @dismissed[id] = if is_present { :not_left } else { :left }
   @cooled.add(@triggers[id].group)
 }
@@ -324,15 +333,23 @@ fn Observer.follow(edit self, event: Event) {
     @owed_focus.clear()
   }
 
-  for id, trigger in copy @triggers {
+  for id, trigger in @triggers {
     is_inside = @pointer is some(point) and trigger.area.contains(point)
-    if is_inside and not @entered.has(id) {
-      @entered[id] = @now
-      @enter(id)
-    } else if not is_inside and @entered.has(id) {
-      @entered.swap_remove(id)
+    if not is_inside { @entered.swap_remove(id) } else if not @entered.has(id) { @entered[id] = @now }
+  }
+
+  // Only landing on a trigger enters it. Landing on anything else leaves it, even inside its area.
+  has_landed = event is :pointer_moved(_) | :pressed(_)
+  for id in @visited.keys() {
+    if not @entered.has(id) or (has_landed and @landed_on != id) {
+      @visited.swap_remove(id)
       @leave(id)
     }
+  }
+
+  if has_landed and copy @landed_on is some(id) and not @visited.has(id) {
+    @enter(id)
+    if @dismissed.has(id) { @visited.add(id) }
   }
 }
 
@@ -343,6 +360,7 @@ fn Observer.move_pointer(edit self, point: Point) {
   if stride > 2.0 * @settings.jitter and stride > slow_stride { @rushed_at = @now }
 
   @pointer = point
+  @landed_on = @trigger_under_pointer()
   @moved_at = @now
   @taken.clear()
 }
@@ -371,6 +389,7 @@ pub fn Observer.forget(edit self, id: Str) {
   if @open.has(id) { @cooled.add(@triggers[id].group) }
   @triggers.retain((other, _) => other != id)
   @entered.swap_remove(id)
+  @visited.swap_remove(id)
   @dismissed.swap_remove(id)
   @owed_focus.swap_remove(id)
   @open.retain(other => other != id)
