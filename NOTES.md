@@ -8,7 +8,7 @@
 1. I never see two cards of one group at once.
 2. I never see a card whose parent has closed.
 3. Passing quickly over a cold trigger opens nothing.
-4. A card that I dismissed with Escape stays closed until I leave its trigger and enter it again, even if I press it or the app asks for it.
+4. A card that I dismissed with Escape stays closed until I really leave its trigger and enter it again, even if I press it or the app asks for it. Then it does open.
 5. Pausing on a trigger opens its card, and sooner if I was just reading a neighbor's, unless that would close a pinned card.
 6. A card doesn't vanish while I'm pointing at it or on my way to it, unless I ask for that by keyboard or by a press, or the app removes it or asks for a card that replaces it. A plain tooltip stays only while I point at its trigger.
 7. A caller that checks at the time it was given misses nothing, and no card is left stuck open, unless a pin holds it.
@@ -20,6 +20,7 @@
 ## Other rules that a user would notice
 - Escape dismisses the card that opened last, pinned or not, so nested cards close from the inside out, one at a time.
 - Either the pointer or the focus may leave a dismissed trigger, and either may then enter it. So if a card was dismissed with only the focus on its trigger, the pointer's first visit or tap doesn't bring it back.
+- If Escape uncovers the card's own trigger under the pointer, the pointer counts as being on it. A dismissed trigger that scrolls away from a resting pointer has been left, but scrolling back doesn't enter it.
 - When Escape closes the nested card that had the focus, its parent stays only for `close_delay`, unless the pointer or a pin holds it, or the app hands the focus back.
 - A fast pass over a warm trigger opens nothing either, unless `warm_delay` is zero.
 - A nested trigger can't share a group with a card that it's inside. If its parent is plain, that's the error that it gets.

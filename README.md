@@ -32,7 +32,7 @@ demo/main.stet is a longer program, with a toolbar and nested cards.
 - **A group shares its warm-up.** While one of its cards is open, and for a moment afterward, the others open sooner. The new card replaces the old one.
 - **A corridor leads to the card, and back.** It fans out from 2 pixels around where the pointer left the one, to the whole of the other. While the pointer is in it and keeps getting closer than it has been, the card stays, and triggers on the way don't open.
 - **Cards nest.** A trigger with `parent: "ada"` is inside the card of "ada". A card stays open while the pointer or the focus is on it, its trigger or a card nested in it.
-- **Escape closes the top card,** which stays closed until its trigger is left and entered again.
+- **Escape closes the top card,** which stays closed until its trigger is left and entered again. The pointer enters only by a move or a press that lands on the trigger, where that's showing and uncovered. Landing on whatever covers it is leaving, and a card that opens or closes over a resting pointer is neither.
 - **A press closes the other cards at once.** It counts as a move that leaves no pause, and keeps only the pressed card or the pressed trigger's card, and those that either is nested in. The rest aren't dismissed, and their groups stay warm.
 
 A corridor has a limit. At about 100 pixels a second or less, an approach that wobbles, or runs nearly parallel to the card's edge, can stray from it or stop getting closer, and so lose the card. Keep a card near its trigger, or make it pinnable.
@@ -101,7 +101,8 @@ Below, a request *replaces* a card if it opens another in that card's group, or 
 - **At most one card of each group is open.**
 - **An open card's parent is open too,** and comes before it. Removing a trigger removes just what's nested in it.
 - **A fast pass opens nothing.** A card opens only once the pointer has been on its trigger for `open_delay` with no fast move. `warm_delay` is enough only if its group showed a card during that wait, or within `warm_period` before it. Only the focus, a press on a pinnable trigger, or a request for the card or one nested in it can skip the wait.
-- **Escape dismisses the top card,** and a dismissed card isn't shown. While its trigger stays registered, the dismissal lasts until the trigger has been left and the pointer or the focus enters it. Here the pointer enters by coming inside the trigger's rectangle, even if that's covered or in a closed card, which is a bug (see REVIEWS.md). A dismissal by a press can also be undone by a press on a pinnable trigger, or by a request for that card or one nested in it.
+- **Escape dismisses the top card,** and a dismissed card isn't shown. While its trigger stays registered, the dismissal lasts until the trigger has been left and the pointer or the focus enters it. The pointer enters only by a move or a press that lands on the trigger, where that's showing and uncovered. A dismissal by a press can also be undone by a press on a pinnable trigger, or by a request for that card or one nested in it.
+- **Moving off a dismissed trigger and back ends the dismissal,** if the pointer was on the trigger or that had been left already. A move onto something that covers it counts as moving off.
 - **A pause opens its card.** If the pointer moves onto a trigger that isn't dismissed and rests there, and no pin holds its group, a `:tick` after `open_delay` shows its card, or after `warm_delay` if a neighbor's was open. A crossing can hold that up, but not past `corridor_timeout`.
 - **A pause carries on.** A request ends it only by taking its group, covering the pointer or replacing the card that the trigger is in. `:focus_in_card` ends it only if that card, or one that it's nested in, is in the pause's group. That isn't proved of `:focus`, even on a trigger inside a card.
 - **A card stays while it's pointed at,** which means that the pointer is on it, its trigger or a trigger inside it. Only `:escape`, `:focus`, `remove`, a press that dismisses it, or a request that replaces it or covers the pointer can close it then. For a plain tooltip, only its trigger counts.
@@ -119,21 +120,21 @@ Below, a request *replaces* a card if it opens another in that card's group, or 
 The proofs take these as the code works them out:
 - whether a move is fast, and whether a point is in a rectangle, in a corridor or closer to its goal
 - where a corridor starts and ends, and that a stall takes the whole of `corridor_timeout`
-- what's on a dismissed trigger, what has left it, and whether the focus is only being handed back
+- what's on a trigger at the moment that it's dismissed, when the focus has left it, and whether the focus is only being handed back
 
 These have no proof:
 - that an early `:tick` makes no difference to later calls
-- that leaving a dismissed trigger and entering it again does end the dismissal
+- that coming back to a dismissed trigger by the focus or by a press ends the dismissal
 - that the focus opens a card, holds it, and takes its group from a pause
 - that `:escape`, `:focus` and `remove` close no more cards than they should, apart from the rule for pinned cards above
 - that a press keeps the order of the cards that stay, keeps their pins, and doesn't move the focus
 - that a request keeps the order of the cards that stay and puts the new ones on top, and that if a timer runs out with it, only that timer closes any other card
 - that a plain tooltip has no corridor
-- that a program with neither kinds nor presses gets the answers that it got before those were added, and likewise one with no requests
+- that kinds, presses and requests change no answer for a program that doesn't use them
 - that a card stays for the whole of `close_delay`
 - that Escape and a removal cool a group, and the other small rules in NOTES.md
 - that `register` accepts a valid trigger, and which error it gives for another
 
-Random sessions, with random settings and changing layouts, check the early `:tick`, and the rules of NOTES.md from the outside, with and without kinds, presses and requests. To show that older programs get the same answers, they're compared with recorded answers. Examples test the rest, and each setting on both sides of its default.
+Random sessions, with random settings and changing layouts, check the early `:tick`, and the rules of NOTES.md from the outside, with and without kinds, presses and requests. Those that have no requests are also compared with recorded answers. Examples test the rest, and each setting on both sides of its default.
 
 The ranges of numbers, times and settings are checked at run time, where the caller makes them.

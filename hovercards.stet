@@ -104,6 +104,8 @@ pub type Hover {
   stack: Stack = Stack(),
   now: Time = 0s,
   pointer: Point? = none,
+  // The trigger that the last move or press landed on. A card may have covered it since.
+  landed_on: Text? = none,
   focus: Target? = none,
   pause: Pause? = none,
   // The open cards that a press or a request has pinned.
@@ -486,13 +488,8 @@ pub fn Hover.handle(edit self, at: Time, event: Event) -> View {
     :requested(_) | :tick => {}
   }
 
-  @update_dismissals()
+  @update_dismissals(has_landed: event is :pointer_moved(_) | :pressed(_))
   spec updated = self
-
-  // Each dismissal now knows where the pointer is, so nothing later ends one, short of a press.
-  prove every id, dismissal in @dismissals {
-    @layout.triggers.has(id) and dismissal.presence.pointer == @is_pointer_on(id)
-  }
 
   prove if event is :pressed(point) {
     @pointer_target() == (old self).target_at(point)
@@ -506,7 +503,7 @@ pub fn Hover.handle(edit self, at: Time, event: Event) -> View {
 
   prove every id, was in old @dismissals {
     if @layout.triggers.has(id) {
-      pointer_entered = not was.presence.pointer and @is_pointer_on(id)
+      pointer_entered = not was.presence.pointer and landed == id
       focus_entered = not was.presence.focus and (event == :focus(id) or old @focus == :trigger(id))
       @dismissals.get(id)?.cause == was.cause
         or (was.was_left and (pointer_entered or focus_entered))
@@ -567,10 +564,6 @@ pub fn Hover.handle(edit self, at: Time, event: Event) -> View {
   }
 
   spec ready = self
-  prove every id, dismissal in @dismissals {
-    @layout.triggers.has(id) and dismissal.presence.pointer == @is_pointer_on(id)
-  }
-
   prove every id, was in updated.dismissals {
     @dismissals.get(id)?.cause == was.cause
       or (was.cause is :press and pressed == id and @layout.is_pinnable(id))
@@ -781,10 +774,12 @@ fn Hover.move_pointer(edit self, point: Point) {
   pace = @speedometer.record(point, @now)
 
   some(:trigger(id)) = @pointer_target() else {
+    @landed_on = none
     @pause = none
     return
   }
 
+  @landed_on = id
   if previous != :trigger(id) or pace is :fast or (pace is :slow and @pause is none) {
     group = @layout.trigger(id).group
     @pause = Pause { id, group, since: @now, delay: @open_delay(group) }
@@ -976,9 +971,7 @@ fn Hover.press(edit self) {
   }
 
   claim if dismissed is some(id) {
-    @dismissals.get(id) is some(dismissal)
-      and dismissal.presence.pointer == @is_pointer_on(id)
-      and dismissal.cause == ((old @dismissals).get(id)?.cause else :press)
+    @dismissals.get(id)?.cause == ((old @dismissals).get(id)?.cause else :press)
   }
 
   claim every id: Text {
@@ -1158,11 +1151,7 @@ fn Hover.dismiss_top_card(edit self) {
   claim every card in @stack.cards { (old @stack.cards).has(card) }
   claim every id in @pins { (old @pins).has(id) }
   claim every id in old @pins { @pins.has(id) or (old @stack.cards).last()?.id == id }
-  claim if (old @stack.cards).last() is some(top) {
-    @dismissals.get(top.id) is some(dismissal)
-      and dismissal.cause is :escape
-      and dismissal.presence.pointer == @is_pointer_on(top.id)
-  }
+  claim if (old @stack.cards).last() is some(top) { @is_escaped(top.id) }
 
   @pause = none
   top = @stack.cards.last() else return
@@ -1188,9 +1177,7 @@ fn Hover.dismiss(edit self, id: Str, cause: Cause) {
     other == id or @dismissals.get(other) == (old @dismissals).get(other)
   }
 
-  claim @dismissals.get(id) is some(dismissal)
-    and dismissal.cause == ((old @dismissals).get(id)?.cause else cause)
-    and dismissal.presence.pointer == @is_pointer_on(id)
+  claim @dismissals.get(id)?.cause == ((old @dismissals).get(id)?.cause else cause)
   claim every group: Text {
     is_cooled = group == @layout.triggers[id].group
     @warm_groups.get(group) == if is_cooled { none } else { (old @warm_groups).get(group) }
@@ -1202,7 +1189,6 @@ fn Hover.dismiss(edit self, id: Str, cause: Cause) {
     earlier.awaits_focus and (other == id or @cards_held_by(:trigger(other)).has(id))
   })
 
-  @dismissals[id] = Dismissal(@dismissals.get(id)?.cause else cause, @presence(id), awaits_focus)
   @warm_groups.swap_remove(@layout.trigger(id).group)
   @stack.close_where(card => card.id == id)
   forget_closed_cards(@stack, edit @pins, edit @closing, edit @crossings)
@@ -1213,13 +1199,17 @@ fn Hover.dismiss(edit self, id: Str, cause: Cause) {
   prove if @pointer is some(point) and (old self).card_at(point) == @layout.triggers[id].parent {
     @card_at(point) == (old self).card_at(point)
   }
+
+  // If closing the card uncovers the trigger, the next move there mustn't count as entering it.
+  presence = @presence(id, has_arrived: @landed_on == id or @pointer_target() == :trigger(id))
+  @dismissals[id] = Dismissal(@dismissals.get(id)?.cause else cause, presence, awaits_focus)
 }
 
-fn Hover.update_dismissals(edit self) {
+fn Hover.update_dismissals(edit self, has_landed: Bool) {
   claim every id: Text {
     @dismissals.get(id)
       == if @layout.triggers.has(id) and (old @dismissals).get(id) is some(was) {
-        was.after(@presence(id), @focus is not none)
+        @updated_dismissal(id, was, has_landed)
       } else {
         none
       }
@@ -1227,8 +1217,7 @@ fn Hover.update_dismissals(edit self) {
 
   var remaining = Map<Text, Dismissal>()
   for id, dismissal in @dismissals {
-    if @layout.triggers.has(id)
-        and dismissal.after(@presence(id), @focus is not none) is some(next) {
+    if @layout.triggers.has(id) and @updated_dismissal(id, dismissal, has_landed) is some(next) {
       remaining[id] = next
     }
   }
@@ -1236,12 +1225,20 @@ fn Hover.update_dismissals(edit self) {
   @dismissals = remaining
 }
 
-// This ignores cards that cover the trigger, or else closing one would count as entering it.
-fn Hover.presence(self, id: Str) -> Presence {
+// Only a move or a press takes the pointer onto a trigger, or onto something that covers it.
+fn Hover.updated_dismissal(self, id: Str, was: Dismissal, has_landed: Bool) -> Dismissal? {
+  require @layout.triggers.has(id)
+
+  has_arrived = if has_landed { @landed_on == id } else { was.presence.pointer }
+  was.after(@presence(id, has_arrived), @focus is not none)
+}
+
+// A pointer that has arrived on a trigger stays while it's in the area, whatever opens over it.
+fn Hover.presence(self, id: Str, has_arrived: Bool) -> Presence {
   require @layout.triggers.has(id)
 
   Presence {
-    pointer: @pointer is some(point) and @layout.trigger(id).area.contains(point),
+    pointer: has_arrived and @pointer is some(point) and @layout.trigger(id).area.contains(point),
     focus: @focus is some(:trigger(focused)) and focused == id,
   }
 }
@@ -1448,7 +1445,7 @@ fn Hover.drop_hidden_focus(edit self) {
 
   if @focus is some(target) and not @is_showing(target) {
     @focus = none
-    @update_dismissals()
+    @update_dismissals(has_landed: false)
   }
 }
 

@@ -116,6 +116,28 @@ fn opens_after_a_pause(edit hover: Hover, at: Time, point: Point, later: Time) -
   view.open.has(id)
 }
 
+// Whatever came before, a move off a dismissed trigger and a move back onto it end the dismissal.
+// The first move may be inside the trigger's area, on something that covers it.
+fn ends_a_dismissal(
+  edit hover: Hover,
+  id: Text,
+  at: Time,
+  off: Point,
+  later: Time,
+  on: Point,
+) -> Bool {
+  claim result
+
+  dismissal = hover.dismissals.get(id) else return true
+  if not (dismissal.presence.pointer or dismissal.was_left) { return true }
+  if hover.target_at(off) == :trigger(id) { return true }
+  _ = hover.handle(at, :pointer_moved(off))
+
+  if hover.target_at(on) != :trigger(id) { return true }
+  _ = hover.handle(later, :pointer_moved(on))
+  not hover.dismissals.has(id)
+}
+
 // Until the next check, a tick would show the same cards, so a caller that waits misses nothing.
 fn misses_nothing(edit hover: Hover, at: Time, event: Event, later: Time) -> Bool {
   claim result

@@ -7,7 +7,11 @@ spec fn Hover.is_pointer_on(self, id: Str) -> Bool {
 
 // The trigger that this move or press lands on, where that's showing and nothing covers it.
 spec fn Hover.landing_trigger(self, event: Event) -> Text? {
-  if event is :pointer_moved(point) | :pressed(point) { trigger_of(@target_at(point)) } else { none }
+  if event is :pointer_moved(point) | :pressed(point) {
+    trigger_of(@target_at(point))
+  } else {
+    none
+  }
 }
 
 // The trigger that this event presses, if it presses one.
@@ -28,7 +32,7 @@ spec fn Hover.granted_request(self, event: Event) -> Text? {
   is_barred = any other in @layout.lineage(id) {
     @dismissals.get(other) is some(dismissal)
       and dismissal.cause is :escape
-      and dismissal.after(@presence(other), @focus is not none) is not none
+      and @updated_dismissal(other, dismissal, has_landed: false) is not none
   }
 
   if @layout.is_pinnable(id) and not is_barred { id } else { none }
@@ -95,13 +99,16 @@ spec fn Hover.has_nothing_due(self, at: Time) -> Bool {
     and every _, deadline in @closing { at < deadline }
 }
 
-// Whether no dismissal is new or has another cause, and none has ended that knew where the pointer
-// is.
+// Whether no dismissal is new or has another cause, none has ended, and no trigger has been
+// entered.
 spec fn Hover.keeps_dismissals_of(self, before: Hover) -> Bool {
   (every id, kept in @dismissals { before.dismissals.get(id)?.cause == kept.cause })
     and (every id, was in before.dismissals {
-      if @layout.triggers.has(id) and was.presence.pointer == @is_pointer_on(id) {
-        @dismissals.has(id)
+      if @layout.triggers.has(id) {
+        @dismissals.get(id) is some(kept)
+          and (if was.was_left { kept.was_left })
+          and (if kept.presence.pointer { was.presence.pointer })
+          and (if was.presence.pointer and @is_pointer_on(id) { kept.presence.pointer })
       }
     })
 }

@@ -335,7 +335,11 @@ fn Observer.follow(edit self, event: Event) {
 
   for id, trigger in @triggers {
     is_inside = @pointer is some(point) and trigger.area.contains(point)
-    if not is_inside { @entered.swap_remove(id) } else if not @entered.has(id) { @entered[id] = @now }
+    if not is_inside {
+      @entered.swap_remove(id)
+    } else if not @entered.has(id) {
+      @entered[id] = @now
+    }
   }
 
   // Only landing on a trigger enters it. Landing on anything else leaves it, even inside its area.

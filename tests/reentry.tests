@@ -1,6 +1,6 @@
 // What counts as leaving a dismissed trigger, and as entering it again.
 import hovercards { Hover, Rect, Trigger }
-import ./page { mixed_page, point_at, replay }
+import ./page { changes, idle, mixed_page, point_at, press_at, replay }
 
 // The note's card covers the right half of the link.
 fn page_with_note() -> Hover {
@@ -66,4 +66,44 @@ test "a card that opens and closes over a resting pointer is neither leaving nor
   ])
 
   expect seen == ["500: link", "1000: nothing", "2000: note", "3000: nothing"]
+}
+
+test "that holds if the card was there before the Escape, too" {
+  var hover = page_with_note()
+  seen = replay(edit hover, [
+    (0s, point_at(60.0, 310.0)),
+    (100ms, :requested("note")),
+    (200ms, :focus("link")),
+    (1s, :blur),
+    (1s, :escape),
+    (2s, :escape),
+    (3s, point_at(70.0, 310.0)),
+  ])
+
+  expect seen == ["100: note", "200: note, link", "1000: note", "2000: nothing"]
+}
+
+test "a pointer that had moved onto the covering card before the Escape has left already" {
+  var hover = page_with_note()
+  seen = replay(edit hover, [
+    (0s, :requested("note")),
+    (100ms, point_at(20.0, 310.0)),
+    (950ms, point_at(60.0, 310.0)),
+    (1s, :escape),
+    (2s, point_at(20.0, 310.0)),
+  ])
+
+  expect seen == ["0: note", "600: note, link", "1000: note", "2500: note, link"]
+}
+
+test "a trigger that scrolls away and back has been left, and takes a move to enter" {
+  var hover = mixed_page()
+  _ = hover.handle(0s, press_at(240.0, 10.0))
+  _ = hover.handle(1s, :escape)
+  for y in [50.0, 0.0] {
+    hover.place("ada", Rect(200.0, y, 80.0, 20.0), Rect(300.0, y, 200.0, 200.0))
+    expect hover.handle(2s, :requested("ada")) == idle
+  }
+
+  expect changes(edit hover, 3s, point_at(250.0, 10.0)) == ["3500: ada"]
 }
