@@ -1,5 +1,5 @@
-import hovercards { Point, Rect, Settings, Trigger, View }
-import ./page { idle, page, point_at, rest, steady }
+import hovercards { Event, Hover, Point, Rect, Settings, Trigger, View }
+import ./page { idle, mixed_page, page, point_at, press_at, replay, rest, steady }
 
 const on_bold = Point(16.0, 16.0)
 
@@ -177,4 +177,59 @@ test "focusing a hidden trigger is neither entering it nor leaving it" {
   _ = hover.handle(2s, :focus("team"))
   _ = hover.handle(3s, :focus("ada"))
   expect hover.handle(4s, :focus("team")).open == ["ada"]
+}
+
+// Each is a first visit to Ada's trigger on the mixed page, with what it should open.
+fn first_visit() -> (Event, Text) {
+  each(
+    (point_at(240.0, 10.0), "63500: ada"),
+    (press_at(240.0, 10.0), "63000: ada"),
+    (:focus("ada"), "63000: ada"),
+  )
+}
+
+// Opens Ada's card by a pause, dismisses it with only the pointer inside, and visits its trigger.
+fn dismiss_and_visit(edit hover: Hover, visit: Event) -> List<Text> {
+  replay(edit hover, [
+    (60s, point_at(240.0, 10.0)),
+    (61s, point_at(400.0, 150.0)),
+    (62s, :escape),
+    (63s, visit),
+  ])
+}
+
+test "the focus that a press took from a nested card has no bearing on the parent's next opening" {
+  var hover = mixed_page()
+  seen = replay(edit hover, [
+    (0s, press_at(240.0, 10.0)),
+    (1s, press_at(340.0, 20.0)),
+    (2s, :focus_in_card("team")),
+    (3s, press_at(340.0, 20.0)),
+    (3s, :blur),
+    (4s, press_at(700.0, 700.0)),
+  ])
+
+  expect seen == ["0: ada", "1000: ada, team", "3000: ada", "4000: nothing"]
+  (visit, opened) = first_visit()
+  expect dismiss_and_visit(edit hover, visit) == ["60500: ada", "62000: nothing", opened]
+}
+
+const into_team: List<(Duration, Event)> = [
+  (0s, :focus("ada")),
+  (100ms, :focus("team")),
+  (200ms, :focus_in_card("team")),
+]
+
+test "nor has the focus that Escape took from one" {
+  var hover = mixed_page()
+  seen = replay(edit hover, into_team + [(1s, :escape)])
+  expect seen == ["0: ada", "100: ada, team", "1000: ada", "1150: nothing"]
+  (visit, opened) = first_visit()
+  expect dismiss_and_visit(edit hover, visit) == ["60500: ada", "62000: nothing", opened]
+}
+
+test "handing the focus back after two Escapes in a row reopens nothing" {
+  var hover = mixed_page()
+  seen = replay(edit hover, into_team + [(1s, :escape), (1100ms, :escape), (1200ms, :focus("ada"))])
+  expect seen == ["0: ada", "100: ada, team", "1000: ada", "1100: nothing"]
 }
