@@ -233,3 +233,51 @@ test "handing the focus back after two Escapes in a row reopens nothing" {
   seen = replay(edit hover, into_team + [(1s, :escape), (1100ms, :escape), (1200ms, :focus("ada"))])
   expect seen == ["0: ada", "100: ada, team", "1000: ada", "1100: nothing"]
 }
+
+table Nested | id: Str | on_trigger: Point   | in_card: Point {
+  ada        | "ada"   | Point(50.0, 210.0)  | Point(250.0, 250.0)
+  team       | "team"  | Point(340.0, 310.0) | Point(500.0, 350.0)
+  badge      | "badge" | Point(550.0, 280.0) | Point(630.0, 280.0)
+}
+
+type Step = tab_to(Nested) | tab_into(Nested) | press(Nested) | escape | blur | wait
+
+// Pauses on each trigger down to this one, and visits it twice, which ends any dismissal.
+fn open_by_pointer(edit hover: Hover, card: Nested, start: Duration) {
+  for level, outer in Nested.all[..=Int(card)] {
+    at = start + level * 1s
+    for _ in 0..2 {
+      _ = hover.handle(at, :pointer_left)
+      _ = hover.handle(at, :pointer_moved(outer.on_trigger))
+    }
+
+    expect hover.handle(at + 500ms, :tick).open.last() == outer.id
+  }
+}
+
+test "wherever the focus was before a card last opened, it has no bearing on dismissing it" (
+  history: List<Step>,
+  card: Nested,
+) {
+  var hover = page(), now = 0s
+  for step in history {
+    match step {
+      :tab_to(last) | :tab_into(last) => {
+        for outer in Nested.all[..=Int(last)] { _ = hover.handle(now, :focus(outer.id)) }
+        if step is :tab_into(_) { _ = hover.handle(now, :focus_in_card(last.id)) }
+      }
+      :press(pressed) => _ = hover.handle(now, :pressed(pressed.in_card))
+      :escape => _ = hover.handle(now, :escape)
+      :blur => _ = hover.handle(now, :blur)
+      :wait => now += 1s
+    }
+  }
+
+  _ = hover.handle(now, :blur)
+  expect hover.handle(now, press_at(900.0, 900.0)) == idle
+
+  open_by_pointer(edit hover, card, now)
+  _ = hover.handle(now + 5s, :pointer_moved(card.in_card))
+  expect not hover.handle(now + 6s, :escape).open.has(card.id)
+  expect rest(edit hover, card.on_trigger, now + 6s).last() == card.id
+}

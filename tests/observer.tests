@@ -38,6 +38,8 @@ pub data Observer {
   pins: Set<Text> = Set(),
   // The dismissed triggers that the app may yet hand the focus back to.
   owed_focus: Set<Text> = Set(),
+  // The open cards that the focus has been inside since they opened.
+  had_focus: Set<Text> = Set(),
   // What has come up, so that a test can show that the sessions aren't all quiet.
   met: Set<Text> = Set(),
   // A hash of every answer so far.
@@ -85,6 +87,7 @@ pub fn Observer.watch(edit self, at: Duration, event: Event, view: View) {
   @open = view.open
   @pins.retain(id => view.open.has(id))
   @forget_hidden_focus()
+  @had_focus = Set.of(@open.filter(id => @had_focus.has(id) or @has_focus_inside(id)))
   @check_lingering(view)
 }
 
@@ -93,10 +96,18 @@ fn Observer.forget_hidden_focus(edit self) {
   if @focused_card is some(id) and not @open.has(id) { @focused_card = none }
 }
 
+fn Observer.has_focus_inside(self, id: Str) -> Bool {
+  @focus != id and @is_inside(id, @focus, @focused_card)
+}
+
 fn Observer.dismiss(edit self, id: Str) {
-  loses_focus = @focus != id and @is_inside(id, @focus, @focused_card)
-  is_owed = @owed_focus.any(inner => @is_showing(inner) and @is_inside(id, inner, none))
-  if loses_focus or is_owed { @owed_focus.add(id) }
+  is_owed = @owed_focus.any(inner => {
+    @triggers[inner].parent is some(parent)
+      and @had_focus.has(parent)
+      and @is_inside(id, inner, none)
+  })
+
+  if @has_focus_inside(id) or is_owed { @owed_focus.add(id) }
   if not @dismissed.has(id) { @escaped.swap_remove(id) }
 
   // The pointer is on the trigger if it landed there, or if only the closing card was in the way.
@@ -398,6 +409,7 @@ pub fn Observer.forget(edit self, id: Str) {
   @owed_focus.swap_remove(id)
   @open.retain(other => other != id)
   @pins.swap_remove(id)
+  @had_focus.swap_remove(id)
   if @focus == id { @focus = none }
   if @focused_card == id { @focused_card = none }
   for child in @triggers.filter((_, trigger) => trigger.parent == id).keys() { @forget(child) }
