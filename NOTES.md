@@ -36,7 +36,7 @@
 - Asking for a nested card opens the closed cards around it, whether they're pinnable or hover cards, and ends their dismissals by a press. One that was pinned already stays pinned.
 - A press on a pinned card, or on something nested in it, leaves it pinned.
 - A press on a pinnable trigger that Escape has dismissed still closes the other cards. A press on a plain trigger that's dismissed already has to be followed by leaving and entering, as the first was.
-- A card that's dismissed with only the pointer inside it opens on the next pause on its trigger. If the focus was inside it, at any depth, the focus counts as being on the trigger until it turns up on some trigger or card. So handing it back doesn't reopen the card.
+- A card that's dismissed with only the pointer inside it opens on the next pause on its trigger. If the focus was inside it, at any depth, the focus counts as being on the trigger until it turns up on some trigger or card. So handing it back doesn't reopen the card. That includes a focus that was lost when a card inside it was dismissed, but not once the card has closed and opened again.
 - A dismissal ends when its trigger is removed, unless the same id is registered again before the next event. Restoring the focus to it then doesn't reopen the card.
 - An open card that isn't plain hides the triggers under it, and cuts off its own nested triggers at its edges. Where triggers overlap, the one that was registered last wins.
 - The focus is forgotten when the card that it was in closes, or its trigger is removed, even if that's registered again at once. Focusing an unknown or hidden trigger counts as a blur.

@@ -220,6 +220,7 @@ pub fn Hover.remove(edit self, id: Str) fails LayoutError {
   if @focus is some(target) and not @is_showing(target) {
     if target is :trigger(focused) and @dismissals.has(focused) {
       @dismissals[focused].awaits_focus = true
+      @dismissals[focused].is_loss_shared = true
     }
 
     @focus = none
@@ -488,6 +489,7 @@ pub fn Hover.handle(edit self, at: Time, event: Event) -> View {
     :requested(_) | :tick => {}
   }
 
+  // This comes before any card opens, so a dismissal sees each time that its trigger is hidden.
   @update_dismissals(has_landed: event is :pointer_moved(_) | :pressed(_))
   spec updated = self
 
@@ -1184,11 +1186,12 @@ fn Hover.dismiss(edit self, id: Str, cause: Cause) {
   }
 
   // The focus may have gone already, with a nested card that was dismissed before this one.
-  loses_focus = @focus != :trigger(id) and @cards_held_by(@focus).has(id)
-  awaits_focus = loses_focus or @dismissals.any((other, earlier) => {
-    earlier.awaits_focus and (other == id or @cards_held_by(:trigger(other)).has(id))
+  has_focus = @focus != :trigger(id) and @cards_held_by(@focus).has(id)
+  loses_focus = has_focus or @dismissals.any((other, earlier) => {
+    earlier.is_loss_shared and (other == id or @cards_held_by(:trigger(other)).has(id))
   })
 
+  awaits_focus = loses_focus or @dismissals.get(id)?.awaits_focus == true
   @warm_groups.swap_remove(@layout.trigger(id).group)
   @stack.close_where(card => card.id == id)
   forget_closed_cards(@stack, edit @pins, edit @closing, edit @crossings)
@@ -1202,7 +1205,8 @@ fn Hover.dismiss(edit self, id: Str, cause: Cause) {
 
   // If closing the card uncovers the trigger, the next move there mustn't count as entering it.
   presence = @presence(id, has_arrived: @landed_on == id or @pointer_target() == :trigger(id))
-  @dismissals[id] = Dismissal(@dismissals.get(id)?.cause else cause, presence, awaits_focus)
+  first_cause = @dismissals.get(id)?.cause else cause
+  @dismissals[id] = Dismissal(first_cause, presence, awaits_focus, is_loss_shared: loses_focus)
 }
 
 fn Hover.update_dismissals(edit self, has_landed: Bool) {
@@ -1230,7 +1234,7 @@ fn Hover.updated_dismissal(self, id: Str, was: Dismissal, has_landed: Bool) -> D
   require @layout.triggers.has(id)
 
   has_arrived = if has_landed { @landed_on == id } else { was.presence.pointer }
-  was.after(@presence(id, has_arrived), @focus is not none)
+  was.after(@presence(id, has_arrived), @focus is not none, @is_showing(:trigger(id)))
 }
 
 // A pointer that has arrived on a trigger stays while it's in the area, whatever opens over it.

@@ -281,3 +281,29 @@ test "wherever the focus was before a card last opened, it has no bearing on dis
   expect not hover.handle(now + 6s, :escape).open.has(card.id)
   expect rest(edit hover, card.on_trigger, now + 6s).last() == card.id
 }
+
+test "the focus that a redrawn trigger lost counts for the card around it, until that closes" {
+  var hover = mixed_page()
+  icon = Trigger {
+    area: Rect(310.0, 50.0, 20.0, 20.0),
+    card: Rect(310.0, 80.0, 60.0, 20.0),
+    group: "icons",
+    parent: "ada",
+    kind: :plain,
+  }
+
+  hover.register("icon", icon)
+  for event in [Event.requested("ada"), :focus("icon"), :escape] { _ = hover.handle(0s, event) }
+  hover.remove("icon")
+  hover.register("icon", icon)
+
+  is_reopened = each(false, true)
+  if is_reopened {
+    for id in ["bo", "ada"] { _ = hover.handle(1s, :requested(id)) }
+  }
+
+  // This dismisses the icon afresh, which mustn't make the loss a new one.
+  _ = hover.handle(2s, press_at(320.0, 60.0))
+  expect hover.handle(3s, :escape) == idle
+  expect hover.handle(4s, :focus("ada")).open.has("ada") == is_reopened
+}
