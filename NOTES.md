@@ -7,7 +7,7 @@
 ## Rules that must always hold
 1. I never see two cards of one group at once.
 2. I never see a card whose parent has closed.
-3. Passing quickly over a cold trigger opens nothing.
+3. Passing quickly over a cold trigger opens nothing, whatever the jitter is. README.md gives the limits, where the moves can't settle it.
 4. A card that I dismissed with Escape stays closed until I really leave its trigger and enter it again, even if I press it or the app asks for it. Then it does open.
 5. Pausing on a trigger opens its card, and sooner if I was just reading a neighbor's, unless that would close a pinned card.
 6. A card doesn't vanish while I'm pointing at it or on my way to it, unless I ask for that by keyboard or by a press, or the app removes it or asks for a card that replaces it. A plain tooltip stays only while I point at its trigger.
@@ -25,6 +25,7 @@
 - A fast pass over a warm trigger opens nothing either, unless `warm_delay` is zero.
 - A nested trigger can't share a group with a card that it's inside. If its parent is plain, that's the error that it gets.
 - A corridor starts 2 pixels around the pointer, and only getting closer counts, however slow or unsteady the crossing is.
+- A step within the jitter keeps up a pass only if it outruns `slow_speed` and leads away from where the pass came. It holds up a pause that's due, but doesn't restart it, so it costs nothing if later moves show that it was a tremor.
 - A slow drift is a move: steps add up from the last point that counted as one.
 - Only moving the pointer starts a pause. A trigger that scrolls under a resting pointer, or is uncovered there, stays closed.
 - A pause's delay is settled when it begins, even if the group then warms up or cools. The pause survives its trigger being registered again before the next event, but only in the same group.

@@ -28,12 +28,16 @@ fn main() {
 demo/main.stet is a longer program, with a toolbar and nested cards.
 
 ## How it behaves
-- **A pause opens a card.** The pointer has to stay on the trigger, still or slow, and a fast move starts the wait again. The keyboard's focus opens a card at once.
+- **A pause opens a card.** The pointer has to stay on the trigger, still or slow, and a fast move starts the wait again. Once a pass has been found fast, it opens nothing while it keeps up its speed, whatever `jitter` is, unless `warm_delay` is zero. When it stops, the card opens within the delay of its last move. The keyboard's focus opens a card at once.
 - **A group shares its warm-up.** While one of its cards is open, and for a moment afterward, the others open sooner. The new card replaces the old one.
 - **A corridor leads to the card, and back.** It fans out from 2 pixels around where the pointer left the one, to the whole of the other. While the pointer is in it and keeps getting closer than it has been, the card stays, and triggers on the way don't open.
 - **Cards nest.** A trigger with `parent: "ada"` is inside the card of "ada". A card stays open while the pointer or the focus is on it, its trigger or a card nested in it.
 - **Escape closes the top card,** which stays closed until its trigger is left and entered again. The pointer enters only by a move or a press that lands on the trigger, where that's showing and uncovered. Landing on whatever covers it is leaving, and a card that opens or closes over a resting pointer is neither.
 - **A press closes the other cards at once.** It counts as a move that leaves no pause, and keeps only the pressed card or the pressed trigger's card, and those that either is nested in. The rest aren't dismissed, and their groups stay warm.
+
+The moves can't always tell a pass from a pause, so a card can still open in two cases:
+- **The pass is just setting off,** or has just turned by more than a right angle. From rest, it can take twice `jitter` and two more moves to be found fast. If that's longer than the delay, a card on that stretch opens. With `jitter` at 20, that's the first 45 pixels or so.
+- **It's barely above `slow_speed`.** Whole pixels blur its speed, so it has to gain 1.5 pixels on `slow_speed` within the delay, less the longest gap between moves. With the defaults and a move every 8 to 16 ms, a pass over warm triggers is safe from 285 pixels a second.
 
 A corridor has a limit. At about 100 pixels a second or less, an approach that wobbles, or runs nearly parallel to the card's edge, can stray from it or stop getting closer, and so lose the card. Keep a card near its trigger, or make it pinnable.
 
@@ -100,7 +104,7 @@ These hold for any settings, layout and series of calls, though a timer is cut o
 Below, a request *replaces* a card if it opens another in that card's group, or in the group of a card that it's nested in. A pin *holds* the groups of the pinned card and of the cards that it's nested in.
 - **At most one card of each group is open.**
 - **An open card's parent is open too,** and comes before it. Removing a trigger removes just what's nested in it.
-- **A fast pass opens nothing.** A card opens only once the pointer has been on its trigger for `open_delay` with no fast move. `warm_delay` is enough only if its group showed a card during that wait, or within `warm_period` before it. Only the focus, a press on a pinnable trigger, or a request for the card or one nested in it can skip the wait.
+- **A fast pass opens nothing.** A card opens only once the pointer has been on its trigger for `open_delay` with no fast move. `warm_delay` is enough only if its group showed a card during that wait, or within `warm_period` before it. Nor does it open until its pause's delay has gone by since the last move that kept up a fast pass, unless later moves have shown that pass to be over. Only the focus, a press on a pinnable trigger, or a request for the card or one nested in it can skip the wait.
 - **Escape dismisses the top card,** and a dismissed card isn't shown. While its trigger stays registered, the dismissal lasts until the trigger has been left and the pointer or the focus enters it. The pointer enters only by a move or a press that lands on the trigger, where that's showing and uncovered. A dismissal by a press can also be undone by a press on a pinnable trigger, or by a request for that card or one nested in it.
 - **Moving off a dismissed trigger and back ends the dismissal,** if the pointer was on the trigger or that had been left already. A move onto something that covers it counts as moving off.
 - **A pause opens its card.** If the pointer moves onto a trigger that isn't dismissed and rests there, and no pin holds its group, a `:tick` after `open_delay` shows its card, or after `warm_delay` if a neighbor's was open. A crossing can hold that up, but not past `corridor_timeout`.
@@ -118,7 +122,7 @@ Below, a request *replaces* a card if it opens another in that card's group, or 
 
 ## What's only tested
 The proofs take these as the code works them out:
-- whether a move is fast, and whether a point is in a rectangle, in a corridor or closer to its goal
+- whether a move is fast, keeps up a pass or shows it to be over, and whether a point is in a rectangle, in a corridor or closer to its goal
 - where a corridor starts and ends, and that a stall takes the whole of `corridor_timeout`
 - what's on a trigger at the moment that it's dismissed, when the focus has left it, and whether the focus is only being handed back
 
@@ -135,6 +139,6 @@ These have no proof:
 - that Escape and a removal cool a group, and the other small rules in NOTES.md
 - that `register` accepts a valid trigger, and which error it gives for another
 
-Random sessions, with random settings and changing layouts, check the early `:tick`, and the rules of NOTES.md from the outside, with and without kinds, presses and requests. Those that have no requests are also compared with recorded answers. Examples test the rest, and each setting on both sides of its default.
+Random sessions, with random settings and changing layouts, check the early `:tick`, and the rules of NOTES.md from the outside, with and without kinds, presses and requests. Those that have no requests are also compared with recorded answers. Random passes check the two limits on speed above. Examples test the rest, and each setting on both sides of its default.
 
 The ranges of numbers, times and settings are checked at run time, where the caller makes them.

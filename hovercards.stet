@@ -141,6 +141,8 @@ pub type Hover {
     crossing.under_way_until(@now + @settings.corridor_timeout) is none
   }
 
+  claim if @speedometer.passing_at() is some(at) { at <= @now }
+
   // Between calls, the focus is never on something that's gone or hidden.
   claim every pub method {
     if (old self).is_focus_showing() { @is_focus_showing() }
@@ -276,6 +278,15 @@ pub fn Hover.handle(edit self, at: Time, event: Event) -> View {
     }
   }
 
+  // Nor does a pause open one until its delay has gone by since the pointer kept up a fast pass.
+  claim every card in @stack.cards {
+    is_called_for = event == :focus(card.id) or (old self).is_needed_for(asked, card.id)
+    if not (old @stack.cards).has(card) and not is_called_for and not is_press {
+      (event is :pointer_moved(_) and (old self).delay_at(card.group, @now) == 0s)
+        or (old @pause is some(pause) and not @was_passing_within(pause.delay))
+    }
+  }
+
   // A pause begins with a move, and is shorter only in a warm group. It lasts only while the
   // pointer is on its trigger, and makes no fast move.
   claim if @pause is some(pause) {
@@ -296,9 +307,10 @@ pub fn Hover.handle(edit self, at: Time, event: Event) -> View {
     }
   }
 
-  // A pause that isn't interrupted opens its card once it's due, and no crossing holds it up. The
-  // focus moving into a card interrupts it only if the pause would go on to close that card. A
-  // request does only if it takes the group, covers the pointer or closes the trigger's parent.
+  // A pause that isn't interrupted opens its card once it's due, and no crossing or pass holds it
+  // up. The focus moving into a card interrupts it only if the pause would go on to close that
+  // card. A request does only if it takes the group, covers the pointer or closes the trigger's
+  // parent.
   claim if old @pause is some(pause) and (old self).is_pausing(pause) {
     is_steady = not (is_keyboard or is_press or is_fast)
       and (old self).target_at(@pointer) == :trigger(pause.id)
@@ -308,9 +320,13 @@ pub fn Hover.handle(edit self, at: Time, event: Event) -> View {
         and not (old self).is_interrupted_for(asked, pause)
         and not (old self).is_group_pinned(pause.group)
         and not result.open.has(pause.id) {
-      @pause == pause and (@now - pause.since < pause.delay or @is_crossing())
+      @pause == pause
+        and (@now - pause.since < pause.delay or @is_crossing() or @was_passing_within(pause.delay))
     }
   }
+
+  // Only a move or a press tells it anything about a pass.
+  claim event is :pointer_moved(_) | :pressed(_) or identical(@speedometer, old @speedometer)
 
   claim if @pause is some(pause) { @is_pausing(pause) and not @is_group_pinned(pause.group) }
 
@@ -656,7 +672,7 @@ fn Hover.do_what_is_due(edit self) {
     (old @stack.cards).has(card)
       or (old @pause is some(pause)
         and (pause.id == card.id and pause.group == card.group)
-        and (pause.is_due(@now) and @is_pointer_on(card.id)))
+        and (@after_pass(pause).is_due(@now) and @is_pointer_on(card.id)))
   }
 
   claim every id, crossing in @crossings { identical((old @crossings).get(id), some(crossing)) }
@@ -670,7 +686,9 @@ fn Hover.do_what_is_due(edit self) {
   claim @is_settled()
   claim every id, deadline in old @closing { (@closing.get(id) else deadline) == deadline }
   claim if @pause is some(pause) {
-    old @pause == pause and @is_pausing(pause) and (not pause.is_due(@now) or @is_crossing())
+    old @pause == pause
+      and @is_pausing(pause)
+      and (not @after_pass(pause).is_due(@now) or @is_crossing())
   }
 
   claim if @pause is some(pause) { not @is_group_pinned(pause.group) }
@@ -873,6 +891,12 @@ fn Hover.give_way_to_focus(edit self) {
   if @cards_held_by(@focus).any(id => @layout.trigger(id).group == pause.group) { @pause = none }
 }
 
+// A pass can take longer than the delay to leave the jitter, and so make no fast move in that time.
+// This is the pause as it would be had it begun with the pass's last move.
+fn Hover.after_pass(self, pause: Pause) -> Pause {
+  Pause { ..pause, since: max(pause.since, @speedometer.passing_at() else pause.since) }
+}
+
 // Drops a pause that can no longer open anything, and opens the card of one that's due. A trigger
 // that the pointer is only crossing, on its way to a card, has to wait.
 fn Hover.finish_pause(edit self) {
@@ -896,7 +920,7 @@ fn Hover.finish_pause(edit self) {
     identical(self, old self)
       and @is_pausing(pause)
       and not @is_group_pinned(pause.group)
-      and (not pause.is_due(@now) or @is_crossing())
+      and (not @after_pass(pause).is_due(@now) or @is_crossing())
   }
 
   claim if old @pause is some(pause) and (old self).is_pausing(pause) {
@@ -920,7 +944,7 @@ fn Hover.finish_pause(edit self) {
     (old @stack.cards).has(card)
       or (old @pause is some(pause)
         and (pause.id == card.id and pause.group == card.group)
-        and (pause.is_due(@now) and @is_pointer_on(card.id)))
+        and (@after_pass(pause).is_due(@now) and @is_pointer_on(card.id)))
   }
 
   pause = @pause else return
@@ -928,7 +952,7 @@ fn Hover.finish_pause(edit self) {
     @pointer_target() == :trigger(pause.id) and @layout.trigger(pause.id).group == pause.group
   if not is_on_trigger or not @can_open(pause.id) or @is_group_pinned(pause.group) {
     @pause = none
-  } else if pause.is_due(@now) and not @is_crossing() {
+  } else if @after_pass(pause).is_due(@now) and not @is_crossing() {
     spec opened = pause.id
     @open(pause.id)
     prove @is_held_by(@pointer_target(), opened) and @pointed_cards().has(opened)
@@ -1481,8 +1505,10 @@ fn Hover.next_check(self) -> Duration? {
     if is_waiting or not pinned.has(id) { crossing.under_way_until(@now) } else { none }
   })
 
-  if @pause is some(pause) and not pause.is_due(@now) and pause.due_at() is some(at) {
-    times.push(at)
+  // A pass holds up only a pause that's due, since by then it may have turned out to be a tremor.
+  if @pause is some(pause) {
+    timer = if is_waiting { @after_pass(pause) } else { pause }
+    if not timer.is_due(@now) and timer.due_at() is some(at) { times.push(at) }
   }
 
   times.min()

@@ -5,6 +5,9 @@ pub type Pace = still | slow | fast
 
 type Sample { point: Point, at: Duration }
 
+// Where the last fast move was measured from, and the latest sample that has kept up with it.
+type Pass { from: Point, lead: Sample }
+
 // Speed is measured from an anchor, and only once the pointer is more than `jitter` pixels from it.
 // Between neighboring samples it would be noise: to a mouse that reports every millisecond, a
 // tremor of one pixel is 1,000 pixels a second. But a step that's longer than `jitter` is timed by
@@ -14,6 +17,7 @@ pub type Speedometer {
   slow_speed: F64,
   anchor: Sample? = none,
   latest: Sample? = none,
+  pass: Pass? = none,
 }
 
 pub fn Speedometer.new(jitter: F64, slow_speed: F64) -> Speedometer {
@@ -37,7 +41,29 @@ fn Speedometer.pace_from(self, start: Sample, point: Point, at: Duration) -> Pac
 // Returns the pace of a move, and remembers it for the next one.
 pub fn Speedometer.record(edit self, point: Point, at: Duration) -> Pace {
   pace = @pace(point, at)
-  if pace is not :still { @anchor = Sample { point, at } }
-  @latest = Sample { point, at }
+  sample = Sample { point, at }
+  @pass = if pace is :fast and @anchor is some(anchor) {
+    Pass { from: anchor.point, lead: sample }
+  } else {
+    @pass_after(sample)
+  }
+
+  if pace is not :still { @anchor = sample }
+  @latest = sample
   pace
 }
+
+// A pass goes on with each move that outruns `slow_speed` and gets farther from where it came,
+// which a tremor can't keep doing. It's over once the pointer has fallen behind by more than the
+// jitter.
+fn Speedometer.pass_after(self, sample: Sample) -> Pass? {
+  pass = try @pass
+  slow_distance = @slow_speed * (sample.at - pass.lead.at).float_seconds()
+  gain = sample.point.distance_to(pass.lead.point) - slow_distance
+  is_onward = sample.point.distance_to(pass.from) > pass.lead.point.distance_to(pass.from)
+  if gain > 0.0 and is_onward { return Pass { ..pass, lead: sample } }
+  if gain >= -@jitter { pass } else { none }
+}
+
+// When the pointer was last seen keeping up a fast pass. It's none if that has plainly ended.
+pub fn Speedometer.passing_at(self) -> Duration? { @pass?.lead.at }

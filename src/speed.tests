@@ -18,3 +18,14 @@ test "a tremor may swing from one side of the anchor to the other" {
   for step, x in [0.0, 2.0, -2.0] { paces.push(meter.record(Point(x, 0.0), step * 1ms)) }
   expect paces == [:fast, :still, :still]
 }
+
+test "a pass goes on inside the jitter while it keeps up, and ends once it's that far behind" {
+  var meter = Speedometer(20.0, 100.0), seen = List<Duration?>()
+  moves = [(0ms, 0.0), (10ms, 30.0), (20ms, 32.0), (30ms, 30.0), (50ms, 36.0), (240ms, 36.0)]
+  for (at, x) in moves[..] + [(260ms, 36.0)] {
+    _ = meter.record(Point(x, 0.0), at)
+    seen.push(meter.passing_at())
+  }
+
+  expect seen == [none, 10ms, 20ms, 20ms, 50ms, 50ms, none]
+}

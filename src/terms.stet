@@ -144,9 +144,14 @@ spec fn Hover.is_card_within(self, id: Str, group: Str) -> Bool {
     and any outer in @stack.lineage(id) { @layout.triggers.get(outer)?.group == group }
 }
 
-// Whether there's a pause that's due by this time, and that no crossing is holding up.
+// Whether the pointer kept up a fast pass less than this long ago.
+spec fn Hover.was_passing_within(self, delay: Duration) -> Bool {
+  @speedometer.passing_at() is some(at) and @now - at < delay
+}
+
+// Whether there's a pause that's due by this time, and that no crossing or pass is holding up.
 spec fn Hover.has_ripe_pause(self, at: Time) -> Bool {
-  @pause is some(pause) and pause.is_due(at) and not @is_crossing()
+  @pause is some(pause) and @after_pass(pause).is_due(at) and not @is_crossing()
 }
 
 // Whether something is holding this card open directly, and not through a nested card.
@@ -228,6 +233,9 @@ spec fn Hover.is_next_check(self, check: Duration?) -> Bool {
       if @is_stall_awaited(id, @now) { is_by(check, crossing.under_way_until(@now)) }
     })
     and (if @pause is some(pause) and not pause.is_due(@now) { is_by(check, pause.due_at()) })
+    and (if @pause is some(pause) and not @after_pass(pause).is_due(@now) {
+      is_by(check, @after_pass(pause).due_at())
+    })
 }
 
 spec fn is_by(check: Duration?, timer: Duration?) -> Bool {

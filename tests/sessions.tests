@@ -266,7 +266,7 @@ test "sessions with requests reach each effect of one" {
 test "with neither kinds nor presses, the answers are the recorded ones" {
   var total = 0
   for seed in 0..100 { total += play(seed, has_defaults: seed % 2 == 0).fingerprint }
-  expect total == 53_693_388_684
+  expect total == 52_936_150_753
 }
 
 test "with no requests, the answers are the recorded ones" {
@@ -275,5 +275,5 @@ test "with no requests, the answers are the recorded ones" {
     total += play(seed, has_defaults: seed % 2 == 0, is_mixed: true).fingerprint
   }
 
-  expect total == 54_925_968_043
+  expect total == 54_846_934_318
 }

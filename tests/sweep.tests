@@ -106,3 +106,20 @@ test "a hand that trembles after a flick gets its card as soon as a steady one" 
 
   expect replay(edit hover, events) == ["600: t0"]
 }
+
+test "pulling back a little after a flick isn't keeping it up" {
+  var hover = toolbar(Settings {})
+  flick: List<(Duration, Event)> = [(0s, point_at(-90.0, 16.0)), (100ms, point_at(16.0, 16.0))]
+  (x, opened) = each((13.0, "600: t0"), (19.0, "608: t0"))
+  expect replay(edit hover, flick + [(108ms, point_at(x, 16.0))]) == [opened]
+}
+
+test "a pass that turns a corner is still a pass" {
+  var hover = toolbar(Settings { jitter: each(20.0, 50.0), open_delay: 60ms })
+  corner = each(40..60)
+  pass = List.filled_by(220, i => {
+    (i * 10ms, point_at(3.0 * F64(max(i - corner, 0)) + 1.0, 16.0 + 3.0 * F64(max(corner - i, 0))))
+  })
+
+  expect replay(edit hover, pass) == []
+}
