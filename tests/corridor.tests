@@ -1,7 +1,7 @@
-import hovercards { Hover, Point, Rect, Trigger, View }
+import hovercards { Event, Hover, Point, Rect, Trigger, View }
 import math { tau }
 import random { Rng }
-import ./page { glide, idle, page, point_at, rest }
+import ./page { glide, idle, mixed_page, page, point_at, replay, rest }
 
 const on_ada = Point(20.0, 210.0)
 
@@ -106,4 +106,30 @@ test "a path of whole pixels reaches a card in any direction, over a warm neighb
   interval = [1ms, 8ms, 16ms][rng.below(3)]
   _ = rest(edit hover, from, 0s)
   expect glide(edit hover, from, to, 1s, lasting, interval) == [["ada"]]
+}
+
+// Ends with an Escape that closes the team's card under the pointer, 60 pixels from Ada's.
+const escape_on_team: List<(Duration, Event)> = [
+  (0s, point_at(240.0, 10.0)),
+  (600ms, point_at(340.0, 20.0)),
+  (2s, point_at(560.0, 50.0)),
+  (3s, :escape),
+]
+
+const team_dismissed: List<Text> = ["500: ada", "1100: ada, team", "3000: ada"]
+
+test "the pointer can cross to the parent of a card that Escape closed under it" {
+  var hover = mixed_page()
+  way = List.filled_by(50, i => (3010ms + i * 10ms, point_at(558.0 - 2.0 * F64(i), 50.0)))
+  expect replay(edit hover, escape_on_team + way) == team_dismissed
+}
+
+test "if it rests or goes elsewhere, the parent closes after the close delay" {
+  var hover = mixed_page()
+  (steps, dx, dy) = each((0, 0.0, 0.0), (50, 2.0, 0.0), (50, 0.0, 2.0), (50, -0.1, 20.0))
+  way = List.filled_by(steps, i => {
+    (3010ms + i * 10ms, point_at(560.0 + dx * F64(i + 1), 50.0 + dy * F64(i + 1)))
+  })
+
+  expect replay(edit hover, escape_on_team + way) == team_dismissed + ["3150: nothing"]
 }
