@@ -138,6 +138,29 @@ fn ends_a_dismissal(
   not hover.dismissals.has(id)
 }
 
+// Whatever came before, once Escape has closed the card under the pointer, a move along a corridor
+// from there keeps any card that it was nested in, however late. If a crossing to that card was under
+// way already, that carries on instead.
+fn crosses_after_escape(edit hover: Hover, at: Time, id: Text, later: Time, point: Point) -> Bool {
+  claim result
+
+  origin = hover.pointer else return true
+  top = copy hover.stack.cards.last() else return true
+  if hover.card_at(origin) != top.id or not hover.stack.lineage(top.id).has(id) { return true }
+
+  trigger = copy hover.layout.trigger(id)
+  if trigger.card.contains(origin) { return true }
+  if hover.crossings.get(id)?.under_way_until(max(hover.now, at)) is not none { return true }
+  if not hover.handle(at, :escape).open.has(id) { return true }
+
+  now = max(hover.now, later)
+  is_closer = trigger.card.distance_to(point) < trigger.card.distance_to(origin)
+  is_on_course = is_closer and geometry.is_in_corridor(point, origin, trigger.card, hover.settings.jitter)
+  if not is_on_course or now + hover.settings.corridor_timeout <= now { return true }
+
+  hover.handle(later, :pointer_moved(point)).open.has(id)
+}
+
 // Until the next check, a tick would show the same cards, so a caller that waits misses nothing.
 fn misses_nothing(edit hover: Hover, at: Time, event: Event, later: Time) -> Bool {
   claim result

@@ -133,3 +133,47 @@ test "if it rests or goes elsewhere, the parent closes after the close delay" {
 
   expect replay(edit hover, escape_on_team + way) == team_dismissed + ["3150: nothing"]
 }
+
+// A rectangle somewhere in the square that's this far to the right.
+fn random_card(edit rng: Rng, left: F64) -> Rect {
+  corner = random_pixel(edit rng, Rect(left, 0.0, 200.0, 200.0))
+  Rect(corner.x, corner.y, F64(20 + rng.below(80)), F64(20 + rng.below(80)))
+}
+
+test "no Escape inside a card closes it while the pointer is on its way there" (seed: Int) {
+  var rng = random.new(seed), hover = Hover(), cards = List<Rect>()
+  var area = Rect(-100.0, 0.0, 20.0, 20.0), parent: Text? = none
+  ids: List<Text> = ["a", "b", "c", "d"]
+  for level, id in ids {
+    card = random_card(edit rng, 400.0 * F64(level))
+    hover.register(id, Trigger { area, card, group: id, parent })
+    expect rest(edit hover, Point(area.x, area.y), level * 1s).last() == id
+    cards.push(card)
+    area = Rect(card.x, card.y, 10.0, 10.0)
+    parent = id
+  }
+
+  // The pointer is on the innermost card, or halfway to it from its trigger.
+  var from = random_pixel(edit rng, cards[3])
+  if rng.chance(0.5) {
+    from = Point((from.x + cards[2].x) / 2.0, (from.y + cards[2].y) / 2.0)
+  }
+
+  _ = hover.handle(5s, :pointer_moved(from))
+  _ = hover.handle(5s, :escape)
+
+  // It goes to any card around that, and further Escapes may close those between, at any point.
+  goal = rng.below(3)
+  to = random_pixel(edit rng, cards[goal])
+  steps = 5 + rng.below(50)
+  for step in 1..=steps {
+    at = 5s + step * 50ms
+    open = hover.handle(at, :tick).open
+    expect open.has(ids[goal])
+    if open.last() != ids[goal] and rng.chance(0.1) { _ = hover.handle(at, :escape) }
+    part = F64(step) / F64(steps)
+    _ = hover.handle(at, point_at(from.x + (to.x - from.x) * part, from.y + (to.y - from.y) * part))
+  }
+
+  expect hover.handle(1m, :tick).open.has(ids[goal])
+}
