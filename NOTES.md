@@ -16,12 +16,14 @@
 9. A plain tooltip never hides anything from my pointer or my press.
 10. Kinds and presses change no answer for a program that uses neither.
 11. Asking for a card closes only the cards that it replaces, and those nested in them.
+12. A card doesn't vanish while I'm on my way to it just because I dismissed one inside it.
 
 ## Other rules that a user would notice
 - Escape dismisses the card that opened last, pinned or not, so nested cards close from the inside out, one at a time.
 - Either the pointer or the focus may leave a dismissed trigger, and either may then enter it. So if a card was dismissed with only the focus on its trigger, the pointer's first visit or tap doesn't bring it back.
 - If Escape uncovers the card's own trigger under the pointer, the pointer counts as being on it. A dismissed trigger that scrolls away from a resting pointer has been left, but scrolling back doesn't enter it.
 - When Escape closes the nested card that had the focus, its parent stays only for `close_delay`, unless the pointer or a pin holds it, or the app hands the focus back.
+- Escape starts no corridor to an outer card whose own crossing is under way, and doesn't end that one. With a `close_delay` of zero, an outer card that nothing else holds closes with the Escape, before the pointer can set off.
 - A fast pass over a warm trigger opens nothing either, unless `warm_delay` is zero.
 - A nested trigger can't share a group with a card that it's inside. If its parent is plain, that's the error that it gets.
 - A corridor starts 2 pixels around the pointer, and only getting closer counts, however slow or unsteady the crossing is.

@@ -33,6 +33,7 @@ demo/main.stet is a longer program, with a toolbar and nested cards.
 - **A corridor leads to the card, and back.** It fans out from 2 pixels around where the pointer left the one, to the whole of the other. While the pointer is in it and keeps getting closer than it has been, the card stays, and triggers on the way don't open.
 - **Cards nest.** A trigger with `parent: "ada"` is inside the card of "ada". A card stays open while the pointer or the focus is on it, its trigger or a card nested in it.
 - **Escape closes the top card,** which stays closed until its trigger is left and entered again. The pointer enters only by a move or a press that lands on the trigger, where that's showing and uncovered. Landing on whatever covers it is leaving, and a card that opens or closes over a resting pointer is neither.
+- **Escape on a nested card leaves a way back.** If the pointer is on that card, or on its way to it, a corridor leads from there to each card that it was nested in. The pointer has to start along one within `close_delay`. If it rests or goes elsewhere, they close then.
 - **A press closes the other cards at once.** It counts as a move that leaves no pause, and keeps only the pressed card or the pressed trigger's card, and those that either is nested in. The rest aren't dismissed, and their groups stay warm.
 
 The moves can't always tell a pass from a pause, so a card can still open in two cases:
@@ -111,6 +112,7 @@ Below, a request *replaces* a card if it opens another in that card's group, or 
 - **A pause carries on.** A request ends it only by taking its group, covering the pointer or replacing the card that the trigger is in. `:focus_in_card` ends it only if that card, or one that it's nested in, is in the pause's group. That isn't proved of `:focus`, even on a trigger inside a card.
 - **A card stays while it's pointed at,** which means that the pointer is on it, its trigger or a trigger inside it. Only `:escape`, `:focus`, `remove`, a press that dismisses it, or a request that replaces it or covers the pointer can close it then. For a plain tooltip, only its trigger counts.
 - **A card stays while it's being crossed to.** A move that gets closer along its corridor doesn't close it, unless `corridor_timeout` is zero. Until the pointer strays or stalls, nor does a `:tick`, a `:blur`, `:focus_in_card` or a request that doesn't replace it. A press on the way does.
+- **Escape leaves a way to the cards around the one that it closes.** If the pointer was on that card and outside one of those, a next move that gets closer along a corridor from there doesn't close it, unless `corridor_timeout` is zero. If a crossing for that card was under way already, it gets no new corridor.
 - **A plain tooltip hides nothing.** A move or a press lands on the top card there that isn't plain, or else on the page. It finds the trigger there that was registered last. Nesting a trigger in a plain tooltip is refused, and focusing inside one leaves nothing focused.
 - **A press closes the other cards,** and leaves no pause. Only the cards that the pointer holds there can stay. On a plain trigger or a pinned card's, it dismisses the card and cools the group, and it dismisses and cools nothing else. On any other pinnable trigger it pins the card, unless Escape has dismissed that. Only that and a request pin a card.
 - **A request opens its card and pins it,** if it's pinnable and Escape hasn't dismissed it or a card around it. Any other request does exactly what a `:tick` would. It pins no other card, and doesn't move the pointer. The focus stays too, unless it was in a card that has closed.
@@ -123,7 +125,7 @@ Below, a request *replaces* a card if it opens another in that card's group, or 
 ## What's only tested
 The proofs take these as the code works them out:
 - whether a move is fast, keeps up a pass or shows it to be over, and whether a point is in a rectangle, in a corridor or closer to its goal
-- where a corridor starts and ends, and that a stall takes the whole of `corridor_timeout`
+- where a corridor starts and ends, except after Escape, and that a stall takes the whole of `corridor_timeout`
 - what's on a trigger at the moment that it's dismissed, when the focus has left it, and whether the focus is only being handed back
 
 These have no proof:

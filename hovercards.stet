@@ -110,7 +110,8 @@ pub type Hover {
   pause: Pause? = none,
   // The open cards that a press or a request has pinned.
   pins: Set<Text> = Set(),
-  // The open cards that the pointer has moved off, and may be on its way back to.
+  // The open cards that the pointer has moved off, or that Escape has left it outside, and that it
+  // may be on its way back to.
   crossings: Map<Text, Crossing> = Map(),
   // The open cards that nothing is holding, and when each will close.
   closing: Map<Text, Duration> = Map(),
@@ -354,6 +355,13 @@ pub fn Hover.handle(edit self, at: Time, event: Event) -> View {
     if is_waiting and crossing.under_way_until(@now) is not none { result.open.has(id) }
   }
 
+  // Escape leaves the pointer a corridor to each card around the one that it's on, or crossing to.
+  claim every id in result.open {
+    if event is :escape and (old self).crossing_after_escape(id, @now) is some(crossing) {
+      identical(@crossings.get(id), some(crossing))
+    }
+  }
+
   // A press leaves no pause, and no card but those that the pointer holds there, or that it pins.
   claim if is_press { @pause is none }
   claim every id in result.open {
@@ -514,6 +522,26 @@ pub fn Hover.handle(edit self, at: Time, event: Event) -> View {
       and @pointed_cards() == (old self).cards_held_by((old self).target_at(point))
   }
 
+  prove if event is :pointer_moved(_) | :pressed(_) { @landed_on == landed }
+  prove every id, was in old @dismissals {
+    if @dismissals.get(id) is some(kept) {
+      @layout.triggers.has(id)
+        and if event is :pointer_moved(_) | :pressed(_) {
+          kept.presence.pointer == (landed == id)
+            and (if landed == id { was.presence.pointer or not was.was_left })
+            and (if landed != id and (was.presence.pointer or was.was_left) { kept.was_left })
+        } else {
+          kept.presence.pointer == (was.presence.pointer and @is_pointer_on(id))
+        }
+    }
+  }
+
+  prove every card in @stack.cards {
+    if event is :escape and (old self).crossing_after_escape(card.id, @now) is some(crossing) {
+      identical(@crossings.get(card.id), some(crossing))
+    }
+  }
+
   prove if is_press { pressed == trigger_of(@pointer_target()) } else { pressed is none }
   prove if event is :escape and (old @stack.cards).last() is some(top) {
     @dismissals.get(top.id)?.cause == :escape
@@ -544,6 +572,14 @@ pub fn Hover.handle(edit self, at: Time, event: Event) -> View {
     }
 
     prove updated.is_covered_for(asked) == (old self).is_covered_for(asked)
+    prove (old self).is_covered_for(asked) or @keeps_surface_of(old self)
+    prove if @pointer is some(point) and (old self).card_at(point) is some(under) {
+      every card in old @stack.cards {
+        if @is_held_by((old self).pointer_target(), card.id) and @stack.has(card.id) {
+          @stack.has(under)
+        }
+      }
+    }
   }
 
   if event is :focus(id) and @can_open(id) { @open(id) }
@@ -632,6 +668,29 @@ pub fn Hover.handle(edit self, at: Time, event: Event) -> View {
   }
 
   prove if event is :requested(_) and (old self).has_nothing_due(@now) { @has_nothing_due(@now) }
+  prove every card in old @stack.cards {
+    is_waiting = event is :tick | :blur | :focus_in_card(_)
+      or (event is :requested(_) and not (old self).is_replaced_for(asked, card.id))
+    if is_waiting and (old @crossings).get(card.id)?.under_way_until(@now) is not none {
+      @stack.cards.has(card) and @is_crossing_to(card.id)
+    }
+  }
+
+  prove if event is :escape {
+    @pause is none and identical(@crossings, updated.crossings) and identical(@stack, updated.stack)
+  }
+
+  prove every card in old @stack.cards {
+    if event is :pressed(point) and @is_held_by((old self).target_at(point), card.id) {
+      (pressed == card.id and (old self).is_dismissed_by_press(card.id))
+        or (@stack.has(card.id)
+          and (@is_held_by(@pointer_target(), card.id) or @pinned_cards().has(card.id)))
+    }
+  }
+
+  prove if not is_press {
+    every id, kept in @dismissals { updated.dismissals.get(id) == kept }
+  }
 
   @do_what_is_due()
   prove every id: Text {
@@ -640,6 +699,10 @@ pub fn Hover.handle(edit self, at: Time, event: Event) -> View {
 
   // The timers close no card that a pin, a crossing or the pointer holds.
   prove every id in ready.pins { @stack.has(id) }
+  prove every card in ready.stack.cards {
+    if ready.is_crossing_to(card.id) { @stack.has(card.id) }
+  }
+
   prove every card in old @stack.cards {
     if event is :pointer_moved(point) and (old self).is_on_course(card.id, point, @now) {
       @stack.has(card.id)
@@ -676,6 +739,10 @@ fn Hover.do_what_is_due(edit self) {
   }
 
   claim every id, crossing in @crossings { identical((old @crossings).get(id), some(crossing)) }
+  claim every id, crossing in old @crossings {
+    if old @pause is none and @stack.has(id) { identical(@crossings.get(id), some(crossing)) }
+  }
+
   claim if (old self).has_no_pointer() { @has_no_pointer() }
   claim if (old self).is_settled() and not (old self).has_ripe_pause(@now) {
     @stack.cards == old @stack.cards
@@ -858,6 +925,10 @@ fn Hover.follow_crossings(edit self, point: Point) {
 
 fn Hover.is_crossing(self) -> Bool {
   @crossings.any((_, crossing) => crossing.under_way_until(@now) is not none)
+}
+
+fn Hover.is_crossing_to(self, id: Str) -> Bool {
+  @crossings.get(id) is some(crossing) and crossing.under_way_until(@now) is not none
 }
 
 // This runs before an event closes anything, since the open cards have been showing until now.
@@ -1178,11 +1249,55 @@ fn Hover.dismiss_top_card(edit self) {
   claim every id in @pins { (old @pins).has(id) }
   claim every id in old @pins { @pins.has(id) or (old @stack.cards).last()?.id == id }
   claim if (old @stack.cards).last() is some(top) { @is_escaped(top.id) }
+  claim every card in @stack.cards {
+    if (old self).crossing_after_escape(card.id, @now) is some(crossing) {
+      identical(@crossings.get(card.id), some(crossing))
+    }
+  }
 
   @pause = none
+  @start_crossings_from_top_card()
+  prove every id: Text {
+    if (old self).crossing_after_escape(id, @now) is some(crossing) {
+      identical(@crossings.get(id), some(crossing))
+    }
+  }
+
   top = @stack.cards.last() else return
   @dismiss(top.id, :escape)
   if @focus is some(target) and not @is_showing(target) { @focus = none }
+}
+
+// A pointer that's on the top card, or on its way to it, holds the cards around that through it. So
+// before it closes, each of those gets a corridor, which holds nothing until the pointer moves.
+fn Hover.start_crossings_from_top_card(edit self) {
+  claim every id: Text {
+    if (old self).crossing_after_escape(id, @now) is some(crossing) {
+      identical(@crossings.get(id), some(crossing))
+    }
+  }
+
+  origin = @pointer else return
+  top = @stack.cards.last() else return
+  if @card_at(origin) != top.id and not @is_crossing_to(top.id) { return }
+
+  lineage = @stack.lineage(top.id)
+  for at, id in lineage {
+    invariant every other: Text {
+      started = if lineage[..at].has(other) {
+        (old self).crossing_after_escape(other, @now)
+      } else {
+        none
+      }
+
+      identical(@crossings.get(other), started else (old @crossings).get(other))
+    }
+
+    trigger = @layout.trigger(id)
+    if not trigger.card.contains(origin) and not @is_crossing_to(id) {
+      @crossings[id] = Crossing(trigger, origin)
+    }
+  }
 }
 
 // The card needn't be open. If it's dismissed already, that starts afresh, but keeps its cause.
@@ -1192,6 +1307,10 @@ fn Hover.dismiss(edit self, id: Str, cause: Cause) {
   claim every card in @stack.cards { (old @stack.cards).has(card) }
   claim every card in old @stack.cards {
     if (old @stack).level(card.id) < (old @stack).level(id) { @stack.cards.has(card) }
+  }
+
+  claim every card in @stack.cards {
+    identical(@crossings.get(card.id), (old @crossings).get(card.id))
   }
 
   claim if (old self).pointer_target() == :trigger(id) { @pointer_target() == :trigger(id) }
@@ -1326,6 +1445,10 @@ fn Hover.open(edit self, id: Str) {
 fn Hover.close_abandoned_cards(edit self) {
   claim every other, crossing in @crossings {
     identical((old @crossings).get(other), some(crossing))
+  }
+
+  claim every id, crossing in old @crossings {
+    if @stack.has(id) { identical(@crossings.get(id), some(crossing)) }
   }
 
   claim every card in @stack.cards { (old @stack.cards).has(card) }

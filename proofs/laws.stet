@@ -139,8 +139,8 @@ fn ends_a_dismissal(
 }
 
 // Whatever came before, once Escape has closed the card under the pointer, a move along a corridor
-// from there keeps any card that it was nested in, however late. If a crossing to that card was under
-// way already, that carries on instead.
+// from there keeps any card that it was nested in, however late. If a crossing to that card was
+// under way already, that carries on instead.
 fn crosses_after_escape(edit hover: Hover, at: Time, id: Text, later: Time, point: Point) -> Bool {
   claim result
 
@@ -151,13 +151,20 @@ fn crosses_after_escape(edit hover: Hover, at: Time, id: Text, later: Time, poin
   trigger = copy hover.layout.trigger(id)
   if trigger.card.contains(origin) { return true }
   if hover.crossings.get(id)?.under_way_until(max(hover.now, at)) is not none { return true }
+  prove identical(
+    hover.crossing_after_escape(id, max(hover.now, at)),
+    some(Crossing(trigger, origin)),
+  )
   if not hover.handle(at, :escape).open.has(id) { return true }
+  prove identical(hover.next_crossing(id), some(Crossing(trigger, origin)))
 
   now = max(hover.now, later)
   is_closer = trigger.card.distance_to(point) < trigger.card.distance_to(origin)
-  is_on_course = is_closer and geometry.is_in_corridor(point, origin, trigger.card, hover.settings.jitter)
+  is_on_course =
+    is_closer and geometry.is_in_corridor(point, origin, trigger.card, hover.settings.jitter)
   if not is_on_course or now + hover.settings.corridor_timeout <= now { return true }
 
+  prove hover.stack.has(id) and hover.is_on_course(id, point, now)
   hover.handle(later, :pointer_moved(point)).open.has(id)
 }
 

@@ -15,7 +15,8 @@ pub type Crossing {
   stalls_at: Duration? = none,
 }
 
-// The origin is the last point at which the pointer held the trigger's card open.
+// The origin is the last point at which the pointer held the trigger's card open, if only through a
+// card that's nested in it.
 pub fn Crossing.new(trigger: Trigger, origin: Point) -> Crossing {
   Crossing {
     goal: if trigger.card.contains(origin) { :trigger } else { :card },

@@ -170,10 +170,6 @@ spec fn Hover.is_held_by(self, target: Target?, id: Str) -> Bool {
   }
 }
 
-spec fn Hover.is_crossing_to(self, id: Str) -> Bool {
-  @crossings.get(id) is some(crossing) and crossing.under_way_until(@now) is not none
-}
-
 // Whether a move to this point starts or continues a crossing between a card and its trigger.
 spec fn Hover.is_on_course(self, id: Str, point: Point, at: Time) -> Bool {
   at < at + @settings.corridor_timeout
@@ -188,6 +184,17 @@ spec fn Hover.next_crossing(self, id: Str) -> Crossing? {
   } else {
     @crossings.get(id)
   }
+}
+
+// The corridor that an Escape at this time gives a card around the top one, if it gives one.
+spec fn Hover.crossing_after_escape(self, id: Str, at: Time) -> Crossing? {
+  origin = try @pointer
+  top = try @stack.cards.last()
+  trigger = try @layout.triggers.get(id)
+  is_near = @card_at(origin) == top.id or @crossings.get(top.id)?.under_way_until(at) is not none
+  is_outside = @stack.lineage(top.id).has(id) and not trigger.card.contains(origin)
+  is_under_way = @crossings.get(id)?.under_way_until(at) is not none
+  if is_near and is_outside and not is_under_way { Crossing(trigger, origin) } else { none }
 }
 
 // Whether each card will close later, or else is held, or has a nested card that isn't closing.

@@ -177,3 +177,21 @@ test "no Escape inside a card closes it while the pointer is on its way there" (
 
   expect hover.handle(1m, :tick).open.has(ids[goal])
 }
+
+test "stalling on the way to the parent closes it, as in any corridor" {
+  var hover = mixed_page()
+  seen = replay(edit hover, escape_on_team + [(3100ms, point_at(530.0, 50.0))])
+  expect seen == team_dismissed + ["3550: nothing"]
+}
+
+test "Escape gives no corridor to a pointer that was neither on the card nor on its way there" {
+  var hover = mixed_page()
+  seen = replay(edit hover, [
+    (0s, point_at(560.0, 150.0)),
+    (0s, :requested("team")),
+    (3s, :escape),
+    (3100ms, point_at(530.0, 150.0)),
+  ])
+
+  expect seen == ["0: ada, team", "3000: ada", "3150: nothing"]
+}
