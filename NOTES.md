@@ -26,7 +26,7 @@
 - Escape starts no corridor to an outer card whose own crossing is under way, and doesn't end that one. With a `close_delay` of zero, an outer card that nothing else holds closes with the Escape, before the pointer can set off.
 - A fast pass over a warm trigger opens nothing either, unless `warm_delay` is zero.
 - A nested trigger can't share a group with a card that it's inside. If its parent is plain, that's the error that it gets.
-- A corridor starts 2 pixels around the pointer, and only getting closer counts, however slow or unsteady the crossing is.
+- A corridor starts 2 pixels around the pointer, and only getting closer counts, however slow, shallow or unsteady the crossing is. Browsing along a row mustn't get slower, so rule 6 holds only within README.md's limit.
 - A step within the jitter keeps up a pass only if it outruns `slow_speed` and leads away from where the pass came. It holds up a pause that's due, but doesn't restart it, so it costs nothing if later moves show that it was a tremor.
 - A slow drift is a move: steps add up from the last point that counted as one.
 - Only moving the pointer starts a pause. A trigger that scrolls under a resting pointer, or is uncovered there, stays closed.

@@ -40,7 +40,11 @@ The moves can't always tell a pass from a pause, so a card can still open in two
 - **The pass is just setting off,** or has just turned by more than a right angle. From rest, it can take twice `jitter` and two more moves to be found fast. If that's longer than the delay, a card on that stretch opens. With `jitter` at 20, that's the first 45 pixels or so.
 - **It's barely above `slow_speed`.** Whole pixels blur its speed, so it has to gain 1.5 pixels on `slow_speed` within the delay, less the longest gap between moves. With the defaults and a move every 8 to 16 ms, a pass over warm triggers is safe from 285 pixels a second.
 
-A corridor has a limit. At about 100 pixels a second or less, an approach that wobbles, or runs nearly parallel to the card's edge, can stray from it or stop getting closer, and so lose the card. Keep a card near its trigger, or make it pinnable.
+A corridor has a limit too, which depends on how fast the pointer gains on the card, and not on its speed. **With the defaults, a straight path that gains less than 17 pixels a second can lose the card, or open a neighbor's.** That happens to one that runs nearly parallel to a wide card's edge, even at 200 pixels a second or more. A mouse reports whole pixels, so until it has gained one, such a path looks just like browsing along the row.
+- With other settings, the path has to gain a pixel within the neighbor's delay, within `close_delay`, and within `corridor_timeout` less the gap between moves. With a `warm_delay` of zero, its first move onto a warm neighbor has to have gained already.
+- A path that wobbles can stray from the corridor, or stop getting closer, even if it gains more than that. It's likeliest when the path is slow or shallow.
+
+If that matters, keep a card narrow and near its trigger, or make it pinnable.
 
 ## Kinds of trigger
 Give a trigger its kind as you register it, as in `Trigger { area, card, group, kind: :plain }`.
@@ -141,6 +145,6 @@ These have no proof:
 - that Escape and a removal cool a group, and the other small rules in NOTES.md
 - that `register` accepts a valid trigger, and which error it gives for another
 
-Random sessions, with random settings and changing layouts, check the early `:tick`, and the rules of NOTES.md from the outside, with and without kinds, presses and requests. Those that have no requests are also compared with recorded answers. Random passes check the two limits on speed above. Examples test the rest, and each setting on both sides of its default.
+Random sessions, with random settings and changing layouts, check the early `:tick`, and the rules of NOTES.md from the outside, with and without kinds, presses and requests. Those that have no requests are also compared with recorded answers. Random passes and straight paths check the limits on speed and on corridors that are given above. Examples test the rest, and each setting on both sides of its default.
 
 The ranges of numbers, times and settings are checked at run time, where the caller makes them.

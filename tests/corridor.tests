@@ -1,4 +1,4 @@
-import hovercards { Event, Hover, Point, Rect, Trigger, View }
+import hovercards { Event, Hover, Point, Rect, Settings, Trigger, View }
 import math { tau }
 import random { Rng }
 import ./page { glide, idle, mixed_page, page, point_at, replay, rest }
@@ -194,4 +194,75 @@ test "Escape gives no corridor to a pointer that was neither on the card nor on 
   ])
 
   expect seen == ["0: ada, team", "3000: ada", "3150: nothing"]
+}
+
+// Two buttons in a row, each with a wide card just under it.
+fn row(settings: Settings = Settings {}) -> Hover {
+  var hover = Hover(settings)
+  for (id, x) in [("a", 0.0), ("b", 32.0)] {
+    area = Rect(x, 0.0, 32.0, 32.0)
+    hover.register(id, Trigger { area, card: Rect(x, 36.0, 320.0, 200.0), group: "row" })
+  }
+
+  hover
+}
+
+// Rests on the first button, and then goes right at 200 pixels a second.
+fn along_row(steps: Int, y_at: fn(F64) -> F64) -> List<Text> {
+  var hover = row(), events: List<(Duration, Event)> = [(0s, point_at(16.0, 28.0))]
+  for i in 1..=steps {
+    events.push((1s + i * 10ms, point_at(16.0 + 2.0 * F64(i), y_at(F64(i)))))
+  }
+
+  replay(edit hover, events)
+}
+
+test "a path that gains no pixel on its card within the warm delay is taken for browsing" {
+  expect along_row(144, i => (28.0 + i / 12.0).round()) == ["500: a", "1140: b"]
+  expect along_row(16, _ => 28.0) == ["500: a", "1140: b"]
+}
+
+test "the same path keeps the card if it isn't rounded to whole pixels" {
+  expect along_row(144, i => 28.0 + i / 12.0) == ["500: a"]
+}
+
+test "the limit is a pixel in each warm delay, which is between 16 and 17 a second" {
+  // Each gains a pixel just before it leaves the button, which is the worst moment.
+  (rate, open) = each((16.0, "b"), (17.0, "a"))
+  var hover = row(), events: List<(Duration, Event)> = [(0s, point_at(31.0, 28.0))]
+  for i in 1..=600 {
+    y = (28.0 + rate * F64(i) / 1000.0).floor()
+    events.push((1s + i * 1ms, point_at(32.0 + F64(i / 5), y)))
+  }
+
+  expect replay(edit hover, events).last() is some(change) and change.ends_with(open)
+}
+
+test "at any speed, a straight path keeps its card if it gains as README.md says" (seed: Int) {
+  var rng = random.new(seed)
+  settings = Settings {
+    warm_delay: [30ms, 60ms, 400ms][rng.below(3)],
+    close_delay: [40ms, 150ms][rng.below(2)],
+    corridor_timeout: [60ms, 300ms][rng.below(2)],
+  }
+
+  interval = [1ms, 8ms, 16ms][rng.below(3)]
+  time_for_a_pixel =
+    min(min(settings.warm_delay, settings.close_delay), settings.corridor_timeout - interval)
+  from = random_pixel(edit rng, Rect(0.0, 0.0, 32.0, 32.0))
+  to = random_pixel(edit rng, Rect(0.0, 36.0, 320.0, 10.0))
+  steps = ((to.y - from.y) * 0.99 * F64(time_for_a_pixel.ms()) / F64(interval.ms())).to_int_clamped(
+    1,
+    99999,
+  )
+
+  var hover = row(settings), events: List<(Duration, Event)> = [(0s, :pointer_moved(from))]
+  for step in 1..=steps {
+    part = F64(step) / F64(steps)
+    x = (from.x + (to.x - from.x) * part).round()
+    y = (from.y + (to.y - from.y) * part).round()
+    events.push((1s + step * interval, point_at(x, y)))
+  }
+
+  expect replay(edit hover, events) == ["500: a"]
 }
