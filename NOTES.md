@@ -1,29 +1,30 @@
 # Notes
 
 ## Open questions about the spec
-- **Should asking for a card undo Escape?** It doesn't. The ticket says that the card opens at once, but it doesn't name Escape, and the brief and rule 4 say that such a card stays closed. So if Escape dismissed the card, or one that it's nested in, the request does only what a tick would, and opens no outer card either. The cost is that a footnote's link does nothing after Escape has closed the footnote, until the pointer or the focus enters the footnote's own trigger.
-- **Should a card stay if a request only takes away what held it?** The new card may cover the pointer, or replace a nested card that held its parent. The request doesn't close that card, but it then goes after `close_delay` like any other that nothing holds. With a delay of zero, that's in the same answer. Keeping it would leave it stuck open, against rule 7.
+- **Should Escape also leave a way back for a pointer that's still crossing to the nested card?** It does. The ticket names only a pointer that's on the card, but turning back for the parent would otherwise lose it sooner because of the Escape, against rule 13.
+- **Should an outer card outlast Escape when `close_delay` is zero?** It doesn't, unless something else holds it. A resting pointer has to lose it as it did before, which is in the Escape's own answer, so there's no time to set off.
 
 ## Rules that must always hold
 1. I never see two cards of one group at once.
 2. I never see a card whose parent has closed.
 3. Passing quickly over a cold trigger opens nothing, whatever the jitter is. README.md gives the limits, where the moves can't settle it.
-4. A card that I dismissed with Escape stays closed until I really leave its trigger and enter it again, even if I press it or the app asks for it. Then it does open.
+4. A card that I dismissed with Escape stays closed until I really leave its trigger and enter it again, even if I press it or the app asks for it. Then it does open. A request for it, or for a card inside it, does only what a tick would.
 5. Pausing on a trigger opens its card, and sooner if I was just reading a neighbor's, unless that would close a pinned card.
-6. A card doesn't vanish while I'm pointing at it or on my way to it, unless I ask for that by keyboard or by a press, or the app removes it or asks for a card that replaces it. A plain tooltip stays only while I point at its trigger.
+6. A card doesn't vanish while I'm pointing at it or on my way to it, unless I ask for that by keyboard or by a press, or the app removes it or asks for a card that replaces it or covers the pointer. A plain tooltip stays only while I point at its trigger.
 7. A caller that checks at the time it was given misses nothing, and no card is left stuck open, unless a pin holds it.
 8. A pinned card closes only by a press, Escape, the focus opening another card, the app asking for another, or a removal. Moving the pointer, a blur or waiting never closes it.
 9. A plain tooltip never hides anything from my pointer or my press.
 10. Kinds and presses change no answer for a program that uses neither.
-11. Asking for a card closes only the cards that it replaces, and those nested in them.
-12. A card doesn't vanish while I'm on my way to it just because I dismissed one inside it.
+11. Asking for a card closes only the cards that it replaces, and those nested in them, apart from rule 12.
+12. A card that a request leaves with nothing to hold it closes after `close_delay`, like any other. With a delay of zero, that's in the same answer.
+13. A card doesn't vanish while I'm on my way to it just because I dismissed one inside it.
 
 ## Other rules that a user would notice
 - Escape dismisses the card that opened last, pinned or not, so nested cards close from the inside out, one at a time.
 - Either the pointer or the focus may leave a dismissed trigger, and either may then enter it. So if a card was dismissed with only the focus on its trigger, the pointer's first visit or tap doesn't bring it back.
 - If Escape uncovers the card's own trigger under the pointer, the pointer counts as being on it. A dismissed trigger that scrolls away from a resting pointer has been left, but scrolling back doesn't enter it.
-- When Escape closes the nested card that had the focus, its parent stays only for `close_delay`, unless the pointer or a pin holds it, or the app hands the focus back.
-- Escape starts no corridor to an outer card whose own crossing is under way, and doesn't end that one. With a `close_delay` of zero, an outer card that nothing else holds closes with the Escape, before the pointer can set off.
+- When Escape closes the nested card that had the focus, its parent stays only for `close_delay`, unless the pointer, a crossing or a pin holds it, or the app hands the focus back.
+- Escape starts no corridor to an outer card whose own crossing is under way, and doesn't end that one.
 - A fast pass over a warm trigger opens nothing either, unless `warm_delay` is zero.
 - A nested trigger can't share a group with a card that it's inside. If its parent is plain, that's the error that it gets.
 - A corridor starts 2 pixels around the pointer, and only getting closer counts, however slow, shallow or unsteady the crossing is. Browsing along a row mustn't get slower, so rule 6 holds only within README.md's limit.

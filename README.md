@@ -70,6 +70,7 @@ view = hover.handle(at, :requested("team"))  // If "team" is nested in "ada", bo
 - The pointer and the focus don't move. A pause carries on, unless its trigger is now hidden or a pin holds its group.
 - For an unknown id, or a hover or plain trigger, it's only a `:tick`.
 - **A request doesn't undo Escape.** If that dismissed the card or one that it's nested in, the request is only a `:tick` too, until that trigger is left and entered again. Look for the id in `open` to tell whether it worked.
+- **To restart a tour, clear the Escape:** `remove` the dismissed trigger, send a `:tick`, and `register` it again, along with any that were nested in it. Without the `:tick`, the dismissal survives.
 - If a click is what asks for the card, send `:pressed` first. A press that came afterward would close the card.
 
 ## Calls

@@ -135,3 +135,15 @@ test "the focus is forgotten with a card that a request replaces" {
   _ = hover.handle(2s, :requested("team"))
   expect changes(edit hover, 3s, :escape) == ["3150: nothing"]
 }
+
+test "an app clears an Escape by removing the trigger, sending a tick and registering it again" {
+  var hover = mixed_page()
+  _ = hover.handle(0s, :requested("bo"))
+  _ = hover.handle(1s, :escape)
+  hover.remove("bo")
+  has_ticked = each(true, false)
+  if has_ticked { _ = hover.handle(2s, :tick) }
+  area = Rect(200.0, 40.0, 80.0, 20.0)
+  hover.register("bo", Trigger { area, card: area, group: "people", kind: :pinnable })
+  expect hover.handle(2s, :requested("bo")).open.has("bo") == has_ticked
+}
