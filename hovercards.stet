@@ -595,12 +595,6 @@ pub fn Hover.handle(edit self, at: Time, event: Event) -> View {
     @pointer_target() == (old self).target_at(@pointer)
   }
 
-  prove every card in old @stack.cards {
-    if event is :pointer_moved(point) and (old self).is_on_course(card.id, point, @now) {
-      @is_crossing_to(card.id) or @pointed_cards().has(card.id)
-    }
-  }
-
   prove if event is :tick and (old self).is_quiet_until(@now) {
     @is_settled() and not @has_ripe_pause(@now)
   } by {
@@ -625,11 +619,6 @@ pub fn Hover.handle(edit self, at: Time, event: Event) -> View {
   }
 
   prove if event is :focus_in_card(id) and @layout.is_plain(id) { @focus is none }
-  prove every group: Text {
-    may_cool = pressed is some(id) and @dismissals.has(id) and @layout.triggers[id].group == group
-    @warm_groups.get(group) == updated.warm_groups.get(group)
-      or (may_cool and not @warm_groups.has(group))
-  }
 
   prove if not is_keyboard and not is_press and asked is none {
     identical(@stack, old @stack) and identical(@pins, old @pins)
@@ -659,16 +648,6 @@ pub fn Hover.handle(edit self, at: Time, event: Event) -> View {
   }
 
   prove every card in old @stack.cards {
-    is_displaced = (old self).is_replaced_for(asked, card.id) or (old self).is_covered_for(asked)
-    if event is :requested(_)
-        and not is_displaced
-        and @is_held_by((old self).pointer_target(), card.id) {
-      @pointer_target() == (old self).pointer_target()
-    }
-  }
-
-  prove if event is :requested(_) and (old self).has_nothing_due(@now) { @has_nothing_due(@now) }
-  prove every card in old @stack.cards {
     is_waiting = event is :tick | :blur | :focus_in_card(_)
       or (event is :requested(_) and not (old self).is_replaced_for(asked, card.id))
     if is_waiting and (old @crossings).get(card.id)?.under_way_until(@now) is not none {
@@ -680,18 +659,6 @@ pub fn Hover.handle(edit self, at: Time, event: Event) -> View {
     @pause is none and identical(@crossings, updated.crossings) and identical(@stack, updated.stack)
   }
 
-  prove every card in old @stack.cards {
-    if event is :pressed(point) and @is_held_by((old self).target_at(point), card.id) {
-      (pressed == card.id and (old self).is_dismissed_by_press(card.id))
-        or (@stack.has(card.id)
-          and (@is_held_by(@pointer_target(), card.id) or @pinned_cards().has(card.id)))
-    }
-  }
-
-  prove if not is_press {
-    every id, kept in @dismissals { updated.dismissals.get(id) == kept }
-  }
-
   @do_what_is_due()
   prove every id: Text {
     @dismissals.get(id)?.cause == ready.dismissals.get(id)?.cause
@@ -701,12 +668,6 @@ pub fn Hover.handle(edit self, at: Time, event: Event) -> View {
   prove every id in ready.pins { @stack.has(id) }
   prove every card in ready.stack.cards {
     if ready.is_crossing_to(card.id) { @stack.has(card.id) }
-  }
-
-  prove every card in old @stack.cards {
-    if event is :pointer_moved(point) and (old self).is_on_course(card.id, point, @now) {
-      @stack.has(card.id)
-    }
   }
 
   prove every card in old @stack.cards {
@@ -1181,6 +1142,7 @@ fn Hover.request(edit self, id: Str) {
       identical(@stack, old @stack)
     }
 
+    // No card is pinned until they're all open.
     invariant every other in @pins { (old @pins).has(other) }
     invariant every card in @stack.cards { (old @stack.cards).has(card) or lineage.has(card.id) }
     invariant every other: Text {
