@@ -888,10 +888,6 @@ fn Hover.is_crossing(self) -> Bool {
   @crossings.any((_, crossing) => crossing.under_way_until(@now) is not none)
 }
 
-fn Hover.is_crossing_to(self, id: Str) -> Bool {
-  @crossings.get(id) is some(crossing) and crossing.under_way_until(@now) is not none
-}
-
 // This runs before an event closes anything, since the open cards have been showing until now.
 fn Hover.update_warmth(edit self) {
   claim every group: Text {
@@ -1241,7 +1237,8 @@ fn Hover.start_crossings_from_top_card(edit self) {
 
   origin = @pointer else return
   top = @stack.cards.last() else return
-  if @card_at(origin) != top.id and not @is_crossing_to(top.id) { return }
+  is_on_its_way = @crossings.get(top.id)?.under_way_until(@now) is not none
+  if @card_at(origin) != top.id and not is_on_its_way { return }
 
   lineage = @stack.lineage(top.id)
   for at, id in lineage {
@@ -1256,7 +1253,7 @@ fn Hover.start_crossings_from_top_card(edit self) {
     }
 
     trigger = @layout.trigger(id)
-    if not trigger.card.contains(origin) and not @is_crossing_to(id) {
+    if not trigger.card.contains(origin) and @crossings.get(id)?.under_way_until(@now) is none {
       @crossings[id] = Crossing(trigger, origin)
     }
   }

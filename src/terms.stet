@@ -170,6 +170,10 @@ spec fn Hover.is_held_by(self, target: Target?, id: Str) -> Bool {
   }
 }
 
+spec fn Hover.is_crossing_to(self, id: Str) -> Bool {
+  @crossings.get(id) is some(crossing) and crossing.under_way_until(@now) is not none
+}
+
 // Whether a move to this point starts or continues a crossing between a card and its trigger.
 spec fn Hover.is_on_course(self, id: Str, point: Point, at: Time) -> Bool {
   at < at + @settings.corridor_timeout
