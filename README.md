@@ -131,7 +131,7 @@ Below, a request *replaces* a card if it opens another in that card's group, or 
 The proofs take these as the code works them out:
 - whether a move is fast, keeps up a pass or shows it to be over, and whether a point is in a rectangle, in a corridor or closer to its goal
 - where a corridor starts and ends, except after Escape, and that a stall takes the whole of `corridor_timeout`
-- what's on a trigger at the moment that it's dismissed, when the focus has left it, and whether the focus is only being handed back
+- what's on a trigger at the moment that it's dismissed, what besides a move counts as leaving it, and whether the focus is only being handed back
 
 These have no proof:
 - that an early `:tick` makes no difference to later calls
