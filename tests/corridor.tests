@@ -1,7 +1,10 @@
 import hovercards { Event, Hover, Point, Rect, Settings, Trigger, View }
 import math { tau }
 import random { Rng }
-import ./page { glide, idle, mixed_page, page, point_at, replay, rest }
+import ./page {
+  glide, idle, mixed_page, nearest_pixel, page, point_at, replay, rest, steady, straight_path,
+  timeline,
+}
 
 const on_ada = Point(20.0, 210.0)
 
@@ -19,7 +22,7 @@ test "the pointer can cross a neighbor to reach a card, and go back, at any spee
   lasting = each(200ms, 1s, 6s)
   interval = each(1ms, 8ms, 40ms)
   expect glide(edit hover, on_ada, low_in_card, 1s, lasting, interval) == [["ada"]]
-  expect hover.handle(1s + lasting, :tick) == View { open: ["ada"], next_check: none }
+  expect hover.handle(1s + lasting, :tick) == steady(["ada"])
   expect glide(edit hover, low_in_card, on_ada, 10s, lasting, interval) == [["ada"]]
 }
 
@@ -55,7 +58,7 @@ test "stopping on a neighbor in the corridor opens it" {
   var hover = reading_ada()
   _ = hover.handle(1s, point_at(70.0, 230.0))
   expect hover.handle(1299ms, :tick) == View { open: ["ada"], next_check: 1300ms }
-  expect hover.handle(1300ms, :tick) == View { open: ["bo"], next_check: none }
+  expect hover.handle(1300ms, :tick) == steady(["bo"])
 }
 
 test "leaving the corridor starts the close delay" {
@@ -78,7 +81,7 @@ test "removing a trigger ends the crossing to its card" {
 
   // The pointer is on Bo, whose pause had been waiting for the crossing to end.
   view = hover.handle(1100ms, each(:tick, point_at(71.0, 230.0)))
-  expect view == View { open: ["bo"], next_check: none }
+  expect view == steady(["bo"])
 }
 
 test "a straight path keeps the card, though its first pixel off the trigger points elsewhere" {
@@ -165,14 +168,13 @@ test "no Escape inside a card closes it while the pointer is on its way there" (
   // It goes to any card around that, and further Escapes may close those between, at any point.
   goal = rng.below(3)
   to = random_pixel(edit rng, cards[goal])
-  steps = 5 + rng.below(50)
-  for step in 1..=steps {
+  path = straight_path(from, to, steps: 5 + rng.below(50))
+  for step in 1..path.size {
     at = 5s + step * 50ms
     open = hover.handle(at, :tick).open
     expect open.has(ids[goal])
     if open.last() != ids[goal] and rng.chance(0.1) { _ = hover.handle(at, :escape) }
-    part = F64(step) / F64(steps)
-    _ = hover.handle(at, point_at(from.x + (to.x - from.x) * part, from.y + (to.y - from.y) * part))
+    _ = hover.handle(at, :pointer_moved(path[step]))
   }
 
   expect hover.handle(1m, :tick).open.has(ids[goal])
@@ -235,7 +237,7 @@ test "the limit is a pixel in each warm delay, which is between 16 and 17 a seco
     events.push((1s + i * 1ms, point_at(32.0 + F64(i / 5), y)))
   }
 
-  expect replay(edit hover, events).last() is some(change) and change.ends_with(open)
+  expect timeline(edit hover, events).last() is some(change) and change.open == [open]
 }
 
 test "at any speed, a straight path keeps its card if it gains as README.md says" (seed: Int) {
@@ -257,11 +259,9 @@ test "at any speed, a straight path keeps its card if it gains as README.md says
   )
 
   var hover = row(settings), events: List<(Duration, Event)> = [(0s, :pointer_moved(from))]
+  path = straight_path(from, to, steps)
   for step in 1..=steps {
-    part = F64(step) / F64(steps)
-    x = (from.x + (to.x - from.x) * part).round()
-    y = (from.y + (to.y - from.y) * part).round()
-    events.push((1s + step * interval, point_at(x, y)))
+    events.push((1s + step * interval, :pointer_moved(nearest_pixel(path[step]))))
   }
 
   expect replay(edit hover, events) == ["500: a"]

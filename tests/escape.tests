@@ -36,7 +36,7 @@ test "each Escape closes the innermost card" {
   var hover = page()
   _ = rest(edit hover, Point(50.0, 210.0), 0s)
   _ = rest(edit hover, Point(340.0, 310.0), 1s)
-  expect hover.handle(2s, :escape) == View { open: ["ada"], next_check: none }
+  expect hover.handle(2s, :escape) == steady(["ada"])
   expect hover.handle(3s, :escape) == idle
 }
 
@@ -44,7 +44,7 @@ test "Escape leaves an unrelated card open" {
   var hover = page()
   _ = hover.handle(0s, :focus("ada"))
   _ = rest(edit hover, on_bold, 0s)
-  expect hover.handle(1s, :escape) == View { open: ["ada"], next_check: none }
+  expect hover.handle(1s, :escape) == steady(["ada"])
 }
 
 test "Escape cancels a pause, and cools the group" {

@@ -1,9 +1,9 @@
 import hovercards { Point, Rect, Settings, Trigger, View }
-import ./page { idle, page, rest }
+import ./page { idle, page, rest, steady }
 
 test "the focus opens a card at once, and holds it until a while after it leaves" {
   var hover = page()
-  expect hover.handle(0s, :focus("bold")) == View { open: ["bold"], next_check: none }
+  expect hover.handle(0s, :focus("bold")) == steady(["bold"])
   expect hover.handle(9s, :blur) == View { open: ["bold"], next_check: 9150ms }
   expect hover.handle(9149ms, :tick) == View { open: ["bold"], next_check: 9150ms }
   expect hover.handle(9150ms, :tick) == idle
@@ -18,17 +18,16 @@ test "with no close delay, a card closes at once" {
 test "tabbing along a group shows one card at a time" {
   var hover = page()
   _ = hover.handle(0s, :focus("bold"))
-  expect hover.handle(1ms, :focus("italic")) == View { open: ["italic"], next_check: none }
+  expect hover.handle(1ms, :focus("italic")) == steady(["italic"])
 }
 
 test "the focus holds every card that it's inside, and they close together" {
   var hover = page()
   _ = hover.handle(0s, :focus("ada"))
   _ = hover.handle(1s, :blur)
-  expect hover.handle(1s, :focus_in_card("ada")) == View { open: ["ada"], next_check: none }
+  expect hover.handle(1s, :focus_in_card("ada")) == steady(["ada"])
   _ = hover.handle(2s, :focus("team"))
-  expect hover.handle(3s, :focus("badge"))
-    == View { open: ["ada", "team", "badge"], next_check: none }
+  expect hover.handle(3s, :focus("badge")) == steady(["ada", "team", "badge"])
   _ = hover.handle(4s, :blur)
   expect hover.handle(4150ms, :tick) == idle
 }

@@ -68,23 +68,17 @@ pub fn mixed_page(settings: Settings = Settings {}) -> Hover {
   hover
 }
 
-// Sends an event and then each tick that's asked for. It lists what was open each time that a tick
-// changed that, as in "500: ada, r0".
-pub fn changes(edit hover: Hover, at: Duration, event: Event) -> List<Text> {
-  var seen = List<Text>(), view = hover.handle(at, event)
-  while view.next_check is some(check) {
-    next = hover.handle(check, :tick)
-    if next.open != view.open { seen.push(describe(check, next)) }
-    view = next
-  }
+// From this time on, these cards were open.
+pub data Change { at: Duration, open: List<Text> }
 
-  seen
-}
-
-// Sends events to a Hover that has nothing open, with each tick that's asked for between and after
-// them. It lists every change, as `changes` does.
-pub fn replay(edit hover: Hover, events: [(Duration, Event)]) -> List<Text> {
-  var seen = List<Text>(), view = idle, sent = 0
+// Sends events, with each tick that's asked for between and after them, and lists each change to
+// what's open. `shown` is the Hover's last answer.
+pub fn timeline(
+  edit hover: Hover,
+  events: [(Duration, Event)],
+  take shown: View = idle,
+) -> List<Change> {
+  var seen = List<Change>(), view = shown, sent = 0
   loop {
     var next: (Duration, Event)? = events.get(sent)
     if view.next_check is some(check) and check <= (next?.0 else check) {
@@ -95,13 +89,24 @@ pub fn replay(edit hover: Hover, events: [(Duration, Event)]) -> List<Text> {
 
     (at, event) = next else return seen
     before = replace(edit view, hover.handle(at, event))
-    if view.open != before.open { seen.push(describe(at, view)) }
+    if view.open != before.open { seen.push(Change { at, open: view.open }) }
   }
 }
 
-fn describe(at: Duration, view: View) -> Text {
-  shown = if view.open.is_empty() { "nothing" } else { view.open.join(", ") }
-  "{at.ms()}: {shown}"
+// The timeline of a Hover that has nothing open, in lines such as "500: ada, r0".
+pub fn replay(edit hover: Hover, events: [(Duration, Event)]) -> List<Text> {
+  timeline(edit hover, events).map(describe)
+}
+
+// The lines for the ticks that follow one event. They leave out the event's own answer.
+pub fn changes_after(edit hover: Hover, at: Duration, event: Event) -> List<Text> {
+  shown = hover.handle(at, event)
+  timeline(edit hover, [], shown).map(describe)
+}
+
+fn describe(change: Change) -> Text {
+  shown = if change.open.is_empty() { "nothing" } else { change.open.join(", ") }
+  "{change.at.ms()}: {shown}"
 }
 
 // The answer when these cards are open, and there's no next check.
@@ -113,6 +118,17 @@ pub fn point_at(x: F64, y: F64) -> Event { :pointer_moved(Point(x, y)) }
 
 pub fn press_at(x: F64, y: F64) -> Event { :pressed(Point(x, y)) }
 
+// The points that divide a line into equal steps, including both of its ends.
+pub fn straight_path(from: Point, to: Point, steps: Int) -> List<Point> {
+  List.filled_by(steps + 1, step => {
+    part = F64(step) / F64(steps)
+    Point(from.x + (to.x - from.x) * part, from.y + (to.y - from.y) * part)
+  })
+}
+
+// Most mice report whole pixels, which makes a slow diagonal a staircase.
+pub fn nearest_pixel(point: Point) -> Point { Point(point.x.round(), point.y.round()) }
+
 // Moves the pointer steadily along a line, and lists what was open each time that changed.
 pub fn glide(
   edit hover: Hover,
@@ -123,14 +139,8 @@ pub fn glide(
   interval: Duration = 8ms,
 ) -> List<List<Text>> {
   var seen = List<List<Text>>()
-  steps = lasting / interval
-  for step in 0..=steps {
-    part = F64(step) / F64(steps)
-
-    // Most mice report whole pixels, which makes a slow diagonal a staircase.
-    x = (from.x + (to.x - from.x) * part).round()
-    y = (from.y + (to.y - from.y) * part).round()
-    seen.push(hover.handle(start + interval * step, point_at(x, y)).open)
+  for step, point in straight_path(from, to, lasting / interval) {
+    seen.push(hover.handle(start + interval * step, :pointer_moved(nearest_pixel(point))).open)
   }
 
   seen.dedup()

@@ -1,11 +1,11 @@
 import hovercards { Point, Rect, Settings, Trigger, View }
-import ./page { glide, idle, page, point_at, rest }
+import ./page { glide, idle, page, point_at, rest, steady }
 
 test "a pause opens a card, and leaving closes it" {
   var hover = page()
   expect hover.handle(0s, point_at(16.0, 16.0)) == View { open: [], next_check: 500ms }
   expect hover.handle(499ms, :tick).open.is_empty()
-  expect hover.handle(500ms, :tick) == View { open: ["bold"], next_check: none }
+  expect hover.handle(500ms, :tick) == steady(["bold"])
   left = hover.handle(2s, each(point_at(16.0, -50.0), :pointer_left))
   expect left == View { open: ["bold"], next_check: 2150ms }
   expect hover.handle(2150ms, :tick) == idle
@@ -105,7 +105,7 @@ test "where two cards overlap, the pointer is on the top one" {
   // The team's trigger is here too, in Ada's card.
   _ = hover.handle(1s, point_at(310.0, 310.0))
   expect hover.handle(1300ms, :tick) == View { open: ["ada", "bold"], next_check: 1450ms }
-  expect hover.handle(1450ms, :tick) == View { open: ["bold"], next_check: none }
+  expect hover.handle(1450ms, :tick) == steady(["bold"])
 }
 
 test "a pause that can never finish asks for no check" {
@@ -136,7 +136,7 @@ test "tabbing into a card takes its group from an earlier pause" {
   _ = hover.handle(0s, :focus("ada"))
   _ = hover.handle(1s, point_at(50.0, 230.0))
   _ = hover.handle(1010ms, :focus_in_card("ada"))
-  expect hover.handle(1060ms, :tick) == View { open: ["ada"], next_check: none }
+  expect hover.handle(1060ms, :tick) == steady(["ada"])
 }
 
 test "a pause survives the focus moving into an unrelated card, while its own group has one open" {
@@ -145,5 +145,5 @@ test "a pause survives the focus moving into an unrelated card, while its own gr
   _ = rest(edit hover, Point(50.0, 210.0), 0s)
   _ = hover.handle(1s, point_at(10.0, 235.0))
   _ = hover.handle(1010ms, :focus_in_card("bold"))
-  expect hover.handle(1060ms, :tick) == View { open: ["bold", "bo"], next_check: none }
+  expect hover.handle(1060ms, :tick) == steady(["bold", "bo"])
 }

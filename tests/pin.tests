@@ -1,5 +1,5 @@
 import hovercards { Hover, Point, Rect, Settings, Trigger, View }
-import ./page { changes, idle, mixed_page, point_at, press_at, steady }
+import ./page { changes_after, idle, mixed_page, point_at, press_at, steady }
 
 const press_ada = press_at(240.0, 10.0)
 const press_team = press_at(320.0, 20.0)
@@ -30,21 +30,21 @@ test "a press undoes a dismissal by a press, but not one by Escape" {
 
 test "a pin holds its card's ancestors, without pinning them" {
   var hover = mixed_page()
-  expect changes(edit hover, 0s, point_at(240.0, 10.0)) == ["500: ada"]
+  expect changes_after(edit hover, 0s, point_at(240.0, 10.0)) == ["500: ada"]
   expect hover.handle(1s, press_team) == steady(["ada", "team"])
   expect hover.handle(1100ms, :pointer_left) == steady(["ada", "team"])
   expect hover.handle(2s, point_at(240.0, 50.0)) == steady(["ada", "team"])
   expect hover.handle(3s, press_at(400.0, 150.0)) == steady(["ada"])
-  expect changes(edit hover, 4s, :pointer_left) == ["4150: nothing"]
+  expect changes_after(edit hover, 4s, :pointer_left) == ["4150: nothing"]
 }
 
 test "other groups open beside a pinned card, and the focus takes its own, which ends the pin" {
   var hover = pinning_ada()
-  expect changes(edit hover, 100ms, point_at(16.0, 16.0)) == ["600: ada, r0"]
+  expect changes_after(edit hover, 100ms, point_at(16.0, 16.0)) == ["600: ada, r0"]
   expect hover.handle(1s, :focus("bo")) == steady(["r0", "bo"])
-  expect changes(edit hover, 1500ms, :pointer_left) == ["1650: bo"]
+  expect changes_after(edit hover, 1500ms, :pointer_left) == ["1650: bo"]
   expect hover.handle(2s, :focus("ada")) == steady(["ada"])
-  expect changes(edit hover, 3s, :blur) == ["3150: nothing"]
+  expect changes_after(edit hover, 3s, :blur) == ["3150: nothing"]
 }
 
 test "a press on a pinned card, or on what's nested in it, leaves it pinned" {
@@ -58,7 +58,7 @@ test "a press that unpins a card cools its group, and the card stays closed" {
   var hover = pinning_ada()
   expect hover.handle(1s, press_ada) == idle
   expect hover.handle(1010ms, each(point_at(260.0, 10.0), :focus("ada"))) == idle
-  expect changes(edit hover, 1100ms, point_at(240.0, 50.0)) == ["1600: bo"]
+  expect changes_after(edit hover, 1100ms, point_at(240.0, 50.0)) == ["1600: bo"]
 }
 
 test "a press on a trigger that Escape has dismissed still closes the other cards" {
@@ -70,7 +70,7 @@ test "a press on a trigger that Escape has dismissed still closes the other card
 
 test "a press on a plain trigger doesn't make a dismissal by Escape one that a press can undo" {
   var hover = mixed_page()
-  _ = changes(edit hover, 0s, point_at(16.0, 16.0))
+  _ = changes_after(edit hover, 0s, point_at(16.0, 16.0))
   _ = hover.handle(1s, :escape)
   _ = hover.handle(2s, press_at(16.0, 16.0))
   hover.remove("r0")
@@ -98,7 +98,7 @@ test "a pin ends when its trigger is removed" {
   area = Rect(200.0, 0.0, 80.0, 20.0)
   hover.register("ada", Trigger { area, card: area, group: "people", kind: :pinnable })
   expect hover.handle(2s, :focus("ada")) == steady(["ada"])
-  expect changes(edit hover, 3s, :blur) == ["3150: nothing"]
+  expect changes_after(edit hover, 3s, :blur) == ["3150: nothing"]
 }
 
 test "a pause that a pin dropped doesn't start again until the pointer moves" {
@@ -106,7 +106,7 @@ test "a pause that a pin dropped doesn't start again until the pointer moves" {
   _ = hover.handle(1s, point_at(240.0, 50.0))
   hover.remove("ada")
   expect hover.handle(2s, :tick) == idle
-  expect changes(edit hover, 3s, point_at(250.0, 50.0)) == ["3500: bo"]
+  expect changes_after(edit hover, 3s, point_at(250.0, 50.0)) == ["3500: bo"]
 }
 
 test "crossing to a pinned card asks for no check, unless that's holding up a pause" {

@@ -1,5 +1,5 @@
 import hovercards { Hover, Point, Rect, Trigger, View }
-import ./page { changes, mixed_page, point_at, rest, steady }
+import ./page { changes_after, mixed_page, point_at, rest, steady }
 
 const square = Rect(10.0, 340.0, 20.0, 20.0)
 
@@ -22,19 +22,19 @@ fn reading_icon() -> Hover {
 
 test "a plain tooltip hides no trigger, and pointing at it doesn't hold it" {
   var hover = mixed_page()
-  expect changes(edit hover, 0s, point_at(16.0, 16.0)) == ["500: r0"]
-  expect changes(edit hover, 1s, point_at(16.0, 48.0)) == ["1060: r1"]
-  expect changes(edit hover, 2s, point_at(100.0, 80.0)) == ["2150: nothing"]
+  expect changes_after(edit hover, 0s, point_at(16.0, 16.0)) == ["500: r0"]
+  expect changes_after(edit hover, 1s, point_at(16.0, 48.0)) == ["1060: r1"]
+  expect changes_after(edit hover, 2s, point_at(100.0, 80.0)) == ["2150: nothing"]
 }
 
 test "a plain tooltip hides no card" {
   var hover = reading_icon()
-  expect changes(edit hover, 2s, point_at(150.0, 350.0)) == ["2150: link"]
+  expect changes_after(edit hover, 2s, point_at(150.0, 350.0)) == ["2150: link"]
 }
 
 test "pointing at a nested plain tooltip doesn't hold its parent" {
   var hover = reading_icon()
-  expect changes(edit hover, 2s, point_at(250.0, 350.0)) == ["2150: nothing"]
+  expect changes_after(edit hover, 2s, point_at(250.0, 350.0)) == ["2150: nothing"]
 }
 
 test "a plain tooltip has no corridor" {
@@ -53,12 +53,12 @@ test "nothing can be nested in a plain tooltip" {
 test "focusing inside a plain tooltip counts as a blur" {
   var hover = mixed_page()
   expect hover.handle(0s, :focus("r0")) == steady(["r0"])
-  expect changes(edit hover, 1s, :focus_in_card("r0")) == ["1150: nothing"]
+  expect changes_after(edit hover, 1s, :focus_in_card("r0")) == ["1150: nothing"]
 }
 
 test "focusing inside a plain tooltip doesn't take its group from a pause" {
   var hover = mixed_page()
   _ = hover.handle(0s, :focus("r0"))
   _ = hover.handle(1s, point_at(16.0, 48.0))
-  expect changes(edit hover, 1010ms, :focus_in_card("r0")) == ["1060: r1"]
+  expect changes_after(edit hover, 1010ms, :focus_in_card("r0")) == ["1060: r1"]
 }

@@ -1,24 +1,24 @@
 import hovercards { Hover, Point, Rect, Settings, Trigger, View }
-import ./page { changes, idle, mixed_page, page, point_at, press_at, rest, steady }
+import ./page { changes_after, idle, mixed_page, page, point_at, press_at, rest, steady }
 
 test "a press dismisses a plain tooltip and cools its group, even before it has opened" {
   var hover = mixed_page()
   _ = hover.handle(0s, point_at(16.0, 16.0))
   expect hover.handle(200ms, press_at(16.0, 16.0)) == idle
   expect hover.handle(210ms, :focus("r0")) == idle
-  expect changes(edit hover, 1s, point_at(16.0, 48.0)) == ["1500: r1"]
+  expect changes_after(edit hover, 1s, point_at(16.0, 48.0)) == ["1500: r1"]
   expect hover.handle(2s, press_at(16.0, 48.0)) == idle
-  expect changes(edit hover, 2100ms, point_at(16.0, 16.0)) == ["2600: r0"]
+  expect changes_after(edit hover, 2100ms, point_at(16.0, 16.0)) == ["2600: r0"]
 }
 
 test "a press elsewhere closes a focused card, and one on a hover trigger does nothing more" {
   var hover = mixed_page()
   expect hover.handle(0s, :focus("link")) == steady(["link"])
   expect hover.handle(1s, press_at(900.0, 900.0)) == idle
-  expect changes(edit hover, 1100ms, point_at(40.0, 310.0)) == ["1160: link"]
+  expect changes_after(edit hover, 1100ms, point_at(40.0, 310.0)) == ["1160: link"]
   expect hover.handle(2s, press_at(40.0, 310.0)) == steady(["link"])
   expect hover.handle(3s, :pointer_left) == steady(["link"])
-  expect changes(edit hover, 4s, :blur) == ["4150: nothing"]
+  expect changes_after(edit hover, 4s, :blur) == ["4150: nothing"]
   expect hover.handle(5s, press_at(40.0, 310.0)) == idle
 }
 
@@ -66,7 +66,7 @@ test "a second press on a plain trigger has to be followed by leaving it, as the
   _ = hover.handle(3s, press_at(16.0, 16.0))
   expect hover.handle(3s, :focus("r0")) == idle
   _ = hover.handle(4s, :pointer_left)
-  expect changes(edit hover, 5s, point_at(16.0, 16.0)) == ["5500: r0"]
+  expect changes_after(edit hover, 5s, point_at(16.0, 16.0)) == ["5500: r0"]
 }
 
 test "the focus can be restored to a plain trigger that's registered afresh and pressed again" {

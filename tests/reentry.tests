@@ -1,6 +1,6 @@
 // What counts as leaving a dismissed trigger, and as entering it again.
 import hovercards { Hover, Rect, Trigger }
-import ./page { changes, idle, mixed_page, point_at, press_at, replay }
+import ./page { changes_after, idle, mixed_page, point_at, press_at, replay }
 
 // The note's card covers the right half of the link.
 fn page_with_note() -> Hover {
@@ -105,5 +105,5 @@ test "a trigger that scrolls away and back has been left, and takes a move to en
     expect hover.handle(2s, :requested("ada")) == idle
   }
 
-  expect changes(edit hover, 3s, point_at(250.0, 10.0)) == ["3500: ada"]
+  expect changes_after(edit hover, 3s, point_at(250.0, 10.0)) == ["3500: ada"]
 }

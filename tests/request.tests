@@ -1,5 +1,5 @@
 import hovercards { Rect, Settings, Trigger, View }
-import ./page { changes, idle, mixed_page, point_at, press_at, steady }
+import ./page { changes_after, idle, mixed_page, point_at, press_at, steady }
 
 const press_ada = press_at(240.0, 10.0)
 
@@ -18,7 +18,7 @@ test "the cards around a requested one open first, and aren't pinned" {
   var hover = mixed_page()
   expect hover.handle(0s, :requested("team")) == steady(["ada", "team"])
   expect hover.handle(1s, press_at(400.0, 150.0)) == steady(["ada"])
-  expect changes(edit hover, 2s, :pointer_left) == ["2150: nothing"]
+  expect changes_after(edit hover, 2s, :pointer_left) == ["2150: nothing"]
 }
 
 test "a request replaces a card that's pinned and pointed at" {
@@ -53,12 +53,12 @@ test "only a pinnable card can be asked for, and the focus stays where it is" {
   expect hover.handle(200ms, :requested("r0")) == steady(["link"])
   expect hover.handle(300ms, :requested("nobody")) == steady(["link"])
   expect hover.handle(400ms, :requested("ada")) == steady(["link", "ada"])
-  expect changes(edit hover, 1s, :blur) == ["1150: ada"]
+  expect changes_after(edit hover, 1s, :blur) == ["1150: ada"]
 }
 
 test "a request saves a card that's about to close" {
   var hover = mixed_page()
-  expect changes(edit hover, 0s, point_at(240.0, 10.0)) == ["500: ada"]
+  expect changes_after(edit hover, 0s, point_at(240.0, 10.0)) == ["500: ada"]
   expect hover.handle(1s, :pointer_left) == View { open: ["ada"], next_check: 1150ms }
   at = each(1100ms, 5s)  // At the second, the caller is late with its tick.
   expect hover.handle(at, :requested("ada")) == steady(["ada"])
@@ -86,14 +86,14 @@ test "a request doesn't undo Escape, for its card or for one around it" {
 test "a request for a card that Escape has dismissed opens no outer card" {
   var hover = mixed_page()
   _ = hover.handle(0s, :requested("team"))
-  expect changes(edit hover, 1s, :escape) == ["1150: nothing"]
+  expect changes_after(edit hover, 1s, :escape) == ["1150: nothing"]
   _ = hover.handle(2s, :requested("bo"))
   expect hover.handle(3s, :requested("team")) == steady(["bo"])
 }
 
 test "a request replaces a card that's being crossed to" {
   var hover = mixed_page()
-  _ = changes(edit hover, 0s, point_at(240.0, 10.0))
+  _ = changes_after(edit hover, 0s, point_at(240.0, 10.0))
   expect hover.handle(1s, point_at(290.0, 10.0)) == View { open: ["ada"], next_check: 1300ms }
   expect hover.handle(1100ms, :requested("bo")) == steady(["bo"])
 }
@@ -118,7 +118,7 @@ test "a card that a request covers closes as if the pointer had left it" {
   close_delay = each(150ms, 0ms)
   var hover = mixed_page(Settings { close_delay })
   hover.place("ada", Rect(200.0, 0.0, 80.0, 20.0), Rect(0.0, 290.0, 100.0, 40.0))
-  _ = changes(edit hover, 0s, point_at(40.0, 310.0))
+  _ = changes_after(edit hover, 0s, point_at(40.0, 310.0))
   if close_delay > 0s {
     expect hover.handle(1s, :requested("ada")) == View { open: ["link", "ada"], next_check: 1150ms }
     expect hover.handle(1150ms, :tick) == steady(["ada"])
@@ -133,7 +133,7 @@ test "the focus is forgotten with a card that a request replaces" {
   _ = hover.handle(0s, :focus_in_card("ada"))
   expect hover.handle(1s, :requested("bo")) == steady(["bo"])
   _ = hover.handle(2s, :requested("team"))
-  expect changes(edit hover, 3s, :escape) == ["3150: nothing"]
+  expect changes_after(edit hover, 3s, :escape) == ["3150: nothing"]
 }
 
 test "an app clears an Escape by removing the trigger, sending a tick and registering it again" {

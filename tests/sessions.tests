@@ -2,7 +2,7 @@
 import hovercards { Event, Hover, Kind, Point, Rect, Settings, Trigger, View }
 import random { Rng }
 import ./observer { Observer }
-import ./page { idle, press_at, steady }
+import ./page { idle, press_at, steady, straight_path }
 
 const ids: List<Text> = ["a", "b", "c", "d", "e", "f", "g"]
 
@@ -116,8 +116,8 @@ fn Session.cross(edit self) {
   to = random_point(edit @rng, goal)
   if not goal.contains(to) { return }
 
-  steps = 1 + @rng.below(12)
-  for step in 1..=steps {
+  path = straight_path(from, to, steps: 1 + @rng.below(12))
+  for point in path[1..] {
     at = @observer.now + [0s, timeout / 3, timeout - 1us][@rng.below(3)]
     @wait_until(at)
 
@@ -125,8 +125,6 @@ fn Session.cross(edit self) {
     over = @observer.card_under_pointer()
     if is_way_back and over is not none and over != id { return }
 
-    part = F64(step) / F64(steps)
-    point = Point(from.x + (to.x - from.x) * part, from.y + (to.y - from.y) * part)
     was_open = copy @view.open
     @send(at, :pointer_moved(point))
     if goal.contains(point) { return }

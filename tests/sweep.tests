@@ -1,7 +1,7 @@
 // Passes that go on for longer than a delay without leaving the jitter.
 import hovercards { Event, Hover, Rect, Settings, Trigger }
 import random
-import ./page { point_at, replay }
+import ./page { Change, point_at, replay, timeline }
 
 fn toolbar(settings: Settings) -> Hover {
   var hover = Hover(settings)
@@ -87,11 +87,12 @@ test "a pass that has set off opens nothing, and gets its card when it stops" (s
     )
   }
 
-  [opened] = replay(edit hover, events).filter(change => change != "0: focused") else {
+  by_focus = Change { at: 0s, open: ["focused"] }
+  [opened] = timeline(edit hover, events).filter(change => change != by_focus) else {
     panic("it should open one card")
   }
 
-  expect opened.cut(':').0.to_int() is some(at) and now.ms() < at <= (now + delay).ms()
+  expect now < opened.at <= now + delay
 }
 
 test "a hand that trembles after a flick gets its card as soon as a steady one" {

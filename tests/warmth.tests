@@ -1,5 +1,5 @@
 import hovercards { Hover, Point, Rect, Settings, Trigger, View }
-import ./page { buttons, glide, page, point_at, rest }
+import ./page { buttons, glide, page, point_at, rest, steady }
 
 fn reading_bold(settings: Settings = Settings {}) -> Hover {
   var hover = page(settings)
@@ -10,7 +10,7 @@ fn reading_bold(settings: Settings = Settings {}) -> Hover {
 test "a neighbor takes over quickly, however long the first card was open" {
   var hover = reading_bold()
   expect hover.handle(60s, point_at(48.0, 16.0)) == View { open: ["bold"], next_check: 60060ms }
-  expect hover.handle(60060ms, :tick) == View { open: ["italic"], next_check: none }
+  expect hover.handle(60060ms, :tick) == steady(["italic"])
 }
 
 test "browsing the toolbar slowly shows every tooltip, with no gap" {
