@@ -127,7 +127,7 @@ test "the pointer can cross to the parent of a card that Escape closed under it"
   expect replay(edit hover, escape_on_team + way) == team_dismissed
 }
 
-test "if it rests or goes elsewhere, the parent closes after the close delay" {
+test "after Escape on a nested card, resting or going elsewhere closes the parent" {
   var hover = mixed_page()
   (steps, dx, dy) = each((0, 0.0, 0.0), (50, 2.0, 0.0), (50, 0.0, 2.0), (50, -0.1, 20.0))
   way = List.filled_by(steps, i => {
@@ -180,7 +180,7 @@ test "no Escape inside a card closes it while the pointer is on its way there" (
   expect hover.handle(1m, :tick).open.has(ids[goal])
 }
 
-test "stalling on the way to the parent closes it, as in any corridor" {
+test "after Escape on a nested card, stalling on the way to the parent closes it" {
   var hover = mixed_page()
   seen = replay(edit hover, escape_on_team + [(3100ms, point_at(530.0, 50.0))])
   expect seen == team_dismissed + ["3550: nothing"]
@@ -224,11 +224,11 @@ test "a path that gains no pixel on its card within the warm delay is taken for 
   expect along_row(16, _ => 28.0) == ["500: a", "1140: b"]
 }
 
-test "the same path keeps the card if it isn't rounded to whole pixels" {
+test "a shallow path keeps its card if it isn't rounded to whole pixels" {
   expect along_row(144, i => 28.0 + i / 12.0) == ["500: a"]
 }
 
-test "the limit is a pixel in each warm delay, which is between 16 and 17 a second" {
+test "a crossing has to gain a pixel in each warm delay, which is between 16 and 17 a second" {
   // Each gains a pixel just before it leaves the button, which is the worst moment.
   (rate, open) = each((16.0, "b"), (17.0, "a"))
   var hover = row(), events: List<(Duration, Event)> = [(0s, point_at(31.0, 28.0))]

@@ -220,7 +220,7 @@ const into_team: List<(Duration, Event)> = [
   (200ms, :focus_in_card("team")),
 ]
 
-test "nor has the focus that Escape took from one" {
+test "the focus that Escape took from a nested card has no bearing on the parent's next opening" {
   var hover = mixed_page()
   seen = replay(edit hover, into_team + [(1s, :escape)])
   expect seen == ["0: ada", "100: ada, team", "1000: ada", "1150: nothing"]

@@ -119,7 +119,7 @@ fn Observer.dismiss(edit self, id: Str) {
   @cooled.add(@triggers[id].group)
 }
 
-// The ticket says just which cards a press leaves, and the pointer holds them all.
+// A press leaves only the cards that the pointer holds, so the observer knows its whole answer.
 fn Observer.check_press(edit self, view: View) {
   on = @trigger_under_pointer()
   var kept = @open.filter(id => @is_inside(id, on, @card_under_pointer()))
@@ -145,8 +145,8 @@ fn Observer.check_press(edit self, view: View) {
   expect view == View { open: kept, next_check: none }
 }
 
-// The ticket says just what a request opens and closes. The observer does that itself, and then
-// judges the answer as it would a tick's.
+// The observer opens the requested card and those around it, and closes the ones that they replace.
+// Then it judges the answer as it would a tick's.
 fn Observer.check_request(edit self, id: Str, view: View) {
   if @triggers.get(id)?.kind != :pinnable { return }
 

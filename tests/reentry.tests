@@ -28,7 +28,7 @@ test "passing over the empty spot where a trigger was doesn't enter it" {
   expect seen == ["0: ada, team", "1000: ada", "1150: nothing"]
 }
 
-test "nor does passing over that spot on another card" {
+test "passing over a hidden trigger's spot on another card doesn't enter it" {
   var hover = mixed_page()
   seen = replay(edit hover, [
     (0s, :requested("team")),
@@ -68,7 +68,7 @@ test "a card that opens and closes over a resting pointer is neither leaving nor
   expect seen == ["500: link", "1000: nothing", "2000: note", "3000: nothing"]
 }
 
-test "that holds if the card was there before the Escape, too" {
+test "a card that covered a resting pointer before the Escape is neither leaving nor entering" {
   var hover = page_with_note()
   seen = replay(edit hover, [
     (0s, point_at(60.0, 310.0)),

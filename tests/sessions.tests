@@ -6,6 +6,9 @@ import ./page { idle, press_at, steady, straight_path }
 
 const ids: List<Text> = ["a", "b", "c", "d", "e", "f", "g"]
 
+// How much of the package a session uses. Each has all that the one before it has.
+type Features = hover_only | kinds_and_presses | requests
+
 // The page is small, so that things often overlap.
 fn random_rect(edit rng: Rng, bounds: Rect, size: Int) -> Rect {
   corner = random_point(edit rng, bounds)
@@ -40,14 +43,14 @@ fn change_layout(
   edit hover: Hover,
   edit observer: Observer,
   id: Str,
-  is_mixed: Bool,
+  features: Features,
 ) {
   parent = if rng.chance(0.5) { rng.choice(observer.triggers.keys()) } else { none }
   surface = if parent is some(other) { observer.triggers[other].card } else { screen }
   area = random_rect(edit rng, surface, 60)
   card = random_rect(edit rng, screen, 100)
   if not observer.triggers.has(id) {
-    kind = if is_mixed { Kind.all[rng.below(Kind.all.size)] } else { Kind.hover }
+    kind = if features is :hover_only { Kind.hover } else { Kind.all[rng.below(Kind.all.size)] }
     trigger = Trigger { area, card, group: "group {rng.below(4)}", parent, kind }
     if parent is some(other) and observer.triggers[other].kind is :plain {
       expect hover.register(id, trigger) fails :plain_parent(_)
@@ -77,15 +80,7 @@ fn random_settings(edit rng: Rng) -> Settings {
   }
 }
 
-// A mixed session has presses, and every kind of trigger. The others have only hover triggers.
-type Session {
-  rng: Rng,
-  hover: Hover,
-  observer: Observer,
-  is_mixed: Bool,
-  has_requests: Bool,
-  view: View = idle,
-}
+type Session { rng: Rng, hover: Hover, observer: Observer, features: Features, view: View = idle }
 
 fn Session.send(edit self, at: Duration, event: Event) {
   // A tick just before the next check shows nothing new, and makes no difference afterward.
@@ -174,36 +169,31 @@ fn Session.take_step(edit self) {
   if @rng.chance(0.5) { @wait_until(at) }
 
   if @rng.chance(0.04) {
-    change_layout(edit @rng, edit @hover, edit @observer, ids[@rng.below(ids.size)], @is_mixed)
+    change_layout(edit @rng, edit @hover, edit @observer, ids[@rng.below(ids.size)], @features)
     @view = @hover.handle(at, :tick)
     @observer.watch(at, :tick, @view)
   } else if @rng.chance(0.1) {
     @cross()
   } else if @rng.chance(0.05) {
     @interrupt()
-  } else if @is_mixed and @rng.chance(0.1) {
+  } else if @features is not :hover_only and @rng.chance(0.1) {
     @press(at)
-  } else if @has_requests and @rng.chance(0.1) {
+  } else if @features is :requests and @rng.chance(0.1) {
     @request(at)
   } else {
     @send(at, random_event(edit @rng, @observer))
   }
 }
 
-fn play(
-  seed: Int,
-  has_defaults: Bool,
-  is_mixed: Bool = false,
-  has_requests: Bool = false,
-) -> Observer {
+fn play(seed: Int, features: Features, has_defaults: Bool) -> Observer {
   var rng = random.new(seed)
   settings = if has_defaults { Settings {} } else { random_settings(edit rng) }
   var hover = Hover(settings), observer = Observer { settings }
   for id in ids {
-    change_layout(edit rng, edit hover, edit observer, id, is_mixed)
+    change_layout(edit rng, edit hover, edit observer, id, features)
   }
 
-  var session = Session { rng, hover, observer, is_mixed, has_requests }
+  var session = Session { rng, hover, observer, features }
   for _ in 0..300 { session.take_step() }
 
   // Nothing is left stuck open, but for what's pinned, and a press off the page closes that.
@@ -220,40 +210,45 @@ fn play(
   session.observer
 }
 
-test "the rules hold in any session" (seed: Int) { _ = play(seed, has_defaults: true) }
+test "the rules hold in a session of hover triggers" (seed: Int) {
+  _ = play(seed, :hover_only, has_defaults: true)
+}
 
-test "the rules hold with any settings" (seed: Int) { _ = play(seed, has_defaults: false) }
+test "the rules hold for hover triggers with any settings" (seed: Int) {
+  _ = play(seed, :hover_only, has_defaults: false)
+}
 
-test "the rules hold in a mixed session" (seed: Int, has_defaults: Bool) {
-  _ = play(seed, has_defaults, is_mixed: true)
+test "the rules hold in a session with kinds and presses" (seed: Int, has_defaults: Bool) {
+  _ = play(seed, :kinds_and_presses, has_defaults)
 }
 
 test "the rules hold in a session with requests" (seed: Int, has_defaults: Bool) {
-  _ = play(seed, has_defaults, is_mixed: true, has_requests: true)
+  _ = play(seed, :requests, has_defaults)
 }
 
 test "sessions reach the cases that the rules are about" {
   var met = Set<Text>()
   has_defaults = each(true, false)
-  for seed in 0..10 { met.add_all(play(seed, has_defaults).met) }
+  for seed in 0..10 { met.add_all(play(seed, :hover_only, has_defaults).met) }
   expect met.keys().sorted()
     == ["awaited", "came back", "closed", "cold", "crossed", "crossed back", "nested", "warm"]
 }
 
-test "mixed sessions reach each effect of a press" {
+test "sessions with kinds and presses reach each effect of a press" {
   var met = Set<Text>()
   has_defaults = each(true, false)
-  for seed in 0..10 { met.add_all(play(seed, has_defaults, is_mixed: true).met) }
+  for seed in 0..10 {
+    met.add_all(play(seed, :kinds_and_presses, has_defaults).met)
+  }
+
   expect met.has_all(Set.of(["pressed outside", "pressed plain", "pinned", "lost a pin"]))
   expect met.has_all(Set.of(["unpinned", "pinned again", "stayed dismissed"]))
 }
 
-test "sessions with requests reach each effect of one" {
+test "sessions with requests reach each effect of a request" {
   var met = Set<Text>()
   has_defaults = each(true, false)
-  for seed in 0..40 {
-    met.add_all(play(seed, has_defaults, is_mixed: true, has_requests: true).met)
-  }
+  for seed in 0..40 { met.add_all(play(seed, :requests, has_defaults).met) }
 
   expect met.has_all(Set.of(["opened an outer card", "replaced a card", "replaced a pin"]))
   expect met.has_all(Set.of(["undid a press", "request refused"]))
@@ -263,14 +258,17 @@ test "sessions with requests reach each effect of one" {
 // else. If a rule changes, first check that each session that differs does so because of that rule.
 test "with neither kinds nor presses, the answers are the recorded ones" {
   var total = 0
-  for seed in 0..100 { total += play(seed, has_defaults: seed % 2 == 0).fingerprint }
+  for seed in 0..100 {
+    total += play(seed, :hover_only, has_defaults: seed % 2 == 0).fingerprint
+  }
+
   expect total == 52_936_150_753
 }
 
 test "with no requests, the answers are the recorded ones" {
   var total = 0
   for seed in 0..100 {
-    total += play(seed, has_defaults: seed % 2 == 0, is_mixed: true).fingerprint
+    total += play(seed, :kinds_and_presses, has_defaults: seed % 2 == 0).fingerprint
   }
 
   expect total == 54_846_934_318

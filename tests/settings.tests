@@ -12,7 +12,7 @@ test "open_delay is the pause that a cold trigger needs" {
   expect hover.handle(open_delay, :tick).open == ["ada"]
 }
 
-test "warm_delay is the pause that a warm one needs" {
+test "warm_delay is the pause that a warm trigger needs" {
   warm_delay = each(10ms, 200ms)
   var hover = page(Settings { warm_delay })
   _ = hover.handle(0s, :focus("bold"))

@@ -27,12 +27,12 @@ test "with a large jitter, a pass opens a warm tooltip only as it sets off" {
   expect replay(edit hover, warm_pass(128)) == ["500: t0", "1120: t1", "1310: nothing"]
 }
 
-test "when that pass stops, the card opens within the delay of its last move" {
+test "when a pass inside the jitter stops, the card opens within the delay of its last move" {
   var hover = toolbar(Settings { jitter: 20.0 })
   expect replay(edit hover, warm_pass(64)) == ["500: t0", "1120: t1", "1310: nothing", "1700: t6"]
 }
 
-test "with a short open delay too, a pass opens no cold tooltip" {
+test "with a large jitter and a short open delay, a pass opens no cold tooltip" {
   var hover = toolbar(Settings { jitter: 20.0, open_delay: 60ms })
   pass = List.filled_by(220, i => (i * 10ms, point_at(3.0 * F64(i) - 200.0, 16.0)))
   expect replay(edit hover, pass) == []
@@ -108,7 +108,7 @@ test "a hand that trembles after a flick gets its card as soon as a steady one" 
   expect replay(edit hover, events) == ["600: t0"]
 }
 
-test "pulling back a little after a flick isn't keeping it up" {
+test "pulling back a little after a flick doesn't keep up the pass" {
   var hover = toolbar(Settings {})
   flick: List<(Duration, Event)> = [(0s, point_at(-90.0, 16.0)), (100ms, point_at(16.0, 16.0))]
   (x, opened) = each((13.0, "600: t0"), (19.0, "608: t0"))

@@ -39,7 +39,7 @@ test "a group stays warm for a while after its card closes" {
   expect hover.handle(back, point_at(48.0, 16.0)).next_check == back + delay
 }
 
-test "other groups stay cold" {
+test "an open card warms no group but its own" {
   var hover = reading_bold()
   _ = hover.handle(1s, point_at(50.0, 210.0))
   expect hover.handle(1150ms, :tick) == View { open: [], next_check: 1500ms }
