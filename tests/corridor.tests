@@ -1,92 +1,92 @@
 import hovercards { Event, Hover, Point, Rect, Settings, Trigger, View }
 import math { tau }
 import random { Rng }
-import ./page {
-  glide, idle, mixed_page, nearest_pixel, page, point_at, replay, rest, steady, straight_path,
-  timeline,
+import ./driver {
+  glide, idle, nearest_pixel, point_at, replay, rest, steady, straight_path, timeline,
 }
+import ./pages { hover_page, mixed_page }
 
-const on_ada = Point(20.0, 210.0)
+const on_kim = Point(20.0, 210.0)
 
-// The straight path between Ada and here runs over Bo, and then over a wide gap.
+// The straight path between Kim and here runs over Lou, and then over a wide gap.
 const low_in_card = Point(210.0, 300.0)
 
-fn reading_ada() -> Hover {
-  var hover = page()
-  _ = rest(edit hover, on_ada, 0s)
+fn reading_kim() -> Hover {
+  var hover = hover_page()
+  _ = rest(edit hover, on_kim, 0s)
   hover
 }
 
 test "the pointer can cross a neighbor to reach a card, and go back, at any speed" {
-  var hover = reading_ada()
+  var hover = reading_kim()
   lasting = each(200ms, 1s, 6s)
   interval = each(1ms, 8ms, 40ms)
-  expect glide(edit hover, on_ada, low_in_card, 1s, lasting, interval) == [["ada"]]
-  expect hover.handle(1s + lasting, :tick) == steady(["ada"])
-  expect glide(edit hover, low_in_card, on_ada, 10s, lasting, interval) == [["ada"]]
+  expect glide(edit hover, on_kim, low_in_card, 1s, lasting, interval) == [["kim"]]
+  expect hover.handle(1s + lasting, :tick) == steady(["kim"])
+  expect glide(edit hover, low_in_card, on_kim, 10s, lasting, interval) == [["kim"]]
 }
 
 test "crossing to a nested card holds all of its ancestors" {
-  var hover = reading_ada()
-  on_team = Point(340.0, 310.0)
+  var hover = reading_kim()
+  on_club = Point(340.0, 310.0)
   on_badge = Point(550.0, 280.0)
-  _ = rest(edit hover, on_team, 1s)
-  expect glide(edit hover, on_team, Point(490.0, 280.0), 2s, 2s) == [["ada", "team"]]
+  _ = rest(edit hover, on_club, 1s)
+  expect glide(edit hover, on_club, Point(490.0, 280.0), 2s, 2s) == [["kim", "club"]]
   _ = rest(edit hover, on_badge, 5s)
-  expect glide(edit hover, on_badge, Point(610.0, 285.0), 6s, 2s) == [["ada", "team", "badge"]]
+  expect glide(edit hover, on_badge, Point(610.0, 285.0), 6s, 2s) == [["kim", "club", "badge"]]
 }
 
 test "going from a nested card to another part of its parent closes only the nested one" {
-  var hover = reading_ada()
+  var hover = reading_kim()
   _ = rest(edit hover, Point(340.0, 310.0), 1s)
   seen = glide(edit hover, Point(490.0, 350.0), Point(390.0, 395.0), 2s, 2s)
-  expect seen == [["ada", "team"], ["ada"]]
+  expect seen == [["kim", "club"], ["kim"]]
 }
 
 test "stopping in the corridor lets the card close, even with a tremor" {
-  var hover = reading_ada()
+  var hover = reading_kim()
   expect hover.handle(1s, point_at(150.0, 260.0)).next_check == 1300ms
   for step in 1..300 {
     _ = hover.handle(1s + step * 1ms, point_at(150.0 - F64(step % 2), 260.0))
   }
 
-  expect hover.handle(1300ms, :tick) == View { open: ["ada"], next_check: 1450ms }
+  expect hover.handle(1300ms, :tick) == View { open: ["kim"], next_check: 1450ms }
   expect hover.handle(1450ms, :tick) == idle
 }
 
 test "stopping on a neighbor in the corridor opens it" {
-  var hover = reading_ada()
+  var hover = reading_kim()
   _ = hover.handle(1s, point_at(70.0, 230.0))
-  expect hover.handle(1299ms, :tick) == View { open: ["ada"], next_check: 1300ms }
-  expect hover.handle(1300ms, :tick) == steady(["bo"])
+  expect hover.handle(1299ms, :tick) == View { open: ["kim"], next_check: 1300ms }
+  expect hover.handle(1300ms, :tick) == steady(["lou"])
 }
 
 test "leaving the corridor starts the close delay" {
-  var hover = reading_ada()
+  var hover = reading_kim()
   _ = hover.handle(1s, point_at(150.0, 260.0))
   expect hover.handle(1010ms, each(point_at(160.0, 100.0), :pointer_left)).next_check == 1160ms
   expect hover.handle(1160ms, :tick) == idle
 }
 
 test "a brief stray from the corridor is forgiven" {
-  var hover = reading_ada()
+  var hover = reading_kim()
   _ = hover.handle(1s, point_at(120.0, 195.0))
-  expect hover.handle(1100ms, point_at(140.0, 210.0)) == View { open: ["ada"], next_check: 1400ms }
+  expect hover.handle(1100ms, point_at(140.0, 210.0)) == View { open: ["kim"], next_check: 1400ms }
 }
 
 test "removing a trigger ends the crossing to its card" {
-  var hover = reading_ada()
+  var hover = reading_kim()
   _ = hover.handle(1s, point_at(70.0, 230.0))
-  hover.remove("ada")
+  hover.remove("kim")
 
-  // The pointer is on Bo, whose pause had been waiting for the crossing to end.
+  // The pointer is on Lou, whose pause had been waiting for the crossing to end.
   view = hover.handle(1100ms, each(:tick, point_at(71.0, 230.0)))
-  expect view == steady(["bo"])
+  expect view == steady(["lou"])
 }
 
 test "a straight path keeps the card, though its first pixel off the trigger points elsewhere" {
-  var hover = reading_ada()
-  expect glide(edit hover, Point(85.0, 212.0), Point(205.0, 395.0), 1s, 2184ms) == [["ada"]]
+  var hover = reading_kim()
+  expect glide(edit hover, Point(85.0, 212.0), Point(205.0, 395.0), 1s, 2184ms) == [["kim"]]
 }
 
 fn random_pixel(edit rng: Rng, rect: Rect) -> Point {

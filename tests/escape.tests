@@ -1,10 +1,11 @@
-import hovercards { Event, Hover, Point, Rect, Settings, Trigger, View }
-import ./page { idle, mixed_page, page, point_at, press_at, replay, rest, steady }
+import hovercards { Event, Hover, Point, Rect, Settings, Trigger }
+import ./driver { idle, point_at, press_at, replay, rest, steady }
+import ./pages { hover_page, mixed_page }
 
 const on_bold = Point(16.0, 16.0)
 
 test "a dismissed card stays closed until the pointer leaves and comes back" {
-  var hover = page()
+  var hover = hover_page()
   _ = rest(edit hover, on_bold, 0s)
   expect hover.handle(1s, :escape) == idle
   expect hover.handle(2s, point_at(25.0, 25.0)) == idle
@@ -14,7 +15,7 @@ test "a dismissed card stays closed until the pointer leaves and comes back" {
 }
 
 test "a dismissed card stays closed until the focus leaves and comes back" {
-  var hover = page()
+  var hover = hover_page()
   _ = hover.handle(0s, :focus("bold"))
   expect hover.handle(1s, :escape) == idle
   expect hover.handle(2s, :focus("bold")) == idle
@@ -25,7 +26,7 @@ test "a dismissed card stays closed until the focus leaves and comes back" {
 }
 
 test "a card that's dismissed from inside opens on the next visit to its trigger" {
-  var hover = page()
+  var hover = hover_page()
   _ = rest(edit hover, on_bold, 0s)
   expect rest(edit hover, Point(16.0, 50.0), 1s) == ["bold"]
   expect hover.handle(2s, :escape) == idle
@@ -33,22 +34,22 @@ test "a card that's dismissed from inside opens on the next visit to its trigger
 }
 
 test "each Escape closes the innermost card" {
-  var hover = page()
+  var hover = hover_page()
   _ = rest(edit hover, Point(50.0, 210.0), 0s)
   _ = rest(edit hover, Point(340.0, 310.0), 1s)
-  expect hover.handle(2s, :escape) == steady(["ada"])
+  expect hover.handle(2s, :escape) == steady(["kim"])
   expect hover.handle(3s, :escape) == idle
 }
 
 test "Escape leaves an unrelated card open" {
-  var hover = page()
-  _ = hover.handle(0s, :focus("ada"))
+  var hover = hover_page()
+  _ = hover.handle(0s, :focus("kim"))
   _ = rest(edit hover, on_bold, 0s)
-  expect hover.handle(1s, :escape) == steady(["ada"])
+  expect hover.handle(1s, :escape) == steady(["kim"])
 }
 
 test "Escape cancels a pause, and cools the group" {
-  var hover = page()
+  var hover = hover_page()
   _ = rest(edit hover, on_bold, 0s)
   _ = hover.handle(1s, point_at(48.0, 16.0))
   expect hover.handle(1010ms, :escape) == idle
@@ -56,7 +57,7 @@ test "Escape cancels a pause, and cools the group" {
 }
 
 test "uncovering a trigger isn't entering it" {
-  var hover = page()
+  var hover = hover_page()
   hover.place("bold", Rect(0.0, 0.0, 32.0, 32.0), Rect(0.0, 0.0, 200.0, 50.0))
   _ = rest(edit hover, on_bold, 0s)
   x = each(20.0, 48.0)  // The card's own trigger is under one, and a neighbor under the other.
@@ -66,7 +67,7 @@ test "uncovering a trigger isn't entering it" {
 }
 
 test "a dismissal survives its trigger being registered afresh" {
-  var hover = page()
+  var hover = hover_page()
   _ = rest(edit hover, on_bold, 0s)
   _ = hover.handle(1s, :escape)
   hover.remove("bold")
@@ -76,7 +77,7 @@ test "a dismissal survives its trigger being registered afresh" {
 }
 
 test "restoring the focus to a trigger that's registered afresh doesn't reopen its card" {
-  var hover = page()
+  var hover = hover_page()
   _ = hover.handle(0s, :focus("bold"))
   _ = hover.handle(1s, :escape)
   hover.remove("bold")
@@ -89,25 +90,25 @@ test "restoring the focus to a trigger that's registered afresh doesn't reopen i
 }
 
 test "handing the focus back to the trigger doesn't reopen its card" {
-  var hover = page()
-  _ = hover.handle(0s, :focus("ada"))
-  _ = hover.handle(1s, :focus_in_card("ada"))
+  var hover = hover_page()
+  _ = hover.handle(0s, :focus("kim"))
+  _ = hover.handle(1s, :focus_in_card("kim"))
   expect hover.handle(2s, :escape) == idle
   expect hover.handle(2s, each(:tick, :blur)) == idle
-  expect hover.handle(2s, :focus("ada")) == idle
+  expect hover.handle(2s, :focus("kim")) == idle
 }
 
 test "coming back from another trigger isn't being handed the focus" {
-  var hover = page()
-  _ = hover.handle(0s, :focus("ada"))
-  _ = hover.handle(1s, :focus_in_card("ada"))
+  var hover = hover_page()
+  _ = hover.handle(0s, :focus("kim"))
+  _ = hover.handle(1s, :focus_in_card("kim"))
   _ = hover.handle(2s, :escape)
-  _ = hover.handle(3s, :focus("bo"))
-  expect hover.handle(4s, :focus("ada")).open == ["ada"]
+  _ = hover.handle(3s, :focus("lou"))
+  expect hover.handle(4s, :focus("kim")).open == ["kim"]
 }
 
 test "the focus can be handed back after the pointer has left" {
-  var hover = page()
+  var hover = hover_page()
   _ = rest(edit hover, on_bold, 0s)
   _ = hover.handle(1s, :focus_in_card("bold"))
   _ = hover.handle(2s, :escape)
@@ -116,35 +117,35 @@ test "the focus can be handed back after the pointer has left" {
 }
 
 test "the focus can be handed back after Escape has closed several cards around it" {
-  var hover = page()
-  for id in ["ada", "team", "badge"] { _ = hover.handle(0s, :focus(id)) }
+  var hover = hover_page()
+  for id in ["kim", "club", "badge"] { _ = hover.handle(0s, :focus(id)) }
   for _ in 0..3 { _ = hover.handle(1s, :escape) }
-  expect hover.handle(1100ms, :focus("ada")) == idle
+  expect hover.handle(1100ms, :focus("kim")) == idle
 }
 
 test "handing the focus back before Escape keeps the parent, even with no close delay" {
-  var hover = page(Settings { close_delay: each(0ms, 150ms) })
-  for id in ["ada", "team"] { _ = hover.handle(0s, :focus(id)) }
-  _ = hover.handle(1s, :focus_in_card("team"))
-  expect hover.handle(2s, :focus("team")) == steady(["ada", "team"])
-  expect hover.handle(2s, :escape) == steady(["ada"])
+  var hover = hover_page(Settings { close_delay: each(0ms, 150ms) })
+  for id in ["kim", "club"] { _ = hover.handle(0s, :focus(id)) }
+  _ = hover.handle(1s, :focus_in_card("club"))
+  expect hover.handle(2s, :focus("club")) == steady(["kim", "club"])
+  expect hover.handle(2s, :escape) == steady(["kim"])
 
   // The app's own focus handler may report the same move again.
-  expect hover.handle(2s, :focus("team")) == steady(["ada"])
+  expect hover.handle(2s, :focus("club")) == steady(["kim"])
 }
 
 test "the focus isn't handed back to a card that it was never in" {
-  var hover = page()
+  var hover = hover_page()
   _ = rest(edit hover, on_bold, 0s)
-  _ = hover.handle(1s, :focus("ada"))
-  _ = hover.handle(1s, :focus_in_card("ada"))
+  _ = hover.handle(1s, :focus("kim"))
+  _ = hover.handle(1s, :focus_in_card("kim"))
   for _ in 0..2 { _ = hover.handle(2s, :escape) }
   _ = hover.handle(3s, :pointer_left)
   expect hover.handle(4s, :focus("bold")).open == ["bold"]
 }
 
 test "the focus that was in a dismissed card doesn't hold it the next time" {
-  var hover = page()
+  var hover = hover_page()
   _ = hover.handle(0s, :focus("bold"))
   _ = hover.handle(0s, :focus_in_card("bold"))
   _ = hover.handle(0s, :pointer_moved(on_bold))
@@ -155,28 +156,28 @@ test "the focus that was in a dismissed card doesn't hold it the next time" {
 }
 
 test "the focus leaves a dismissed trigger as soon as the card around it closes" {
-  var hover = page()
-  for id in ["ada", "team"] { _ = hover.handle(0s, :focus(id)) }
+  var hover = hover_page()
+  for id in ["kim", "club"] { _ = hover.handle(0s, :focus(id)) }
   _ = hover.handle(1s, :escape)
   expect hover.handle(2s, :escape) == idle
 
-  // The app moves the team onto the page, so the very next event can enter it.
-  hover.remove("team")
+  // The app moves the club onto the page, so the very next event can enter it.
+  hover.remove("club")
   area = Rect(0.0, 500.0, 80.0, 20.0)
-  hover.register("team", Trigger { area, card: Rect(0.0, 530.0, 80.0, 20.0), group: "teams" })
-  expect hover.handle(3s, :focus("team")).open == ["team"]
+  hover.register("club", Trigger { area, card: Rect(0.0, 530.0, 80.0, 20.0), group: "clubs" })
+  expect hover.handle(3s, :focus("club")).open == ["club"]
 }
 
 test "focusing a hidden trigger is neither entering it nor leaving it" {
-  var hover = page()
-  for id in ["ada", "team"] { _ = hover.handle(0s, :focus(id)) }
-  _ = hover.handle(0s, :focus("ada"))
+  var hover = hover_page()
+  for id in ["kim", "club"] { _ = hover.handle(0s, :focus(id)) }
+  _ = hover.handle(0s, :focus("kim"))
   _ = hover.handle(0s, point_at(310.0, 310.0))
   _ = hover.handle(1s, :escape)
-  expect hover.handle(1s, :focus("bo")).open == ["bo"]
-  _ = hover.handle(2s, :focus("team"))
-  _ = hover.handle(3s, :focus("ada"))
-  expect hover.handle(4s, :focus("team")).open == ["ada"]
+  expect hover.handle(1s, :focus("lou")).open == ["lou"]
+  _ = hover.handle(2s, :focus("club"))
+  _ = hover.handle(3s, :focus("kim"))
+  expect hover.handle(4s, :focus("club")).open == ["kim"]
 }
 
 // Each is a first visit to Ada's trigger on the mixed page, with what it should open.
@@ -235,8 +236,8 @@ test "handing the focus back after two Escapes in a row reopens nothing" {
 }
 
 table Nested | id: Str | on_trigger: Point   | in_card: Point {
-  ada        | "ada"   | Point(50.0, 210.0)  | Point(250.0, 250.0)
-  team       | "team"  | Point(340.0, 310.0) | Point(500.0, 350.0)
+  kim        | "kim"   | Point(50.0, 210.0)  | Point(250.0, 250.0)
+  club       | "club"  | Point(340.0, 310.0) | Point(500.0, 350.0)
   badge      | "badge" | Point(550.0, 280.0) | Point(630.0, 280.0)
 }
 
@@ -259,7 +260,7 @@ test "wherever the focus was before a card last opened, it has no bearing on dis
   history: List<Step>,
   card: Nested,
 ) {
-  var hover = page(), now = 0s
+  var hover = hover_page(), now = 0s
   for step in history {
     match step {
       :tab_to(last) | :tab_into(last) => {

@@ -1,8 +1,9 @@
 import hovercards { Point, Rect, Settings, Trigger, View }
-import ./page { glide, idle, page, point_at, rest, steady }
+import ./driver { glide, idle, point_at, rest, steady }
+import ./pages { hover_page }
 
 test "a pause opens a card, and leaving closes it" {
-  var hover = page()
+  var hover = hover_page()
   expect hover.handle(0s, point_at(16.0, 16.0)) == View { open: [], next_check: 500ms }
   expect hover.handle(499ms, :tick).open.is_empty()
   expect hover.handle(500ms, :tick) == steady(["bold"])
@@ -12,13 +13,13 @@ test "a pause opens a card, and leaving closes it" {
 }
 
 test "a sweep across the toolbar opens nothing, however often the mouse reports" {
-  var hover = page()
+  var hover = hover_page()
   seen = glide(edit hover, Point(-10.0, 16.0), Point(230.0, 16.0), 0s, 320ms, each(1ms, 8ms, 32ms))
   expect seen == [[]] and hover.handle(9s, :tick) == idle
 }
 
 test "it's speed that counts, and not the time spent over a long trigger" {
-  var hover = page()
+  var hover = hover_page()
   row = Rect(0.0, 500.0, 2000.0, 20.0)
   hover.register("row", Trigger { area: row, card: Rect(0.0, 530.0, 99.0, 20.0), group: "rows" })
   interval = each(1ms, 8ms, 100ms)
@@ -28,7 +29,7 @@ test "it's speed that counts, and not the time spent over a long trigger" {
 }
 
 test "a tremor doesn't restart the pause" {
-  var hover = page()
+  var hover = hover_page()
   for step in 0..500 {
     _ = hover.handle(step * 1ms, point_at(16.0 + F64(step % 2) * 3.0, 16.0))
   }
@@ -37,7 +38,7 @@ test "a tremor doesn't restart the pause" {
 }
 
 test "a fast move restarts the pause, however long the hand trembled before it" {
-  var hover = page()
+  var hover = hover_page()
   for step in 0..50 {
     _ = hover.handle(step * 10ms, point_at(5.0 + F64(step % 2), 210.0))
   }
@@ -46,44 +47,44 @@ test "a fast move restarts the pause, however long the hand trembled before it" 
 }
 
 test "a tremor onto another trigger starts a pause of its own" {
-  var hover = page()
+  var hover = hover_page()
   _ = hover.handle(0s, point_at(31.0, 16.0))
   expect hover.handle(400ms, point_at(32.0, 16.0)).next_check == 900ms
 }
 
 test "a caller that stalls doesn't flash a card that the pointer has already left" {
-  var hover = page()
+  var hover = hover_page()
   _ = hover.handle(0s, point_at(16.0, 16.0))
   expect hover.handle(2s, point_at(16.0, 150.0)) == idle
 }
 
 test "a nested trigger works only while its parent's card is open" {
-  var hover = page()
+  var hover = hover_page()
   expect rest(edit hover, Point(310.0, 310.0), 0s).is_empty()
-  expect rest(edit hover, Point(50.0, 210.0), 1s) == ["ada"]
-  expect rest(edit hover, Point(310.0, 310.0), 2s) == ["ada", "team"]
-  expect rest(edit hover, Point(500.0, 350.0), 3s) == ["ada", "team"]
+  expect rest(edit hover, Point(50.0, 210.0), 1s) == ["kim"]
+  expect rest(edit hover, Point(310.0, 310.0), 2s) == ["kim", "club"]
+  expect rest(edit hover, Point(500.0, 350.0), 3s) == ["kim", "club"]
 }
 
 test "a card hides the triggers under it" {
-  var hover = page()
-  hover.place("ada", Rect(0.0, 200.0, 100.0, 20.0), Rect(0.0, 220.0, 200.0, 200.0))
+  var hover = hover_page()
+  hover.place("kim", Rect(0.0, 200.0, 100.0, 20.0), Rect(0.0, 220.0, 200.0, 200.0))
   _ = rest(edit hover, Point(50.0, 210.0), 0s)
-  expect rest(edit hover, Point(50.0, 230.0), 1s) == ["ada"]
+  expect rest(edit hover, Point(50.0, 230.0), 1s) == ["kim"]
 }
 
 test "scrolling under a resting pointer closes one card, and opens no other" {
-  var hover = page()
+  var hover = hover_page()
   _ = rest(edit hover, Point(50.0, 210.0), 0s)
   card = Rect(200.0, 180.0, 200.0, 200.0)
-  hover.place("ada", Rect(0.0, 180.0, 100.0, 20.0), card)
-  hover.place("bo", Rect(0.0, 200.0, 100.0, 20.0), card)
+  hover.place("kim", Rect(0.0, 180.0, 100.0, 20.0), card)
+  hover.place("lou", Rect(0.0, 200.0, 100.0, 20.0), card)
   expect hover.handle(1s, :tick).next_check == 1150ms
   expect hover.handle(1150ms, :tick) == idle
 }
 
 test "a resting pointer doesn't take the group back from the keyboard until it moves" {
-  var hover = page()
+  var hover = hover_page()
   _ = hover.handle(0s, point_at(16.0, 16.0))
   _ = hover.handle(100ms, :focus("italic"))
   expect rest(edit hover, Point(17.0, 16.0), 1s) == ["italic"]
@@ -91,59 +92,59 @@ test "a resting pointer doesn't take the group back from the keyboard until it m
 }
 
 test "the delay still applies at the latest time that there is" {
-  var hover = page()
+  var hover = hover_page()
   expect hover.handle(Duration.from_seconds(Int.max_value()), point_at(16.0, 16.0)).open.is_empty()
 }
 
 test "where two cards overlap, the pointer is on the top one" {
-  var hover = page()
+  var hover = hover_page()
   _ = rest(edit hover, Point(50.0, 210.0), 0s)
   hover.place("bold", Rect(0.0, 0.0, 32.0, 32.0), Rect(290.0, 290.0, 100.0, 40.0))
-  expect hover.handle(1s, :focus("bold")).open == ["ada", "bold"]
+  expect hover.handle(1s, :focus("bold")).open == ["kim", "bold"]
   _ = hover.handle(1s, :blur)
 
-  // The team's trigger is here too, in Ada's card.
+  // The club's trigger is here too, in Kim's card.
   _ = hover.handle(1s, point_at(310.0, 310.0))
-  expect hover.handle(1300ms, :tick) == View { open: ["ada", "bold"], next_check: 1450ms }
+  expect hover.handle(1300ms, :tick) == View { open: ["kim", "bold"], next_check: 1450ms }
   expect hover.handle(1450ms, :tick) == steady(["bold"])
 }
 
 test "a pause that can never finish asks for no check" {
-  var hover = page(Settings { open_delay: Duration.from_seconds(Int.max_value()) })
+  var hover = hover_page(Settings { open_delay: Duration.from_seconds(Int.max_value()) })
   expect hover.handle(1s, point_at(16.0, 16.0)) == idle
 }
 
 test "the keyboard takes a group even if its card is open already" {
-  var hover = page()
-  _ = hover.handle(0s, :focus("ada"))
+  var hover = hover_page()
+  _ = hover.handle(0s, :focus("kim"))
   _ = hover.handle(1s, point_at(50.0, 230.0))
 
-  // Bo's card would replace Ada's, and take the team's with it.
-  (id, open) = each(("ada", "ada"), ("team", "ada team"))
+  // Lou's card would replace Kim's, and take the club's with it.
+  (id, open) = each(("kim", "kim"), ("club", "kim club"))
   _ = hover.handle(1010ms, :focus(id))
   expect hover.handle(2s, :tick).open.join(" ") == open
 }
 
 test "the keyboard doesn't cancel a pause in another group" {
-  var hover = page()
+  var hover = hover_page()
   _ = hover.handle(0s, point_at(16.0, 16.0))
-  expect hover.handle(100ms, :focus("ada")) == View { open: ["ada"], next_check: 500ms }
-  expect hover.handle(500ms, :tick).open == ["ada", "bold"]
+  expect hover.handle(100ms, :focus("kim")) == View { open: ["kim"], next_check: 500ms }
+  expect hover.handle(500ms, :tick).open == ["kim", "bold"]
 }
 
 test "tabbing into a card takes its group from an earlier pause" {
-  var hover = page()
-  _ = hover.handle(0s, :focus("ada"))
+  var hover = hover_page()
+  _ = hover.handle(0s, :focus("kim"))
   _ = hover.handle(1s, point_at(50.0, 230.0))
-  _ = hover.handle(1010ms, :focus_in_card("ada"))
-  expect hover.handle(1060ms, :tick) == steady(["ada"])
+  _ = hover.handle(1010ms, :focus_in_card("kim"))
+  expect hover.handle(1060ms, :tick) == steady(["kim"])
 }
 
 test "a pause survives the focus moving into an unrelated card, while its own group has one open" {
-  var hover = page()
+  var hover = hover_page()
   _ = hover.handle(0s, :focus("bold"))
   _ = rest(edit hover, Point(50.0, 210.0), 0s)
   _ = hover.handle(1s, point_at(10.0, 235.0))
   _ = hover.handle(1010ms, :focus_in_card("bold"))
-  expect hover.handle(1060ms, :tick) == steady(["bold", "bo"])
+  expect hover.handle(1060ms, :tick) == steady(["bold", "lou"])
 }

@@ -1,5 +1,6 @@
-import hovercards { Hover, Point, Rect, Settings, Trigger, View }
-import ./page { changes_after, idle, mixed_page, point_at, press_at, steady }
+import hovercards { Hover, Rect, Settings, Trigger, View }
+import ./driver { changes_after, idle, point_at, press_at, steady }
+import ./pages { mixed_page }
 
 const press_ada = press_at(240.0, 10.0)
 const press_team = press_at(320.0, 20.0)

@@ -1,5 +1,6 @@
 import hovercards { Hover, Point, Rect, Trigger, View }
-import ./page { changes_after, mixed_page, point_at, rest, steady }
+import ./driver { changes_after, point_at, rest, steady }
+import ./pages { mixed_page }
 
 const square = Rect(10.0, 340.0, 20.0, 20.0)
 

@@ -1,5 +1,6 @@
 import hovercards { Hover, Point, Rect, Settings, Trigger, View }
-import ./page { changes_after, idle, mixed_page, page, point_at, press_at, rest, steady }
+import ./driver { changes_after, idle, point_at, press_at, rest, steady }
+import ./pages { hover_page, mixed_page }
 
 test "a press dismisses a plain tooltip and cools its group, even before it has opened" {
   var hover = mixed_page()
@@ -31,23 +32,23 @@ test "a press goes through a plain tooltip to the trigger under it" {
 }
 
 test "a press keeps the pressed card and those that it's nested in" {
-  var hover = page()
-  for id in ["ada", "team", "badge", "bold"] { _ = hover.handle(0s, :focus(id)) }
+  var hover = hover_page()
+  for id in ["kim", "club", "badge", "bold"] { _ = hover.handle(0s, :focus(id)) }
 
-  // The first is on the team's trigger, and the second on its card.
+  // The first is on the club's trigger, and the second on its card.
   press = each(press_at(340.0, 310.0), press_at(490.0, 350.0))
-  expect hover.handle(1s, press) == steady(["ada", "team"])
+  expect hover.handle(1s, press) == steady(["kim", "club"])
 }
 
 test "a crossing doesn't save a card from a press" {
-  var hover = page()
+  var hover = hover_page()
   _ = rest(edit hover, Point(20.0, 210.0), 0s)
   expect hover.handle(1s, point_at(150.0, 260.0)).next_check == 1300ms
   expect hover.handle(1010ms, press_at(160.0, 265.0)) == idle
 }
 
 test "a press drops a pause, even one that needs no more time, until the pointer moves" {
-  var hover = page(Settings { warm_delay: each(0ms, 60ms) })
+  var hover = hover_page(Settings { warm_delay: each(0ms, 60ms) })
   _ = hover.handle(0s, :focus("bold"))
   expect hover.handle(1s, press_at(48.0, 16.0)) == idle
   expect hover.handle(1100ms, point_at(49.0, 16.0)) == idle

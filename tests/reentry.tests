@@ -1,6 +1,7 @@
 // What counts as leaving a dismissed trigger, and as entering it again.
 import hovercards { Hover, Rect, Trigger }
-import ./page { changes_after, idle, mixed_page, point_at, press_at, replay }
+import ./driver { changes_after, idle, point_at, press_at, replay }
+import ./pages { mixed_page }
 
 // The note's card covers the right half of the link.
 fn page_with_note() -> Hover {

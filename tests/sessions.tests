@@ -1,8 +1,8 @@
 // Plays long random sessions on random pages, with an observer watching.
 import hovercards { Event, Hover, Kind, Point, Rect, Settings, Trigger, View }
 import random { Rng }
+import ./driver { idle, press_at, steady, straight_path }
 import ./observer { Observer }
-import ./page { idle, press_at, steady, straight_path }
 
 const ids: List<Text> = ["a", "b", "c", "d", "e", "f", "g"]
 

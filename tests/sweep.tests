@@ -1,7 +1,7 @@
 // Passes that go on for longer than a delay without leaving the jitter.
 import hovercards { Event, Hover, Rect, Settings, Trigger }
 import random
-import ./page { Change, point_at, replay, timeline }
+import ./driver { Change, point_at, replay, timeline }
 
 fn toolbar(settings: Settings) -> Hover {
   var hover = Hover(settings)

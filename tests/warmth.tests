@@ -1,8 +1,9 @@
 import hovercards { Hover, Point, Rect, Settings, Trigger, View }
-import ./page { buttons, glide, page, point_at, rest, steady }
+import ./driver { glide, point_at, rest, steady }
+import ./pages { buttons, hover_page }
 
 fn reading_bold(settings: Settings = Settings {}) -> Hover {
-  var hover = page(settings)
+  var hover = hover_page(settings)
   _ = rest(edit hover, Point(16.0, 16.0), 0s)
   hover
 }
