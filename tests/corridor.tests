@@ -2,18 +2,22 @@ import hovercards { Event, Hover, Point, Rect, Settings, Trigger, View }
 import math { tau }
 import random { Rng }
 import ./driver {
-  glide, idle, nearest_pixel, point_at, replay, rest, steady, straight_path, timeline,
+  glide, idle, nearest_pixel, offset, point_at, replay, rest, steady, straight_path, timeline,
 }
-import ./pages { hover_page, mixed_page }
-
-const on_kim = Point(20.0, 210.0)
+import ./pages {
+  halfway_to_kim_card, hover_page, in_team_card, left_in_club_card, left_on_kim, mixed_page, on_ada,
+  on_badge, on_club, on_team,
+}
 
 // The straight path between Kim and here runs over Lou, and then over a wide gap.
 const low_in_card = Point(210.0, 300.0)
 
+// This is on Lou, and in the corridor from Kim to her card.
+const crossing_lou = Point(70.0, 230.0)
+
 fn reading_kim() -> Hover {
   var hover = hover_page()
-  _ = rest(edit hover, on_kim, 0s)
+  _ = rest(edit hover, left_on_kim, 0s)
   hover
 }
 
@@ -21,33 +25,35 @@ test "the pointer can cross a neighbor to reach a card, and go back, at any spee
   var hover = reading_kim()
   lasting = each(200ms, 1s, 6s)
   interval = each(1ms, 8ms, 40ms)
-  expect glide(edit hover, on_kim, low_in_card, 1s, lasting, interval) == [["kim"]]
+  expect glide(edit hover, left_on_kim, low_in_card, 1s, lasting, interval) == [["kim"]]
   expect hover.handle(1s + lasting, :tick) == steady(["kim"])
-  expect glide(edit hover, low_in_card, on_kim, 10s, lasting, interval) == [["kim"]]
+  expect glide(edit hover, low_in_card, left_on_kim, 10s, lasting, interval) == [["kim"]]
 }
 
 test "crossing to a nested card holds all of its ancestors" {
   var hover = reading_kim()
-  on_club = Point(340.0, 310.0)
-  on_badge = Point(550.0, 280.0)
   _ = rest(edit hover, on_club, 1s)
-  expect glide(edit hover, on_club, Point(490.0, 280.0), 2s, 2s) == [["kim", "club"]]
+  high_in_club_card = Point(490.0, 280.0)
+  expect glide(edit hover, on_club, high_in_club_card, 2s, 2s) == [["kim", "club"]]
   _ = rest(edit hover, on_badge, 5s)
-  expect glide(edit hover, on_badge, Point(610.0, 285.0), 6s, 2s) == [["kim", "club", "badge"]]
+  left_in_badge_card = Point(610.0, 285.0)
+  expect glide(edit hover, on_badge, left_in_badge_card, 6s, 2s) == [["kim", "club", "badge"]]
 }
 
 test "going from a nested card to another part of its parent closes only the nested one" {
   var hover = reading_kim()
-  _ = rest(edit hover, Point(340.0, 310.0), 1s)
-  seen = glide(edit hover, Point(490.0, 350.0), Point(390.0, 395.0), 2s, 2s)
+  _ = rest(edit hover, on_club, 1s)
+  corner_of_kim_card = Point(390.0, 395.0)
+  seen = glide(edit hover, left_in_club_card, corner_of_kim_card, 2s, 2s)
   expect seen == [["kim", "club"], ["kim"]]
 }
 
 test "stopping in the corridor lets the card close, even with a tremor" {
   var hover = reading_kim()
-  expect hover.handle(1s, point_at(150.0, 260.0)).next_check == 1300ms
+  expect hover.handle(1s, :pointer_moved(halfway_to_kim_card)).next_check == 1300ms
   for step in 1..300 {
-    _ = hover.handle(1s + step * 1ms, point_at(150.0 - F64(step % 2), 260.0))
+    trembling = offset(halfway_to_kim_card, x: -F64(step % 2))
+    _ = hover.handle(1s + step * 1ms, :pointer_moved(trembling))
   }
 
   expect hover.handle(1300ms, :tick) == View { open: ["kim"], next_check: 1450ms }
@@ -56,37 +62,44 @@ test "stopping in the corridor lets the card close, even with a tremor" {
 
 test "stopping on a neighbor in the corridor opens it" {
   var hover = reading_kim()
-  _ = hover.handle(1s, point_at(70.0, 230.0))
+  _ = hover.handle(1s, :pointer_moved(crossing_lou))
   expect hover.handle(1299ms, :tick) == View { open: ["kim"], next_check: 1300ms }
   expect hover.handle(1300ms, :tick) == steady(["lou"])
 }
 
 test "leaving the corridor starts the close delay" {
   var hover = reading_kim()
-  _ = hover.handle(1s, point_at(150.0, 260.0))
-  expect hover.handle(1010ms, each(point_at(160.0, 100.0), :pointer_left)).next_check == 1160ms
+  _ = hover.handle(1s, :pointer_moved(halfway_to_kim_card))
+  far_above_corridor = Point(160.0, 100.0)
+  expect hover.handle(1010ms, each(:pointer_moved(far_above_corridor), :pointer_left)).next_check
+    == 1160ms
   expect hover.handle(1160ms, :tick) == idle
 }
 
 test "a brief stray from the corridor is forgiven" {
   var hover = reading_kim()
-  _ = hover.handle(1s, point_at(120.0, 195.0))
-  expect hover.handle(1100ms, point_at(140.0, 210.0)) == View { open: ["kim"], next_check: 1400ms }
+  above_corridor = Point(120.0, 195.0)
+  in_corridor = Point(140.0, 210.0)
+  _ = hover.handle(1s, :pointer_moved(above_corridor))
+  expect hover.handle(1100ms, :pointer_moved(in_corridor))
+    == View { open: ["kim"], next_check: 1400ms }
 }
 
 test "removing a trigger ends the crossing to its card" {
   var hover = reading_kim()
-  _ = hover.handle(1s, point_at(70.0, 230.0))
+  _ = hover.handle(1s, :pointer_moved(crossing_lou))
   hover.remove("kim")
 
   // The pointer is on Lou, whose pause had been waiting for the crossing to end.
-  view = hover.handle(1100ms, each(:tick, point_at(71.0, 230.0)))
+  view = hover.handle(1100ms, each(:tick, :pointer_moved(offset(crossing_lou, x: 1.0))))
   expect view == steady(["lou"])
 }
 
 test "a straight path keeps the card, though its first pixel off the trigger points elsewhere" {
   var hover = reading_kim()
-  expect glide(edit hover, Point(85.0, 212.0), Point(205.0, 395.0), 1s, 2184ms) == [["kim"]]
+  right_on_kim = Point(85.0, 212.0)
+  bottom_of_kim_card = Point(205.0, 395.0)
+  expect glide(edit hover, right_on_kim, bottom_of_kim_card, 1s, 2184ms) == [["kim"]]
 }
 
 fn random_pixel(edit rng: Rng, rect: Rect) -> Point {
@@ -113,9 +126,9 @@ test "a path of whole pixels reaches a card in any direction, over a warm neighb
 
 // Ends with an Escape that closes the team's card under the pointer, 60 pixels from Ada's.
 const escape_on_team: List<(Duration, Event)> = [
-  (0s, point_at(240.0, 10.0)),
-  (600ms, point_at(340.0, 20.0)),
-  (2s, point_at(560.0, 50.0)),
+  (0s, :pointer_moved(on_ada)),
+  (600ms, :pointer_moved(on_team)),
+  (2s, :pointer_moved(in_team_card)),
   (3s, :escape),
 ]
 
@@ -123,7 +136,10 @@ const team_dismissed: List<Text> = ["500: ada", "1100: ada, team", "3000: ada"]
 
 test "the pointer can cross to the parent of a card that Escape closed under it" {
   var hover = mixed_page()
-  way = List.filled_by(50, i => (3010ms + i * 10ms, point_at(558.0 - 2.0 * F64(i), 50.0)))
+  way = List.filled_by(
+    50,
+    i => (3010ms + i * 10ms, Event.pointer_moved(offset(in_team_card, x: -2.0 * F64(i + 1)))),
+  )
   expect replay(edit hover, escape_on_team + way) == team_dismissed
 }
 
@@ -131,7 +147,7 @@ test "after Escape on a nested card, resting or going elsewhere closes the paren
   var hover = mixed_page()
   (steps, dx, dy) = each((0, 0.0, 0.0), (50, 2.0, 0.0), (50, 0.0, 2.0), (50, -0.1, 20.0))
   way = List.filled_by(steps, i => {
-    (3010ms + i * 10ms, point_at(560.0 + dx * F64(i + 1), 50.0 + dy * F64(i + 1)))
+    (3010ms + i * 10ms, Event.pointer_moved(offset(in_team_card, dx * F64(i + 1), dy * F64(i + 1))))
   })
 
   expect replay(edit hover, escape_on_team + way) == team_dismissed + ["3150: nothing"]
@@ -182,17 +198,19 @@ test "no Escape inside a card closes it while the pointer is on its way there" (
 
 test "after Escape on a nested card, stalling on the way to the parent closes it" {
   var hover = mixed_page()
-  seen = replay(edit hover, escape_on_team + [(3100ms, point_at(530.0, 50.0))])
+  halfway_back = offset(in_team_card, x: -30.0)
+  seen = replay(edit hover, escape_on_team + [(3100ms, :pointer_moved(halfway_back))])
   expect seen == team_dismissed + ["3550: nothing"]
 }
 
 test "Escape gives no corridor to a pointer that was neither on the card nor on its way there" {
   var hover = mixed_page()
+  below_team_card = Point(560.0, 150.0)
   seen = replay(edit hover, [
-    (0s, point_at(560.0, 150.0)),
+    (0s, :pointer_moved(below_team_card)),
     (0s, :requested("team")),
     (3s, :escape),
-    (3100ms, point_at(530.0, 150.0)),
+    (3100ms, :pointer_moved(offset(below_team_card, x: -30.0))),
   ])
 
   expect seen == ["0: ada, team", "3000: ada", "3150: nothing"]

@@ -49,7 +49,8 @@ pub const idle = View { open: [], next_check: none }
 
 pub fn point_at(x: F64, y: F64) -> Event { :pointer_moved(Point(x, y)) }
 
-pub fn press_at(x: F64, y: F64) -> Event { :pressed(Point(x, y)) }
+// The point that's this far right of another, and this far below it.
+pub fn offset(point: Point, x: F64 = 0.0, y: F64 = 0.0) -> Point { Point(point.x + x, point.y + y) }
 
 // The points that divide a line into equal steps, including both of its ends.
 pub fn straight_path(from: Point, to: Point, steps: Int) -> List<Point> {

@@ -1,16 +1,18 @@
 import hovercards { Event, Hover, Point, Rect, Settings, Trigger }
-import ./driver { idle, point_at, press_at, replay, rest, steady }
-import ./pages { hover_page, mixed_page }
-
-const on_bold = Point(16.0, 16.0)
+import ./driver { idle, point_at, replay, rest, steady }
+import ./pages {
+  above_toolbar, below_toolbar, hover_page, in_ada_card, in_badge_card, in_bold_card, in_club_card,
+  in_kim_card, left_on_club, low_on_bold, mixed_page, on_ada, on_badge, on_bold, on_club, on_italic,
+  on_kim, on_nothing, on_team, on_underline,
+}
 
 test "a dismissed card stays closed until the pointer leaves and comes back" {
   var hover = hover_page()
   _ = rest(edit hover, on_bold, 0s)
   expect hover.handle(1s, :escape) == idle
-  expect hover.handle(2s, point_at(25.0, 25.0)) == idle
+  expect hover.handle(2s, :pointer_moved(low_on_bold)) == idle
   expect hover.handle(3s, :focus("bold")) == idle
-  expect hover.handle(4s, each(point_at(16.0, 150.0), :pointer_left)) == idle
+  expect hover.handle(4s, each(:pointer_moved(below_toolbar), :pointer_left)) == idle
   expect rest(edit hover, on_bold, 5s) == ["bold"]
 }
 
@@ -21,22 +23,22 @@ test "a dismissed card stays closed until the focus leaves and comes back" {
   expect hover.handle(2s, :focus("bold")) == idle
   expect rest(edit hover, on_bold, 3s).is_empty()
   expect hover.handle(4s, :blur) == idle
-  expect rest(edit hover, Point(25.0, 25.0), 5s).is_empty()
+  expect rest(edit hover, low_on_bold, 5s).is_empty()
   expect hover.handle(6s, :focus("bold")).open == ["bold"]
 }
 
 test "a card that's dismissed from inside opens on the next visit to its trigger" {
   var hover = hover_page()
   _ = rest(edit hover, on_bold, 0s)
-  expect rest(edit hover, Point(16.0, 50.0), 1s) == ["bold"]
+  expect rest(edit hover, in_bold_card, 1s) == ["bold"]
   expect hover.handle(2s, :escape) == idle
   expect rest(edit hover, on_bold, 3s) == ["bold"]
 }
 
 test "each Escape closes the innermost card" {
   var hover = hover_page()
-  _ = rest(edit hover, Point(50.0, 210.0), 0s)
-  _ = rest(edit hover, Point(340.0, 310.0), 1s)
+  _ = rest(edit hover, on_kim, 0s)
+  _ = rest(edit hover, on_club, 1s)
   expect hover.handle(2s, :escape) == steady(["kim"])
   expect hover.handle(3s, :escape) == idle
 }
@@ -51,9 +53,9 @@ test "Escape leaves an unrelated card open" {
 test "Escape cancels a pause, and cools the group" {
   var hover = hover_page()
   _ = rest(edit hover, on_bold, 0s)
-  _ = hover.handle(1s, point_at(48.0, 16.0))
+  _ = hover.handle(1s, :pointer_moved(on_italic))
   expect hover.handle(1010ms, :escape) == idle
-  expect hover.handle(1100ms, point_at(80.0, 16.0)).next_check == 1600ms
+  expect hover.handle(1100ms, :pointer_moved(on_underline)).next_check == 1600ms
 }
 
 test "uncovering a trigger isn't entering it" {
@@ -73,7 +75,7 @@ test "a dismissal survives its trigger being registered afresh" {
   hover.remove("bold")
   area = Rect(0.0, 0.0, 32.0, 32.0)
   hover.register("bold", Trigger { area, card: Rect(0.0, 40.0, 50.0, 20.0), group: "toolbar" })
-  expect hover.handle(2s, point_at(25.0, 25.0)) == idle
+  expect hover.handle(2s, :pointer_moved(low_on_bold)) == idle
 }
 
 test "restoring the focus to a trigger that's registered afresh doesn't reopen its card" {
@@ -152,7 +154,7 @@ test "the focus that was in a dismissed card doesn't hold it the next time" {
   _ = hover.handle(1s, :escape)
   _ = hover.handle(1s, :pointer_left)
   expect rest(edit hover, on_bold, 2s) == ["bold"]
-  expect rest(edit hover, Point(16.0, -50.0), 3s).is_empty()
+  expect rest(edit hover, above_toolbar, 3s).is_empty()
 }
 
 test "the focus leaves a dismissed trigger as soon as the card around it closes" {
@@ -172,7 +174,7 @@ test "focusing a hidden trigger is neither entering it nor leaving it" {
   var hover = hover_page()
   for id in ["kim", "club"] { _ = hover.handle(0s, :focus(id)) }
   _ = hover.handle(0s, :focus("kim"))
-  _ = hover.handle(0s, point_at(310.0, 310.0))
+  _ = hover.handle(0s, :pointer_moved(left_on_club))
   _ = hover.handle(1s, :escape)
   expect hover.handle(1s, :focus("lou")).open == ["lou"]
   _ = hover.handle(2s, :focus("club"))
@@ -183,8 +185,8 @@ test "focusing a hidden trigger is neither entering it nor leaving it" {
 // Each is a first visit to Ada's trigger on the mixed page, with what it should open.
 fn first_visit() -> (Event, Text) {
   each(
-    (point_at(240.0, 10.0), "63500: ada"),
-    (press_at(240.0, 10.0), "63000: ada"),
+    (:pointer_moved(on_ada), "63500: ada"),
+    (:pressed(on_ada), "63000: ada"),
     (:focus("ada"), "63000: ada"),
   )
 }
@@ -192,8 +194,8 @@ fn first_visit() -> (Event, Text) {
 // Opens Ada's card by a pause, dismisses it with only the pointer inside, and visits its trigger.
 fn dismiss_and_visit(edit hover: Hover, visit: Event) -> List<Text> {
   replay(edit hover, [
-    (60s, point_at(240.0, 10.0)),
-    (61s, point_at(400.0, 150.0)),
+    (60s, :pointer_moved(on_ada)),
+    (61s, :pointer_moved(in_ada_card)),
     (62s, :escape),
     (63s, visit),
   ])
@@ -202,12 +204,12 @@ fn dismiss_and_visit(edit hover: Hover, visit: Event) -> List<Text> {
 test "the focus that a press took from a nested card has no bearing on the parent's next opening" {
   var hover = mixed_page()
   seen = replay(edit hover, [
-    (0s, press_at(240.0, 10.0)),
-    (1s, press_at(340.0, 20.0)),
+    (0s, :pressed(on_ada)),
+    (1s, :pressed(on_team)),
     (2s, :focus_in_card("team")),
-    (3s, press_at(340.0, 20.0)),
+    (3s, :pressed(on_team)),
     (3s, :blur),
-    (4s, press_at(700.0, 700.0)),
+    (4s, :pressed(on_nothing)),
   ])
 
   expect seen == ["0: ada", "1000: ada, team", "3000: ada", "4000: nothing"]
@@ -235,10 +237,10 @@ test "handing the focus back after two Escapes in a row reopens nothing" {
   expect seen == ["0: ada", "100: ada, team", "1000: ada", "1100: nothing"]
 }
 
-table Nested | id: Str | on_trigger: Point   | in_card: Point {
-  kim        | "kim"   | Point(50.0, 210.0)  | Point(250.0, 250.0)
-  club       | "club"  | Point(340.0, 310.0) | Point(500.0, 350.0)
-  badge      | "badge" | Point(550.0, 280.0) | Point(630.0, 280.0)
+table Nested | id: Str | on_trigger: Point | in_card: Point {
+  kim        | "kim"   | on_kim            | in_kim_card
+  club       | "club"  | on_club           | in_club_card
+  badge      | "badge" | on_badge          | in_badge_card
 }
 
 type Step = tab_to(Nested) | tab_into(Nested) | press(Nested) | escape | blur | wait
@@ -275,7 +277,7 @@ test "wherever the focus was before a card last opened, it has no bearing on dis
   }
 
   _ = hover.handle(now, :blur)
-  expect hover.handle(now, press_at(900.0, 900.0)) == idle
+  expect hover.handle(now, :pressed(on_nothing)) == idle
 
   open_by_pointer(edit hover, card, now)
   _ = hover.handle(now + 5s, :pointer_moved(card.in_card))
@@ -304,7 +306,8 @@ test "the focus that a redrawn trigger lost counts for the card around it, until
   }
 
   // This dismisses the icon afresh, which mustn't make the loss a new one.
-  _ = hover.handle(2s, press_at(320.0, 60.0))
+  on_icon = Point(320.0, 60.0)
+  _ = hover.handle(2s, :pressed(on_icon))
   expect hover.handle(3s, :escape) == idle
   expect hover.handle(4s, :focus("ada")).open.has("ada") == is_reopened
 }

@@ -1,5 +1,5 @@
 // The two pages that the tests share. No id is on both.
-import hovercards { Hover, Kind, Rect, Settings, Trigger }
+import hovercards { Hover, Kind, Point, Rect, Settings, Trigger }
 
 pub const buttons: List<Text> = ["bold", "italic", "underline", "strike", "code", "quote"]
 
@@ -47,6 +47,29 @@ pub fn hover_page(settings: Settings = Settings {}) -> Hover {
   hover
 }
 
+// Points on the hover page. One that's "on" an id is on its trigger.
+pub const on_bold = Point(16.0, 16.0)
+pub const low_on_bold = Point(25.0, 25.0)
+pub const in_bold_card = Point(16.0, 50.0)
+pub const on_italic = Point(48.0, 16.0)
+pub const on_underline = Point(80.0, 16.0)
+pub const on_quote = Point(180.0, 16.0)
+pub const left_of_toolbar = Point(-10.0, 16.0)
+pub const right_of_toolbar = Point(230.0, 16.0)
+pub const above_toolbar = Point(16.0, -50.0)
+pub const below_toolbar = Point(16.0, 150.0)
+pub const on_kim = Point(50.0, 210.0)
+pub const left_on_kim = Point(20.0, 210.0)
+pub const halfway_to_kim_card = Point(150.0, 260.0)
+pub const in_kim_card = Point(250.0, 250.0)
+pub const on_lou = Point(50.0, 230.0)
+pub const on_club = Point(340.0, 310.0)
+pub const left_on_club = Point(310.0, 310.0)
+pub const left_in_club_card = Point(490.0, 350.0)
+pub const in_club_card = Point(500.0, 350.0)
+pub const on_badge = Point(550.0, 280.0)
+pub const in_badge_card = Point(630.0, 280.0)
+
 // A page with each kind of trigger. Two plain buttons make a rail, where the tooltip of the first
 // covers the second. Two people are pinnable, and so is the team in Ada's card.
 pub fn mixed_page(settings: Settings = Settings {}) -> Hover {
@@ -67,3 +90,17 @@ pub fn mixed_page(settings: Settings = Settings {}) -> Hover {
 
   hover
 }
+
+// Points on the mixed page.
+pub const on_r0 = Point(16.0, 16.0)
+pub const on_r1 = Point(16.0, 48.0)
+pub const on_ada = Point(240.0, 10.0)
+pub const in_ada_card = Point(400.0, 150.0)
+pub const between_ada_and_card = Point(290.0, 10.0)
+pub const on_bo = Point(240.0, 50.0)
+pub const on_team = Point(340.0, 20.0)
+pub const in_team_card = Point(560.0, 50.0)
+pub const on_link = Point(40.0, 310.0)
+
+// This is far from every trigger and card of either page.
+pub const on_nothing = Point(900.0, 900.0)

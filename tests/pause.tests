@@ -1,20 +1,23 @@
 import hovercards { Point, Rect, Settings, Trigger, View }
-import ./driver { glide, idle, point_at, rest, steady }
-import ./pages { hover_page }
+import ./driver { glide, idle, offset, rest, steady }
+import ./pages {
+  above_toolbar, below_toolbar, hover_page, in_club_card, left_of_toolbar, left_on_club, on_bold,
+  on_kim, on_lou, right_of_toolbar,
+}
 
 test "a pause opens a card, and leaving closes it" {
   var hover = hover_page()
-  expect hover.handle(0s, point_at(16.0, 16.0)) == View { open: [], next_check: 500ms }
+  expect hover.handle(0s, :pointer_moved(on_bold)) == View { open: [], next_check: 500ms }
   expect hover.handle(499ms, :tick).open.is_empty()
   expect hover.handle(500ms, :tick) == steady(["bold"])
-  left = hover.handle(2s, each(point_at(16.0, -50.0), :pointer_left))
+  left = hover.handle(2s, each(:pointer_moved(above_toolbar), :pointer_left))
   expect left == View { open: ["bold"], next_check: 2150ms }
   expect hover.handle(2150ms, :tick) == idle
 }
 
 test "a sweep across the toolbar opens nothing, however often the mouse reports" {
   var hover = hover_page()
-  seen = glide(edit hover, Point(-10.0, 16.0), Point(230.0, 16.0), 0s, 320ms, each(1ms, 8ms, 32ms))
+  seen = glide(edit hover, left_of_toolbar, right_of_toolbar, 0s, 320ms, each(1ms, 8ms, 32ms))
   expect seen == [[]] and hover.handle(9s, :tick) == idle
 }
 
@@ -31,7 +34,7 @@ test "it's speed that counts, and not the time spent over a long trigger" {
 test "a tremor doesn't restart the pause" {
   var hover = hover_page()
   for step in 0..500 {
-    _ = hover.handle(step * 1ms, point_at(16.0 + F64(step % 2) * 3.0, 16.0))
+    _ = hover.handle(step * 1ms, :pointer_moved(offset(on_bold, x: F64(step % 2) * 3.0)))
   }
 
   expect hover.handle(500ms, :tick).open == ["bold"]
@@ -39,43 +42,46 @@ test "a tremor doesn't restart the pause" {
 
 test "a fast move restarts the pause, however long the hand trembled before it" {
   var hover = hover_page()
+  edge_of_kim = Point(5.0, 210.0)
   for step in 0..50 {
-    _ = hover.handle(step * 10ms, point_at(5.0 + F64(step % 2), 210.0))
+    _ = hover.handle(step * 10ms, :pointer_moved(offset(edge_of_kim, x: F64(step % 2))))
   }
 
-  expect hover.handle(500ms, point_at(95.0, 210.0)) == View { open: [], next_check: 1s }
+  other_edge = offset(edge_of_kim, x: 90.0)
+  expect hover.handle(500ms, :pointer_moved(other_edge)) == View { open: [], next_check: 1s }
 }
 
 test "a tremor onto another trigger starts a pause of its own" {
   var hover = hover_page()
-  _ = hover.handle(0s, point_at(31.0, 16.0))
-  expect hover.handle(400ms, point_at(32.0, 16.0)).next_check == 900ms
+  edge_of_bold = Point(31.0, 16.0)
+  _ = hover.handle(0s, :pointer_moved(edge_of_bold))
+  expect hover.handle(400ms, :pointer_moved(offset(edge_of_bold, x: 1.0))).next_check == 900ms
 }
 
 test "a caller that stalls doesn't flash a card that the pointer has already left" {
   var hover = hover_page()
-  _ = hover.handle(0s, point_at(16.0, 16.0))
-  expect hover.handle(2s, point_at(16.0, 150.0)) == idle
+  _ = hover.handle(0s, :pointer_moved(on_bold))
+  expect hover.handle(2s, :pointer_moved(below_toolbar)) == idle
 }
 
 test "a nested trigger works only while its parent's card is open" {
   var hover = hover_page()
-  expect rest(edit hover, Point(310.0, 310.0), 0s).is_empty()
-  expect rest(edit hover, Point(50.0, 210.0), 1s) == ["kim"]
-  expect rest(edit hover, Point(310.0, 310.0), 2s) == ["kim", "club"]
-  expect rest(edit hover, Point(500.0, 350.0), 3s) == ["kim", "club"]
+  expect rest(edit hover, left_on_club, 0s).is_empty()
+  expect rest(edit hover, on_kim, 1s) == ["kim"]
+  expect rest(edit hover, left_on_club, 2s) == ["kim", "club"]
+  expect rest(edit hover, in_club_card, 3s) == ["kim", "club"]
 }
 
 test "a card hides the triggers under it" {
   var hover = hover_page()
   hover.place("kim", Rect(0.0, 200.0, 100.0, 20.0), Rect(0.0, 220.0, 200.0, 200.0))
-  _ = rest(edit hover, Point(50.0, 210.0), 0s)
-  expect rest(edit hover, Point(50.0, 230.0), 1s) == ["kim"]
+  _ = rest(edit hover, on_kim, 0s)
+  expect rest(edit hover, on_lou, 1s) == ["kim"]
 }
 
 test "scrolling under a resting pointer closes one card, and opens no other" {
   var hover = hover_page()
-  _ = rest(edit hover, Point(50.0, 210.0), 0s)
+  _ = rest(edit hover, on_kim, 0s)
   card = Rect(200.0, 180.0, 200.0, 200.0)
   hover.place("kim", Rect(0.0, 180.0, 100.0, 20.0), card)
   hover.place("lou", Rect(0.0, 200.0, 100.0, 20.0), card)
@@ -85,39 +91,40 @@ test "scrolling under a resting pointer closes one card, and opens no other" {
 
 test "a resting pointer doesn't take the group back from the keyboard until it moves" {
   var hover = hover_page()
-  _ = hover.handle(0s, point_at(16.0, 16.0))
+  _ = hover.handle(0s, :pointer_moved(on_bold))
   _ = hover.handle(100ms, :focus("italic"))
-  expect rest(edit hover, Point(17.0, 16.0), 1s) == ["italic"]
-  expect rest(edit hover, Point(24.0, 16.0), 2s) == ["bold"]
+  expect rest(edit hover, offset(on_bold, x: 1.0), 1s) == ["italic"]
+  expect rest(edit hover, offset(on_bold, x: 8.0), 2s) == ["bold"]
 }
 
 test "the delay still applies at the latest time that there is" {
   var hover = hover_page()
-  expect hover.handle(Duration.from_seconds(Int.max_value()), point_at(16.0, 16.0)).open.is_empty()
+  expect hover.handle(Duration.from_seconds(Int.max_value()), :pointer_moved(on_bold)).open
+    .is_empty()
 }
 
 test "where two cards overlap, the pointer is on the top one" {
   var hover = hover_page()
-  _ = rest(edit hover, Point(50.0, 210.0), 0s)
+  _ = rest(edit hover, on_kim, 0s)
   hover.place("bold", Rect(0.0, 0.0, 32.0, 32.0), Rect(290.0, 290.0, 100.0, 40.0))
   expect hover.handle(1s, :focus("bold")).open == ["kim", "bold"]
   _ = hover.handle(1s, :blur)
 
   // The club's trigger is here too, in Kim's card.
-  _ = hover.handle(1s, point_at(310.0, 310.0))
+  _ = hover.handle(1s, :pointer_moved(left_on_club))
   expect hover.handle(1300ms, :tick) == View { open: ["kim", "bold"], next_check: 1450ms }
   expect hover.handle(1450ms, :tick) == steady(["bold"])
 }
 
 test "a pause that can never finish asks for no check" {
   var hover = hover_page(Settings { open_delay: Duration.from_seconds(Int.max_value()) })
-  expect hover.handle(1s, point_at(16.0, 16.0)) == idle
+  expect hover.handle(1s, :pointer_moved(on_bold)) == idle
 }
 
 test "the keyboard takes a group even if its card is open already" {
   var hover = hover_page()
   _ = hover.handle(0s, :focus("kim"))
-  _ = hover.handle(1s, point_at(50.0, 230.0))
+  _ = hover.handle(1s, :pointer_moved(on_lou))
 
   // Lou's card would replace Kim's, and take the club's with it.
   (id, open) = each(("kim", "kim"), ("club", "kim club"))
@@ -127,7 +134,7 @@ test "the keyboard takes a group even if its card is open already" {
 
 test "the keyboard doesn't cancel a pause in another group" {
   var hover = hover_page()
-  _ = hover.handle(0s, point_at(16.0, 16.0))
+  _ = hover.handle(0s, :pointer_moved(on_bold))
   expect hover.handle(100ms, :focus("kim")) == View { open: ["kim"], next_check: 500ms }
   expect hover.handle(500ms, :tick).open == ["kim", "bold"]
 }
@@ -135,7 +142,7 @@ test "the keyboard doesn't cancel a pause in another group" {
 test "tabbing into a card takes its group from an earlier pause" {
   var hover = hover_page()
   _ = hover.handle(0s, :focus("kim"))
-  _ = hover.handle(1s, point_at(50.0, 230.0))
+  _ = hover.handle(1s, :pointer_moved(on_lou))
   _ = hover.handle(1010ms, :focus_in_card("kim"))
   expect hover.handle(1060ms, :tick) == steady(["kim"])
 }
@@ -143,8 +150,9 @@ test "tabbing into a card takes its group from an earlier pause" {
 test "a pause survives the focus moving into an unrelated card, while its own group has one open" {
   var hover = hover_page()
   _ = hover.handle(0s, :focus("bold"))
-  _ = rest(edit hover, Point(50.0, 210.0), 0s)
-  _ = hover.handle(1s, point_at(10.0, 235.0))
+  _ = rest(edit hover, on_kim, 0s)
+  left_on_lou = Point(10.0, 235.0)
+  _ = hover.handle(1s, :pointer_moved(left_on_lou))
   _ = hover.handle(1010ms, :focus_in_card("bold"))
   expect hover.handle(1060ms, :tick) == steady(["bold", "lou"])
 }

@@ -1,7 +1,10 @@
 // What counts as leaving a dismissed trigger, and as entering it again.
-import hovercards { Hover, Rect, Trigger }
-import ./driver { changes_after, idle, point_at, press_at, replay }
-import ./pages { mixed_page }
+import hovercards { Hover, Point, Rect, Trigger }
+import ./driver { changes_after, idle, offset, replay }
+import ./pages { mixed_page, on_ada, on_team }
+
+const left_on_link = Point(20.0, 310.0)
+const right_on_link = Point(60.0, 310.0)
 
 // The note's card covers the right half of the link.
 fn page_with_note() -> Hover {
@@ -21,8 +24,8 @@ test "passing over the empty spot where a trigger was doesn't enter it" {
   seen = replay(edit hover, [
     (0s, :requested("team")),
     (1s, :escape),
-    (2s, point_at(340.0, 20.0)),
-    (2010ms, point_at(340.0, 100.0)),
+    (2s, :pointer_moved(on_team)),
+    (2010ms, :pointer_moved(offset(on_team, y: 80.0))),
     (3s, :requested("team")),
   ])
 
@@ -35,8 +38,8 @@ test "passing over a hidden trigger's spot on another card doesn't enter it" {
     (0s, :requested("team")),
     (1s, :escape),
     (1500ms, :requested("bo")),
-    (2s, point_at(340.0, 20.0)),
-    (2010ms, point_at(340.0, 100.0)),
+    (2s, :pointer_moved(on_team)),
+    (2010ms, :pointer_moved(offset(on_team, y: 80.0))),
     (3s, :requested("team")),
   ])
 
@@ -47,10 +50,10 @@ test "moving onto a card that covers part of a trigger is leaving it" {
   var hover = page_with_note()
   seen = replay(edit hover, [
     (0s, :requested("note")),
-    (100ms, point_at(20.0, 310.0)),
+    (100ms, :pointer_moved(left_on_link)),
     (1s, :escape),
-    (2s, point_at(60.0, 310.0)),
-    (3s, point_at(20.0, 310.0)),
+    (2s, :pointer_moved(right_on_link)),
+    (3s, :pointer_moved(left_on_link)),
   ])
 
   expect seen == ["0: note", "600: note, link", "1000: note", "3500: note, link"]
@@ -59,11 +62,11 @@ test "moving onto a card that covers part of a trigger is leaving it" {
 test "a card that opens and closes over a resting pointer is neither leaving nor entering" {
   var hover = page_with_note()
   seen = replay(edit hover, [
-    (0s, point_at(60.0, 310.0)),
+    (0s, :pointer_moved(right_on_link)),
     (1s, :escape),
     (2s, :requested("note")),
     (3s, :escape),
-    (4s, point_at(70.0, 310.0)),
+    (4s, :pointer_moved(offset(right_on_link, x: 10.0))),
   ])
 
   expect seen == ["500: link", "1000: nothing", "2000: note", "3000: nothing"]
@@ -72,13 +75,13 @@ test "a card that opens and closes over a resting pointer is neither leaving nor
 test "a card that covered a resting pointer before the Escape is neither leaving nor entering" {
   var hover = page_with_note()
   seen = replay(edit hover, [
-    (0s, point_at(60.0, 310.0)),
+    (0s, :pointer_moved(right_on_link)),
     (100ms, :requested("note")),
     (200ms, :focus("link")),
     (1s, :blur),
     (1s, :escape),
     (2s, :escape),
-    (3s, point_at(70.0, 310.0)),
+    (3s, :pointer_moved(offset(right_on_link, x: 10.0))),
   ])
 
   expect seen == ["100: note", "200: note, link", "1000: note", "2000: nothing"]
@@ -88,10 +91,10 @@ test "a pointer that had moved onto the covering card before the Escape has left
   var hover = page_with_note()
   seen = replay(edit hover, [
     (0s, :requested("note")),
-    (100ms, point_at(20.0, 310.0)),
-    (950ms, point_at(60.0, 310.0)),
+    (100ms, :pointer_moved(left_on_link)),
+    (950ms, :pointer_moved(right_on_link)),
     (1s, :escape),
-    (2s, point_at(20.0, 310.0)),
+    (2s, :pointer_moved(left_on_link)),
   ])
 
   expect seen == ["0: note", "600: note, link", "1000: note", "2500: note, link"]
@@ -99,12 +102,12 @@ test "a pointer that had moved onto the covering card before the Escape has left
 
 test "a trigger that scrolls away and back has been left, and takes a move to enter" {
   var hover = mixed_page()
-  _ = hover.handle(0s, press_at(240.0, 10.0))
+  _ = hover.handle(0s, :pressed(on_ada))
   _ = hover.handle(1s, :escape)
   for y in [50.0, 0.0] {
     hover.place("ada", Rect(200.0, y, 80.0, 20.0), Rect(300.0, y, 200.0, 200.0))
     expect hover.handle(2s, :requested("ada")) == idle
   }
 
-  expect changes_after(edit hover, 3s, point_at(250.0, 10.0)) == ["3500: ada"]
+  expect changes_after(edit hover, 3s, :pointer_moved(offset(on_ada, x: 10.0))) == ["3500: ada"]
 }

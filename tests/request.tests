@@ -1,8 +1,6 @@
 import hovercards { Rect, Settings, Trigger, View }
-import ./driver { changes_after, idle, point_at, press_at, steady }
-import ./pages { mixed_page }
-
-const press_ada = press_at(240.0, 10.0)
+import ./driver { changes_after, idle, offset, steady }
+import ./pages { between_ada_and_card, in_ada_card, mixed_page, on_ada, on_bo, on_link, on_r0 }
 
 test "a request pins a card, just as a press does" {
   var hover = mixed_page()
@@ -10,7 +8,7 @@ test "a request pins a card, just as a press does" {
     expect hover.handle(at, :requested("ada")) == steady(["ada"])
   }
 
-  expect hover.handle(1s, press_ada) == idle
+  expect hover.handle(1s, :pressed(on_ada)) == idle
   expect hover.handle(2s, :requested("ada")) == steady(["ada"])
   expect hover.handle(3s, :escape) == idle
 }
@@ -18,14 +16,14 @@ test "a request pins a card, just as a press does" {
 test "the cards around a requested one open first, and aren't pinned" {
   var hover = mixed_page()
   expect hover.handle(0s, :requested("team")) == steady(["ada", "team"])
-  expect hover.handle(1s, press_at(400.0, 150.0)) == steady(["ada"])
+  expect hover.handle(1s, :pressed(in_ada_card)) == steady(["ada"])
   expect changes_after(edit hover, 2s, :pointer_left) == ["2150: nothing"]
 }
 
 test "a request replaces a card that's pinned and pointed at" {
   var hover = mixed_page()
-  _ = hover.handle(0s, press_ada)
-  expect hover.handle(100ms, point_at(400.0, 150.0)) == steady(["ada"])
+  _ = hover.handle(0s, :pressed(on_ada))
+  expect hover.handle(100ms, :pointer_moved(in_ada_card)) == steady(["ada"])
   expect hover.handle(1s, :requested("bo")) == steady(["bo"])
   expect hover.handle(2s, :requested("team")) == steady(["ada", "team"])
   expect hover.handle(3s, :requested("bo")) == steady(["bo"])
@@ -33,7 +31,7 @@ test "a request replaces a card that's pinned and pointed at" {
 
 test "a pause carries on through a request, and open cards keep their order" {
   var hover = mixed_page()
-  _ = hover.handle(0s, point_at(16.0, 16.0))
+  _ = hover.handle(0s, :pointer_moved(on_r0))
   expect hover.handle(200ms, :requested("ada")) == View { open: ["ada"], next_check: 500ms }
   expect hover.handle(500ms, :tick) == steady(["ada", "r0"])
   expect hover.handle(1s, :requested("ada")) == steady(["ada", "r0"])
@@ -42,9 +40,9 @@ test "a pause carries on through a request, and open cards keep their order" {
 
 test "a request drops a pause that would replace its card" {
   var hover = mixed_page()
-  _ = hover.handle(0s, point_at(240.0, 50.0))
+  _ = hover.handle(0s, :pointer_moved(on_bo))
   expect hover.handle(200ms, :requested("ada")) == steady(["ada"])
-  expect hover.handle(1s, point_at(250.0, 50.0)) == steady(["ada"])
+  expect hover.handle(1s, :pointer_moved(offset(on_bo, x: 10.0))) == steady(["ada"])
 }
 
 test "only a pinnable card can be asked for, and the focus stays where it is" {
@@ -59,7 +57,7 @@ test "only a pinnable card can be asked for, and the focus stays where it is" {
 
 test "a request saves a card that's about to close" {
   var hover = mixed_page()
-  expect changes_after(edit hover, 0s, point_at(240.0, 10.0)) == ["500: ada"]
+  expect changes_after(edit hover, 0s, :pointer_moved(on_ada)) == ["500: ada"]
   expect hover.handle(1s, :pointer_left) == View { open: ["ada"], next_check: 1150ms }
   at = each(1100ms, 5s)  // At the second, the caller is late with its tick.
   expect hover.handle(at, :requested("ada")) == steady(["ada"])
@@ -67,8 +65,8 @@ test "a request saves a card that's about to close" {
 
 test "an outer card that a press closed opens like any other" {
   var hover = mixed_page()
-  expect hover.handle(0s, press_ada) == steady(["ada"])
-  expect hover.handle(1s, press_ada) == idle
+  expect hover.handle(0s, :pressed(on_ada)) == steady(["ada"])
+  expect hover.handle(1s, :pressed(on_ada)) == idle
   expect hover.handle(2s, :requested("team")) == steady(["ada", "team"])
 }
 
@@ -80,7 +78,7 @@ test "a request doesn't undo Escape, for its card or for one around it" {
   expect hover.handle(3s, :requested(each("ada", "team"))) == steady(["bo"])
 
   // Entering the trigger ends the dismissal.
-  expect hover.handle(4s, point_at(240.0, 10.0)) == steady(["bo"])
+  expect hover.handle(4s, :pointer_moved(on_ada)) == steady(["bo"])
   expect hover.handle(5s, :requested("team")) == steady(["ada", "team"])
 }
 
@@ -94,8 +92,9 @@ test "a request for a card that Escape has dismissed opens no outer card" {
 
 test "a request replaces a card that's being crossed to" {
   var hover = mixed_page()
-  _ = changes_after(edit hover, 0s, point_at(240.0, 10.0))
-  expect hover.handle(1s, point_at(290.0, 10.0)) == View { open: ["ada"], next_check: 1300ms }
+  _ = changes_after(edit hover, 0s, :pointer_moved(on_ada))
+  expect hover.handle(1s, :pointer_moved(between_ada_and_card))
+    == View { open: ["ada"], next_check: 1300ms }
   expect hover.handle(1100ms, :requested("bo")) == steady(["bo"])
 }
 
@@ -119,7 +118,7 @@ test "a card that a request covers closes as if the pointer had left it" {
   close_delay = each(150ms, 0ms)
   var hover = mixed_page(Settings { close_delay })
   hover.place("ada", Rect(200.0, 0.0, 80.0, 20.0), Rect(0.0, 290.0, 100.0, 40.0))
-  _ = changes_after(edit hover, 0s, point_at(40.0, 310.0))
+  _ = changes_after(edit hover, 0s, :pointer_moved(on_link))
   if close_delay > 0s {
     expect hover.handle(1s, :requested("ada")) == View { open: ["link", "ada"], next_check: 1150ms }
     expect hover.handle(1150ms, :tick) == steady(["ada"])

@@ -1,7 +1,7 @@
 // Plays long random sessions on random pages, with an observer watching.
 import hovercards { Event, Hover, Kind, Point, Rect, Settings, Trigger, View }
 import random { Rng }
-import ./driver { idle, press_at, steady, straight_path }
+import ./driver { idle, steady, straight_path }
 import ./observer { Observer }
 
 const ids: List<Text> = ["a", "b", "c", "d", "e", "f", "g"]
@@ -203,7 +203,7 @@ fn play(seed: Int, features: Features, has_defaults: Bool) -> Observer {
   session.send(now + settings.close_delay, :tick)
   if not session.observer.pins.is_empty() {
     expect session.view == steady(session.view.open.filter(id => session.observer.is_pinned(id)))
-    session.send(session.observer.now, press_at(-900.0, -900.0))
+    session.send(session.observer.now, :pressed(Point(-900.0, -900.0)))
   }
 
   expect session.view == idle
