@@ -5,8 +5,8 @@ import ./driver {
   glide, idle, nearest_pixel, offset, point_at, replay, rest, steady, straight_path, timeline,
 }
 import ./pages {
-  halfway_to_kim_card, hover_page, in_team_card, left_in_club_card, left_on_kim, mixed_page, on_ada,
-  on_badge, on_club, on_team,
+  between_ada_and_card, halfway_to_kim_card, hover_page, in_team_card, left_in_club_card,
+  left_on_kim, mixed_page, on_ada, on_badge, on_club, on_team,
 }
 
 // The straight path between Kim and here runs over Lou, and then over a wide gap.
@@ -85,6 +85,21 @@ test "a brief stray from the corridor is forgiven" {
     == View { open: ["kim"], next_check: 1400ms }
 }
 
+test "turning back in a corridor loses the card, since that isn't getting closer" {
+  var hover = mixed_page()
+  edge_of_ada_card = Point(310.0, 10.0)
+  seen = replay(edit hover, [
+    (0s, :pointer_moved(on_ada)),
+    (600ms, :pointer_moved(edge_of_ada_card)),
+    (1s, :pointer_moved(offset(between_ada_and_card, x: 5.0))),
+    (1100ms, :pointer_moved(offset(between_ada_and_card, x: -5.0))),
+    (1200ms, :pointer_moved(between_ada_and_card)),
+    (1500ms, :pointer_moved(offset(between_ada_and_card, x: 9.0))),
+  ])
+
+  expect seen == ["500: ada", "1550: nothing"]
+}
+
 test "removing a trigger ends the crossing to its card" {
   var hover = reading_kim()
   _ = hover.handle(1s, :pointer_moved(crossing_lou))
@@ -151,6 +166,31 @@ test "after Escape on a nested card, resting or going elsewhere closes the paren
   })
 
   expect replay(edit hover, escape_on_team + way) == team_dismissed + ["3150: nothing"]
+}
+
+test "with no close delay, Escape on a nested card closes its parent in the same answer" {
+  var hover = mixed_page(Settings { close_delay: 0s })
+  expect replay(edit hover, escape_on_team) == ["500: ada", "1100: ada, team", "3000: nothing"]
+}
+
+test "Escape leaves a way back for a pointer that's still crossing to the nested card" {
+  between_cards = Point(510.0, 50.0)
+  escape_on_the_way: List<(Duration, Event)> = [
+    (0s, :pointer_moved(on_ada)),
+    (600ms, :pointer_moved(on_team)),
+    (2s, :pointer_moved(between_cards)),
+    (2050ms, :escape),
+  ]
+
+  way_back: List<(Duration, Event)> = [
+    (2100ms, :pointer_moved(offset(between_cards, x: -5.0))),
+    (2300ms, :pointer_moved(offset(between_cards, x: -20.0))),
+  ]
+
+  var turning = mixed_page(), resting = mixed_page()
+  dismissed: List<Text> = ["500: ada", "1100: ada, team", "2050: ada"]
+  expect replay(edit turning, escape_on_the_way + way_back) == dismissed
+  expect replay(edit resting, escape_on_the_way) == dismissed + ["2200: nothing"]
 }
 
 // A rectangle somewhere in the square that's this far to the right.

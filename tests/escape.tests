@@ -237,6 +237,21 @@ test "handing the focus back after two Escapes in a row reopens nothing" {
   expect seen == ["0: ada", "100: ada, team", "1000: ada", "1100: nothing"]
 }
 
+test "while the focus may yet be handed back, the pointer has to visit and leave before it enters" {
+  var hover = mixed_page()
+  seen = replay(edit hover, [
+    (0s, :requested("ada")),
+    (100ms, :focus("team")),
+    (200ms, :focus_in_card("team")),
+    (1s, :escape),
+    (2s, :pointer_moved(on_team)),
+    (3s, :pointer_moved(in_ada_card)),
+    (4s, :pointer_moved(on_team)),
+  ])
+
+  expect seen == ["0: ada", "100: ada, team", "1000: ada", "4500: ada, team"]
+}
+
 table Nested | id: Str | on_trigger: Point | in_card: Point {
   kim        | "kim"   | on_kim            | in_kim_card
   club       | "club"  | on_club           | in_club_card

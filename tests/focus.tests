@@ -1,6 +1,6 @@
-import hovercards { Point, Rect, Settings, Trigger, View }
-import ./driver { idle, rest, steady }
-import ./pages { hover_page }
+import hovercards { Event, Point, Rect, Settings, Trigger, View }
+import ./driver { idle, replay, rest, steady }
+import ./pages { hover_page, mixed_page, on_bo }
 
 test "the focus opens a card at once, and holds it until a while after it leaves" {
   var hover = hover_page()
@@ -65,4 +65,13 @@ test "the focus that was on a removed trigger doesn't hold a new one with its id
   expect rest(edit hover, Point(40.0, 510.0), 1s) == [id]
   _ = hover.handle(2s, :pointer_left)
   expect hover.handle(2150ms, :tick) == idle
+}
+
+test "a card that the pointer replaced doesn't return, though it still has the focus" {
+  var hover = mixed_page(), events: List<(Duration, Event)> = [(0s, :focus("ada"))]
+  is_focus_inside = each(false, true)
+  if is_focus_inside { events.push((100ms, :focus_in_card("ada"))) }
+  events += [(1s, :pointer_moved(on_bo)), (2s, :pointer_left)]
+  expect replay(edit hover, events) == ["0: ada", "1060: bo", "2150: nothing"]
+  expect hover.handle(1m, :tick) == idle
 }

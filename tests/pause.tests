@@ -1,8 +1,8 @@
 import hovercards { Point, Rect, Settings, Trigger, View }
-import ./driver { glide, idle, offset, rest, steady }
+import ./driver { glide, idle, offset, replay, rest, steady }
 import ./pages {
-  above_toolbar, below_toolbar, hover_page, in_club_card, left_of_toolbar, left_on_club, on_bold,
-  on_kim, on_lou, right_of_toolbar,
+  above_toolbar, below_toolbar, hover_page, in_club_card, left_of_toolbar, left_on_club, mixed_page,
+  on_bold, on_kim, on_lou, right_of_toolbar,
 }
 
 test "a pause opens a card, and leaving closes it" {
@@ -70,6 +70,26 @@ test "a nested trigger works only while its parent's card is open" {
   expect rest(edit hover, on_kim, 1s) == ["kim"]
   expect rest(edit hover, left_on_club, 2s) == ["kim", "club"]
   expect rest(edit hover, in_club_card, 3s) == ["kim", "club"]
+}
+
+test "a nested trigger is cut off at the edge of its parent's card" {
+  var hover = mixed_page()
+  hover.register("edge", Trigger {
+    area: Rect(480.0, 150.0, 40.0, 20.0),
+    card: Rect(600.0, 300.0, 50.0, 50.0),
+    group: "edges",
+    parent: "ada",
+  })
+
+  sticking_out = Point(510.0, 160.0)
+  inside = Point(490.0, 160.0)
+  seen = replay(edit hover, [
+    (0s, :requested("ada")),
+    (1s, :pointer_moved(sticking_out)),
+    (2s, :pointer_moved(inside)),
+  ])
+
+  expect seen == ["0: ada", "2500: ada, edge"]
 }
 
 test "a card hides the triggers under it" {

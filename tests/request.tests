@@ -1,5 +1,5 @@
-import hovercards { Rect, Settings, Trigger, View }
-import ./driver { changes_after, idle, offset, steady }
+import hovercards { Event, Point, Rect, Settings, Trigger, View }
+import ./driver { changes_after, idle, offset, replay, steady }
 import ./pages { between_ada_and_card, in_ada_card, mixed_page, on_ada, on_bo, on_link, on_r0 }
 
 test "a request pins a card, just as a press does" {
@@ -96,6 +96,27 @@ test "a request replaces a card that's being crossed to" {
   expect hover.handle(1s, :pointer_moved(between_ada_and_card))
     == View { open: ["ada"], next_check: 1300ms }
   expect hover.handle(1100ms, :requested("bo")) == steady(["bo"])
+}
+
+// Pauses on a neighbor of the focused link, on the way to Ada's card, and then sends these events.
+fn pause_while_crossing(later: [(Duration, Event)]) -> List<Text> {
+  var hover = mixed_page()
+  area = Rect(282.0, 0.0, 10.0, 30.0)
+  hover.register("l2", Trigger { area, card: Rect(600.0, 630.0, 50.0, 50.0), group: "links" })
+  on_l2 = Point(285.0, 12.0)
+  events: List<(Duration, Event)> = [
+    (0s, :focus("link")),
+    (0s, :pointer_moved(offset(on_ada, x: 30.0))),
+    (600ms, :pointer_moved(on_l2)),
+  ]
+
+  replay(edit hover, events + later)
+}
+
+test "a request that ends a crossing lets the pause that was waiting for it open its card" {
+  before: List<Text> = ["0: link", "500: link, ada"]
+  expect pause_while_crossing([(700ms, :requested("bo"))]) == before + ["700: bo, l2"]
+  expect pause_while_crossing([]) == before + ["900: ada, l2", "1050: l2"]
 }
 
 test "each card that a request opens replaces its group's, and an outer one needn't be pinnable" {
