@@ -1,0 +1,86 @@
+// Does what has come due, and works out when something next will.
+part of hovercards
+
+fn Hover.do_what_is_due(edit self) {
+  claim every card in @stack.cards {
+    (old @stack.cards).has(card)
+      or (old @pause is some(pause)
+        and (pause.id == card.id and pause.group == card.group)
+        and (@after_pass(pause).is_due(@now) and @is_pointer_on(card.id)))
+  }
+
+  claim every id, crossing in @crossings { identical((old @crossings).get(id), some(crossing)) }
+  claim every id, crossing in old @crossings {
+    if old @pause is none and @stack.has(id) { identical(@crossings.get(id), some(crossing)) }
+  }
+
+  claim if (old self).has_no_pointer() { @has_no_pointer() }
+  claim if (old self).is_settled() and not (old self).has_ripe_pause(@now) {
+    @stack.cards == old @stack.cards
+  }
+
+  claim if (old self).has_nothing_due(@now) { @stack.cards == old @stack.cards }
+  claim if old @focus is some(target) and @is_showing(target) { @focus == old @focus }
+  claim @is_settled()
+  claim every id, deadline in old @closing { (@closing.get(id) else deadline) == deadline }
+  claim if @pause is some(pause) {
+    old @pause == pause
+      and @is_pausing(pause)
+      and (not @after_pass(pause).is_due(@now) or @is_crossing())
+  }
+
+  claim if @pause is some(pause) { not @is_group_pinned(pause.group) }
+  claim if old @pause is some(pause) and (old self).is_pausing(pause) {
+    @stack.has(pause.id) or @pause == pause or (old self).is_group_pinned(pause.group)
+  }
+
+  claim every id: Text { @pins.has(id) == (old @pins).has(id) }
+  claim every id in @pinned_cards() { not @closing.has(id) }
+  claim @is_focus_showing() and (@focus is none or @focus == old @focus)
+  claim @keeps_dismissals_of(old self)
+
+  claim every card in old @stack.cards {
+    is_pointed_at =
+      @is_held_by((old self).pointer_target(), card.id) or (old self).pointed_cards().has(card.id)
+    if is_pointed_at or (old self).is_crossing_to(card.id) { @stack.has(card.id) }
+  }
+
+  @finish_pause()
+  spec finished = self
+  prove every card in old @stack.cards {
+    if @is_held_by((old self).pointer_target(), card.id) { (old self).pointed_cards().has(card.id) }
+  }
+
+  prove every card in old @stack.cards {
+    if (old self).is_crossing_to(card.id) { @is_crossing_to(card.id) and @stack.cards.has(card) }
+  }
+
+  @close_abandoned_cards()
+  @drop_hidden_focus()
+}
+
+fn Hover.next_check(self) -> Duration? {
+  claim if @is_settled() { @is_next_check(result) }
+  claim if @pause is none
+      and (every card in @stack.cards {
+        @pinned_cards().has(card.id) and not @closing.has(card.id)
+      }) {
+    result is none
+  }
+
+  // A pinned card outlasts a crossing to it, so the stall matters only to a pause that's waiting.
+  pinned = @pinned_cards()
+  is_waiting = @pause is some(pause) and pause.is_due(@now)
+  var times = @closing.values()
+  times += @crossings.filter_map((id, crossing) => {
+    if is_waiting or not pinned.has(id) { crossing.under_way_until(@now) } else { none }
+  })
+
+  // A pass holds up only a pause that's due, since by then it may have turned out to be a tremor.
+  if @pause is some(pause) {
+    timer = if is_waiting { @after_pass(pause) } else { pause }
+    if not timer.is_due(@now) and timer.due_at() is some(at) { times.push(at) }
+  }
+
+  times.min()
+}
