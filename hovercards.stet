@@ -128,7 +128,7 @@ pub type Hover {
 
   // A crossing ends within `corridor_timeout`, unless the pointer gets closer.
   claim every _, crossing in @crossings {
-    crossing.under_way_until(@now + @settings.corridor_timeout) is none
+    not crossing.is_under_way(@now + @settings.corridor_timeout)
   }
 
   claim if @speedometer.passing_at() is some(at) { at <= @now }
@@ -341,7 +341,7 @@ pub fn Hover.handle(edit self, at: Time, event: Event) -> View {
   claim every id, crossing in old @crossings {
     is_waiting = event is :tick | :blur | :focus_in_card(_)
       or (event is :requested(_) and not (old self).is_replaced_for(asked, id))
-    if is_waiting and crossing.under_way_until(@now) is not none { result.open.has(id) }
+    if is_waiting and crossing.is_under_way(@now) { result.open.has(id) }
   }
 
   // Escape leaves the pointer a corridor to each card around the one that it's on, or crossing to.
@@ -377,7 +377,7 @@ pub fn Hover.handle(edit self, at: Time, event: Event) -> View {
 
   // Unless a timer runs out with it, it closes only the cards that it replaces, and those in them.
   claim every card in old @stack.cards {
-    if event is :requested(_) and (old self).has_nothing_due(@now) {
+    if event is :requested(_) and (old self).has_no_pause_or_closing_due(@now) {
       result.open.has(card.id) or (old self).is_replaced_for(asked, card.id)
     }
   }
@@ -425,7 +425,7 @@ pub fn Hover.handle(edit self, at: Time, event: Event) -> View {
 
   // Every card is held or about to close. The next check is still to come, and no timer is earlier.
   claim @is_settled()
-  claim @is_next_check(result.next_check) and not @has_ripe_pause(@now)
+  claim @is_next_check(result.next_check) and not @has_pause_to_finish(@now)
 
   // A pointer or a focus that has left holds nothing until it's back.
   claim if event is :pointer_left or (event is :tick | :blur and (old self).has_no_pointer()) {
@@ -444,7 +444,9 @@ pub fn Hover.handle(edit self, at: Time, event: Event) -> View {
     every id, deadline in old @closing { (@closing.get(id) else deadline) == deadline }
   }
 
-  claim if event is :tick and (old self).is_quiet_until(@now) { @stack.cards == old @stack.cards }
+  claim if event is :tick and (old self).needs_no_tick_until(@now) {
+    @stack.cards == old @stack.cards
+  }
 
   // Escape dismisses the top card, and a dismissed card isn't shown.
   claim if event is :escape and (old @stack.cards).last() is some(top) {
@@ -554,7 +556,6 @@ pub fn Hover.handle(edit self, at: Time, event: Event) -> View {
 
   if event is :pressed(_) { @press() }
   if event is :requested(id) {
-    prove asked == @grantable(id)
     @request(id)
     prove every other: Text {
       updated.is_replaced_for(asked, other) == (old self).is_replaced_for(asked, other)
@@ -584,8 +585,8 @@ pub fn Hover.handle(edit self, at: Time, event: Event) -> View {
     @pointer_target() == (old self).target_at(@pointer)
   }
 
-  prove if event is :tick and (old self).is_quiet_until(@now) {
-    @is_settled() and not @has_ripe_pause(@now)
+  prove if event is :tick and (old self).needs_no_tick_until(@now) {
+    @is_settled() and not @has_pause_to_finish(@now)
   } by {
     stays_settled(old self, self)
   }
@@ -639,8 +640,8 @@ pub fn Hover.handle(edit self, at: Time, event: Event) -> View {
   prove every card in old @stack.cards {
     is_waiting = event is :tick | :blur | :focus_in_card(_)
       or (event is :requested(_) and not (old self).is_replaced_for(asked, card.id))
-    if is_waiting and (old @crossings).get(card.id)?.under_way_until(@now) is not none {
-      @stack.cards.has(card) and @is_crossing_to(card.id)
+    if is_waiting and (old self).is_crossing_to(card.id, @now) {
+      @stack.cards.has(card) and @is_crossing_to(card.id, @now)
     }
   }
 
@@ -656,7 +657,7 @@ pub fn Hover.handle(edit self, at: Time, event: Event) -> View {
   // The timers close no card that a pin, a crossing or the pointer holds.
   prove every id in ready.pins { @stack.has(id) }
   prove every card in ready.stack.cards {
-    if ready.is_crossing_to(card.id) { @stack.has(card.id) }
+    if ready.is_crossing_to(card.id, @now) { @stack.has(card.id) }
   }
 
   prove every card in old @stack.cards {

@@ -108,7 +108,7 @@ fn opens_after_a_pause(edit hover: Hover, at: Time, point: Point, later: Time) -
   prove hover.pause is some(pause)
     and (pause.id == id and pause.since == hover.now and pause.delay <= delay)
     and hover.is_pausing(pause)
-  prove every _, crossing in hover.crossings { crossing.under_way_until(later) is none }
+  prove every _, crossing in hover.crossings { not crossing.is_under_way(later) }
 
   view = hover.handle(later, :tick)
   prove hover.now == later and paused.target_at(hover.pointer) == :trigger(id)
@@ -150,7 +150,7 @@ fn crosses_after_escape(edit hover: Hover, at: Time, id: Text, later: Time, poin
 
   trigger = copy hover.layout.trigger(id)
   if trigger.card.contains(origin) { return true }
-  if hover.crossings.get(id)?.under_way_until(max(hover.now, at)) is not none { return true }
+  if hover.crossings.get(id)?.is_under_way(max(hover.now, at)) == true { return true }
   prove identical(
     hover.crossing_after_escape(id, max(hover.now, at)),
     some(Crossing(trigger, origin)),
@@ -175,7 +175,7 @@ fn misses_nothing(edit hover: Hover, at: Time, event: Event, later: Time) -> Boo
   view = hover.handle(at, event)
   if view.next_check is some(next) and later >= next { return true }
 
-  prove hover.is_quiet_until(max(hover.now, later))
+  prove hover.needs_no_tick_until(max(hover.now, later))
   hover.handle(later, :tick).open == view.open
 }
 

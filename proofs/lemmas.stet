@@ -145,7 +145,7 @@ proof fn is_held_unless_closing(hover: Hover, held: [Text], index: Int) {
 
 // Nothing comes due while time passes and no timer runs out.
 proof fn stays_settled(before: Hover, after: Hover) {
-  require before.is_quiet_until(after.now)
+  require before.needs_no_tick_until(after.now)
   require identical(after, Hover {
     ..before,
     now: after.now,
@@ -153,5 +153,5 @@ proof fn stays_settled(before: Hover, after: Hover) {
     dismissals: after.dismissals,
   })
 
-  claim after.is_settled() and not after.has_ripe_pause(after.now)
+  claim after.is_settled() and not after.has_pause_to_finish(after.now)
 }

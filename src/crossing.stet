@@ -42,14 +42,14 @@ pub spec fn Crossing.is_on_course(
 ) -> Bool {
   goal = @destination(trigger)
   is_closer = goal.distance_to(point) < goal.distance_to(@nearest)
-  is_in_corridor(point, @origin, goal, margin) and (is_closer or @under_way_until(now) is not none)
+  is_in_corridor(point, @origin, goal, margin) and (is_closer or @is_under_way(now))
 }
 
 // If this move makes progress, the pointer has until `deadline` to make more.
 pub fn Crossing.follow(edit self, trigger: Trigger, point: Point, margin: F64, deadline: Duration) {
   claim every now: Duration {
     if now < deadline and (old self).is_on_course(trigger, point, margin, now) {
-      @under_way_until(now) is not none
+      @is_under_way(now)
     }
   }
 
@@ -62,8 +62,12 @@ pub fn Crossing.follow(edit self, trigger: Trigger, point: Point, margin: F64, d
   }
 }
 
-// Returns none unless the pointer is on its way now.
-pub fn Crossing.under_way_until(self, now: Duration) -> Duration? {
-  deadline = try @stalls_at
-  if now < deadline { deadline } else { none }
+// Whether the pointer is on course, and hasn't stalled by this time.
+pub fn Crossing.is_under_way(self, now: Duration) -> Bool {
+  @stalls_at is some(deadline) and now < deadline
+}
+
+// When the pointer will stall. It's none unless the crossing is under way.
+pub fn Crossing.next_stall(self, now: Duration) -> Duration? {
+  if @is_under_way(now) { @stalls_at } else { none }
 }

@@ -16,7 +16,7 @@ spec fn Hover.landing_trigger(self, event: Event) -> Text? {
 
 // The trigger that this event presses, if it presses one.
 spec fn Hover.pressed_trigger(self, event: Event) -> Text? {
-  if event is :pressed(point) { trigger_of(@target_at(point)) } else { none }
+  if event is :pressed(_) { @landing_trigger(event) } else { none }
 }
 
 spec fn trigger_of(target: Target?) -> Text? {
@@ -35,12 +35,6 @@ spec fn Hover.granted_request(self, event: Event) -> Text? {
       and @updated_dismissal(other, dismissal, has_landed: false) is not none
   }
 
-  if @layout.is_pinnable(id) and not is_barred { id } else { none }
-}
-
-// The same, once the dismissals are up to date.
-spec fn Hover.grantable(self, id: Str) -> Text? {
-  is_barred = any other in @layout.lineage(id) { @is_escaped(other) }
   if @layout.is_pinnable(id) and not is_barred { id } else { none }
 }
 
@@ -93,7 +87,7 @@ spec fn Hover.keeps_surface_of(self, before: Hover) -> Bool {
 }
 
 // Whether no pause and no closing is due by this time, not even a closing that starts then.
-spec fn Hover.has_nothing_due(self, at: Time) -> Bool {
+spec fn Hover.has_no_pause_or_closing_due(self, at: Time) -> Bool {
   at < at + @settings.close_delay
     and not (@pause is some(pause) and pause.is_due(at))
     and every _, deadline in @closing { at < deadline }
@@ -149,16 +143,16 @@ spec fn Hover.was_passing_within(self, delay: Duration) -> Bool {
   @speedometer.passing_at() is some(at) and @now - at < delay
 }
 
-// Whether there's a pause that's due by this time, and that no crossing or pass is holding up.
-spec fn Hover.has_ripe_pause(self, at: Time) -> Bool {
-  @pause is some(pause) and @after_pass(pause).is_due(at) and not @is_crossing()
+// Whether there's a pause that's ripe by this time, and that no crossing is holding up.
+spec fn Hover.has_pause_to_finish(self, at: Time) -> Bool {
+  @pause is some(pause) and @is_ripe(pause, at) and not @is_crossing()
 }
 
 // Whether something is holding this card open directly, and not through a nested card.
 spec fn Hover.is_held(self, id: Str) -> Bool {
   @is_held_by(@pointer_target(), id)
     or @is_held_by(@focus, id)
-    or @is_crossing_to(id)
+    or @is_crossing_to(id, @now)
     or @pins.has(id)
 }
 
@@ -170,8 +164,8 @@ spec fn Hover.is_held_by(self, target: Target?, id: Str) -> Bool {
   }
 }
 
-spec fn Hover.is_crossing_to(self, id: Str) -> Bool {
-  @crossings.get(id) is some(crossing) and crossing.under_way_until(@now) is not none
+spec fn Hover.is_crossing_to(self, id: Str, at: Time) -> Bool {
+  @crossings.get(id) is some(crossing) and crossing.is_under_way(at)
 }
 
 // Whether a move to this point starts or continues a crossing between a card and its trigger.
@@ -195,10 +189,13 @@ spec fn Hover.crossing_after_escape(self, id: Str, at: Time) -> Crossing? {
   origin = try @pointer
   top = try @stack.cards.last()
   trigger = try @layout.triggers.get(id)
-  is_near = @card_at(origin) == top.id or @crossings.get(top.id)?.under_way_until(at) is not none
+  is_near = @card_at(origin) == top.id or @is_crossing_to(top.id, at)
   is_outside = @stack.lineage(top.id).has(id) and not trigger.card.contains(origin)
-  is_under_way = @crossings.get(id)?.under_way_until(at) is not none
-  if is_near and is_outside and not is_under_way { Crossing(trigger, origin) } else { none }
+  if is_near and is_outside and not @is_crossing_to(id, at) {
+    Crossing(trigger, origin)
+  } else {
+    none
+  }
 }
 
 // Whether each card will close later, or else is held, or has a nested card that isn't closing.
@@ -220,17 +217,15 @@ spec fn Hover.is_stall_awaited(self, id: Str, at: Time) -> Bool {
   not @pinned_cards().has(id) or (@pause is some(pause) and pause.is_due(at))
 }
 
-// Whether no timer runs out from now to this time.
-spec fn Hover.is_quiet_until(self, at: Time) -> Bool {
+// Whether no timer of any kind runs out from now to this time.
+spec fn Hover.needs_no_tick_until(self, at: Time) -> Bool {
   opaque
 
   @is_settled()
-    and not @has_ripe_pause(at)
+    and not @has_pause_to_finish(at)
     and (every id, deadline in @closing { at < deadline and not @pinned_cards().has(id) })
     and (every id, crossing in @crossings {
-      if @is_stall_awaited(id, at) {
-        crossing.under_way_until(at) == crossing.under_way_until(@now)
-      }
+      if @is_stall_awaited(id, at) { crossing.next_stall(at) == crossing.next_stall(@now) }
     })
 }
 
@@ -241,10 +236,10 @@ spec fn Hover.is_next_check(self, check: Duration?) -> Bool {
   (if check is some(at) { at > @now })
     and (every _, deadline in @closing { is_by(check, deadline) })
     and (every id, crossing in @crossings {
-      if @is_stall_awaited(id, @now) { is_by(check, crossing.under_way_until(@now)) }
+      if @is_stall_awaited(id, @now) { is_by(check, crossing.next_stall(@now)) }
     })
     and (if @pause is some(pause) and not pause.is_due(@now) { is_by(check, pause.due_at()) })
-    and (if @pause is some(pause) and not @after_pass(pause).is_due(@now) {
+    and (if @pause is some(pause) and not @is_ripe(pause, @now) {
       is_by(check, @after_pass(pause).due_at())
     })
 }

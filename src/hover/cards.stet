@@ -102,7 +102,7 @@ fn Hover.close_abandoned_cards(edit self) {
   claim every id, deadline in old @closing { (@closing.get(id) else deadline) == deadline }
   claim @is_settled()
   claim if (old self).is_settled() { @stack.cards == old @stack.cards }
-  claim if (old self).has_nothing_due(@now) { @stack.cards == old @stack.cards }
+  claim if (old self).has_no_pause_or_closing_due(@now) { @stack.cards == old @stack.cards }
 
   held = @held_cards()
   prove every i, card in @stack.cards {
@@ -168,12 +168,12 @@ fn Hover.held_cards(self) -> List<Text> {
     invariant every card in @stack.cards {
       if @is_held_by(@pointer_target(), card.id)
           or @is_held_by(@focus, card.id)
-          or (@is_crossing_to(card.id) and not _rest.has(card.id)) {
+          or (@is_crossing_to(card.id, @now) and not _rest.has(card.id)) {
         held.has(card.id)
       }
     }
 
-    if crossing.under_way_until(@now) is not none { held += @stack.lineage(id) }
+    if crossing.is_under_way(@now) { held += @stack.lineage(id) }
   }
 
   held

@@ -34,8 +34,7 @@ fn Hover.start_crossings_from_top_card(edit self) {
 
   origin = @pointer else return
   top = @stack.cards.last() else return
-  is_on_its_way = @crossings.get(top.id)?.under_way_until(@now) is not none
-  if @card_at(origin) != top.id and not is_on_its_way { return }
+  if @card_at(origin) != top.id and not @is_on_its_way_to(top.id) { return }
 
   lineage = @stack.lineage(top.id)
   for at, id in lineage {
@@ -50,7 +49,7 @@ fn Hover.start_crossings_from_top_card(edit self) {
     }
 
     trigger = @layout.trigger(id)
-    if not trigger.card.contains(origin) and @crossings.get(id)?.under_way_until(@now) is none {
+    if not trigger.card.contains(origin) and not @is_on_its_way_to(id) {
       @crossings[id] = Crossing(trigger, origin)
     }
   }
@@ -60,7 +59,7 @@ fn Hover.follow_crossings(edit self, point: Point) {
   claim every id, was in old @crossings {
     if @now < @now + @settings.corridor_timeout
         and was.is_on_course(@layout.triggers[id], point, @settings.jitter, @now) {
-      @is_crossing_to(id) or @pointed_cards().has(id)
+      @is_crossing_to(id, @now) or @pointed_cards().has(id)
     }
   }
 
@@ -75,7 +74,7 @@ fn Hover.follow_crossings(edit self, point: Point) {
           } else {
             not (@now < @now + @settings.corridor_timeout
                 and was.is_on_course(@layout.triggers[other], point, @settings.jitter, @now))
-              or kept.under_way_until(@now) is not none
+              or kept.is_under_way(@now)
           }
       }
     }
@@ -84,6 +83,8 @@ fn Hover.follow_crossings(edit self, point: Point) {
   }
 }
 
-fn Hover.is_crossing(self) -> Bool {
-  @crossings.any((_, crossing) => crossing.under_way_until(@now) is not none)
+fn Hover.is_on_its_way_to(self, id: Str) -> Bool {
+  @crossings.get(id) is some(crossing) and crossing.is_under_way(@now)
 }
+
+fn Hover.is_crossing(self) -> Bool { @crossings.any((_, crossing) => crossing.is_under_way(@now)) }

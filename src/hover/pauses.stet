@@ -6,6 +6,7 @@ part of hovercards
 // early. The delay is only right for this group, and the id may be registered again in another.
 type Pause { id: Text, group: Text, since: Time, delay: Delay }
 
+// A pause is due once its delay has gone by. It may not be ripe yet.
 fn Pause.is_due(self, now: Time) -> Bool { now - @since >= @delay }
 
 // Returns none if that would be past the end of Duration's range.
@@ -14,13 +15,16 @@ fn Pause.due_at(self) -> Duration? {
   if @is_due(at) { at } else { none }
 }
 
-// A pass can take longer than the delay to leave the jitter, and so make no fast move in that time.
+// A pause is ripe once its delay has also gone by since the pointer last kept up a fast pass. A
+// pass can take longer than the delay to leave the jitter, and so make no fast move in that time.
+fn Hover.is_ripe(self, pause: Pause, at: Time) -> Bool { @after_pass(pause).is_due(at) }
+
 // This is the pause as it would be had it begun with the pass's last move.
 fn Hover.after_pass(self, pause: Pause) -> Pause {
   Pause { ..pause, since: max(pause.since, @speedometer.passing_at() else pause.since) }
 }
 
-// Drops a pause that can no longer open anything, and opens the card of one that's due. A trigger
+// Drops a pause that can no longer open anything, and opens the card of one that's ripe. A trigger
 // that the pointer is only crossing, on its way to a card, has to wait.
 fn Hover.finish_pause(edit self) {
   claim every other, crossing in @crossings {
@@ -31,7 +35,7 @@ fn Hover.finish_pause(edit self) {
     if @stack.has(id) { @closing.get(id) == deadline }
   }
 
-  claim if not (old self).has_ripe_pause(@now) {
+  claim if not (old self).has_pause_to_finish(@now) {
     identical(self, Hover { ..old self, pause: @pause })
   }
 
@@ -43,7 +47,7 @@ fn Hover.finish_pause(edit self) {
     identical(self, old self)
       and @is_pausing(pause)
       and not @is_group_pinned(pause.group)
-      and (not @after_pass(pause).is_due(@now) or @is_crossing())
+      and (not @is_ripe(pause, @now) or @is_crossing())
   }
 
   claim if old @pause is some(pause) and (old self).is_pausing(pause) {
@@ -67,7 +71,7 @@ fn Hover.finish_pause(edit self) {
     (old @stack.cards).has(card)
       or (old @pause is some(pause)
         and (pause.id == card.id and pause.group == card.group)
-        and (@after_pass(pause).is_due(@now) and @is_pointer_on(card.id)))
+        and (@is_ripe(pause, @now) and @is_pointer_on(card.id)))
   }
 
   pause = @pause else return
@@ -75,7 +79,7 @@ fn Hover.finish_pause(edit self) {
     @pointer_target() == :trigger(pause.id) and @layout.trigger(pause.id).group == pause.group
   if not is_on_trigger or not @can_open(pause.id) or @is_group_pinned(pause.group) {
     @pause = none
-  } else if @after_pass(pause).is_due(@now) and not @is_crossing() {
+  } else if @is_ripe(pause, @now) and not @is_crossing() {
     spec opened = pause.id
     @open(pause.id)
     prove @is_held_by(@pointer_target(), opened) and @pointed_cards().has(opened)

@@ -71,42 +71,46 @@ fn Hover.pin(edit self, id: Str) {
 
   if @is_escaped(id) { return }
 
-  @show(id)
+  @undo_dismissal_and_open(id)
   @pins.add(id)
 }
 
 // It's all or nothing, since an outer card that opened by itself would replace its group's card,
 // only to close again.
 fn Hover.request(edit self, id: Str) {
-  spec asked = (old self).grantable(id)
+  if not @layout.is_pinnable(id) { return }
 
-  claim if asked is none { identical(self, old self) } else { @pins.has(id) }
-  claim every other in @pins { (old @pins).has(other) or asked == other }
+  lineage = @layout.lineage(id)
+  if not lineage.any(other => @is_escaped(other)) { @open_lineage_and_pin(id, lineage) }
+}
+
+// Opens a card, after those that it's nested in, and pins it.
+fn Hover.open_lineage_and_pin(edit self, id: Str, lineage: [Text]) {
+  proved require @layout.triggers.has(id) and lineage == @layout.lineage(id)
+  proved require every other in lineage { not @is_escaped(other) }
+
+  claim @pins.has(id)
+  claim every other in @pins { (old @pins).has(other) or other == id }
   claim every card in @stack.cards {
-    (old @stack.cards).has(card) or (old self).is_needed_for(asked, card.id)
+    (old @stack.cards).has(card) or (old self).is_needed_for(id, card.id)
   }
 
   claim every other: Text {
     @dismissals.get(other)
-      == if (old self).is_needed_for(asked, other) { none } else { (old @dismissals).get(other) }
+      == if (old self).is_needed_for(id, other) { none } else { (old @dismissals).get(other) }
   }
 
   claim every other, deadline in @closing { (old @closing).get(other) == deadline }
   claim every card in old @stack.cards {
-    (old self).is_replaced_for(asked, card.id) or @keeps_card_of(old self, card.id)
+    (old self).is_replaced_for(id, card.id) or @keeps_card_of(old self, card.id)
   }
 
-  claim (old self).is_covered_for(asked) or @keeps_surface_of(old self)
+  claim (old self).is_covered_for(id) or @keeps_surface_of(old self)
   claim every group: Text {
     if @is_group_pinned(group) {
-      (old self).is_group_pinned(group) or (old self).is_group_needed_for(asked, group)
+      (old self).is_group_pinned(group) or (old self).is_group_needed_for(id, group)
     }
   }
-
-  if not @layout.is_pinnable(id) { return }
-
-  lineage = @layout.lineage(id)
-  if lineage.any(other => @is_escaped(other)) { return }
 
   for at, next in reverse lineage {
     invariant if at < lineage.size { @stack.has(lineage[at]) }
@@ -125,16 +129,16 @@ fn Hover.request(edit self, id: Str) {
     }
 
     invariant every card in old @stack.cards {
-      (old self).is_replaced_for(asked, card.id) or @keeps_card_of(old self, card.id)
+      (old self).is_replaced_for(id, card.id) or @keeps_card_of(old self, card.id)
     }
 
-    invariant (old self).is_covered_for(asked) or @keeps_surface_of(old self)
+    invariant (old self).is_covered_for(id) or @keeps_surface_of(old self)
 
     spec before = self
     prove if (old @stack).has(next) { @stack.has(next) }
-    @show(next)
+    @undo_dismissal_and_open(next)
     prove every card in old @stack.cards {
-      if not before.stack.has(next) and not (old self).is_replaced_for(asked, card.id) {
+      if not before.stack.has(next) and not (old self).is_replaced_for(id, card.id) {
         @stack.has(card.id)
       }
     } by {
@@ -146,8 +150,8 @@ fn Hover.request(edit self, id: Str) {
   proof pins_hold_a_lineage_more(old self, self, id)
 }
 
-// Opens a card unless it's open already, and undoes a dismissal by a press.
-fn Hover.show(edit self, id: Str) {
+// Only a dismissal by a press can be undone. The card may be open already.
+fn Hover.undo_dismissal_and_open(edit self, id: Str) {
   proved require @is_showing(:trigger(id)) and not @is_escaped(id)
 
   claim @stack.has(id)

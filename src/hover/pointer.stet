@@ -5,7 +5,7 @@ part of hovercards
 fn Hover.move_pointer(edit self, point: Point) {
   claim every card in @stack.cards {
     if (old self).is_on_course(card.id, point, @now) {
-      @is_crossing_to(card.id) or @pointed_cards().has(card.id)
+      @is_crossing_to(card.id, @now) or @pointed_cards().has(card.id)
     }
   }
 

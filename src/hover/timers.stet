@@ -6,7 +6,7 @@ fn Hover.do_what_is_due(edit self) {
     (old @stack.cards).has(card)
       or (old @pause is some(pause)
         and (pause.id == card.id and pause.group == card.group)
-        and (@after_pass(pause).is_due(@now) and @is_pointer_on(card.id)))
+        and (@is_ripe(pause, @now) and @is_pointer_on(card.id)))
   }
 
   claim every id, crossing in @crossings { identical((old @crossings).get(id), some(crossing)) }
@@ -15,18 +15,16 @@ fn Hover.do_what_is_due(edit self) {
   }
 
   claim if (old self).has_no_pointer() { @has_no_pointer() }
-  claim if (old self).is_settled() and not (old self).has_ripe_pause(@now) {
+  claim if (old self).is_settled() and not (old self).has_pause_to_finish(@now) {
     @stack.cards == old @stack.cards
   }
 
-  claim if (old self).has_nothing_due(@now) { @stack.cards == old @stack.cards }
+  claim if (old self).has_no_pause_or_closing_due(@now) { @stack.cards == old @stack.cards }
   claim if old @focus is some(target) and @is_showing(target) { @focus == old @focus }
   claim @is_settled()
   claim every id, deadline in old @closing { (@closing.get(id) else deadline) == deadline }
   claim if @pause is some(pause) {
-    old @pause == pause
-      and @is_pausing(pause)
-      and (not @after_pass(pause).is_due(@now) or @is_crossing())
+    old @pause == pause and @is_pausing(pause) and (not @is_ripe(pause, @now) or @is_crossing())
   }
 
   claim if @pause is some(pause) { not @is_group_pinned(pause.group) }
@@ -42,7 +40,7 @@ fn Hover.do_what_is_due(edit self) {
   claim every card in old @stack.cards {
     is_pointed_at =
       @is_held_by((old self).pointer_target(), card.id) or (old self).pointed_cards().has(card.id)
-    if is_pointed_at or (old self).is_crossing_to(card.id) { @stack.has(card.id) }
+    if is_pointed_at or (old self).is_crossing_to(card.id, @now) { @stack.has(card.id) }
   }
 
   @finish_pause()
@@ -52,7 +50,9 @@ fn Hover.do_what_is_due(edit self) {
   }
 
   prove every card in old @stack.cards {
-    if (old self).is_crossing_to(card.id) { @is_crossing_to(card.id) and @stack.cards.has(card) }
+    if (old self).is_crossing_to(card.id, @now) {
+      @is_crossing_to(card.id, @now) and @stack.cards.has(card)
+    }
   }
 
   @close_abandoned_cards()
@@ -68,17 +68,17 @@ fn Hover.next_check(self) -> Duration? {
     result is none
   }
 
-  // A pinned card outlasts a crossing to it, so the stall matters only to a pause that's waiting.
+  // A pinned card outlasts a crossing to it, so the stall matters only to a pause that's due.
   pinned = @pinned_cards()
-  is_waiting = @pause is some(pause) and pause.is_due(@now)
+  has_due_pause = @pause is some(pause) and pause.is_due(@now)
   var times = @closing.values()
   times += @crossings.filter_map((id, crossing) => {
-    if is_waiting or not pinned.has(id) { crossing.under_way_until(@now) } else { none }
+    if has_due_pause or not pinned.has(id) { crossing.next_stall(@now) } else { none }
   })
 
   // A pass holds up only a pause that's due, since by then it may have turned out to be a tremor.
   if @pause is some(pause) {
-    timer = if is_waiting { @after_pass(pause) } else { pause }
+    timer = if has_due_pause { @after_pass(pause) } else { pause }
     if not timer.is_due(@now) and timer.due_at() is some(at) { times.push(at) }
   }
 
