@@ -16,7 +16,7 @@ part src/terms, proofs/laws, proofs/lemmas
 must not panic
 
 import ./src/crossing { Crossing }
-import ./src/dismissal { Cause, Dismissal, Presence }
+import ./src/dismissal { Cause, Dismissal, FocusLoss, Presence, Sighting }
 import ./src/geometry
 import ./src/layout { Layout }
 import ./src/speed { Speedometer }
@@ -206,17 +206,7 @@ pub fn Hover.remove(edit self, id: Str) fails LayoutError {
 
   @stack.close_where(card => not @layout.triggers.has(card.id))
   forget_closed_cards(@stack, edit @pins, edit @closing, edit @crossings)
-
-  // This can't wait for the next event, since the id may be registered again by then. An app that
-  // does that may also restore the focus, which mustn't end a dismissal.
-  if @focus is some(target) and not @is_showing(target) {
-    if target is :trigger(focused) and @dismissals.has(focused) {
-      @dismissals[focused].awaits_focus = true
-      @dismissals[focused].is_loss_shared = true
-    }
-
-    @focus = none
-  }
+  @drop_removed_focus()
 }
 
 // Takes in an event, and then does whatever has come due. In that order, a caller that's late with
@@ -505,7 +495,7 @@ pub fn Hover.handle(edit self, at: Time, event: Event) -> View {
   }
 
   // This comes before any card opens, so a dismissal sees each time that its trigger is hidden.
-  @update_dismissals(has_landed: event is :pointer_moved(_) | :pressed(_))
+  @update_dismissals(if event is :pointer_moved(_) | :pressed(_) { :moved } else { :resting })
   spec updated = self
 
   prove if event is :pressed(point) {

@@ -32,7 +32,7 @@ spec fn Hover.granted_request(self, event: Event) -> Text? {
   is_barred = any other in @layout.lineage(id) {
     @dismissals.get(other) is some(dismissal)
       and dismissal.cause is :escape
-      and @updated_dismissal(other, dismissal, has_landed: false) is not none
+      and dismissal.after(@sighting(other, @layout.triggers[other].area, :resting)) is not none
   }
 
   if @layout.is_pinnable(id) and not is_barred { id } else { none }

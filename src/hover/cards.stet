@@ -53,6 +53,35 @@ fn Hover.open(edit self, id: Str) {
   forget_closed_cards(@stack, edit @pins, edit @closing, edit @crossings)
 }
 
+// Closes a card, and all that are nested in it.
+fn Hover.close(edit self, id: Str) {
+  require @layout.triggers.has(id)
+
+  claim every card in @stack.cards { (old @stack.cards).has(card) and card.id != id }
+  claim every card in old @stack.cards {
+    if (old @stack).level(card.id) < (old @stack).level(id) { @stack.cards.has(card) }
+  }
+
+  claim every card in @stack.cards {
+    identical(@crossings.get(card.id), (old @crossings).get(card.id))
+  }
+
+  claim if (old self).pointer_target() == :trigger(id) { @pointer_target() == :trigger(id) }
+  claim every other: Text {
+    @pins.has(other) == ((old @pins).has(other) and @stack.has(other))
+  }
+
+  @stack.close_where(card => card.id == id)
+  forget_closed_cards(@stack, edit @pins, edit @closing, edit @crossings)
+  prove if @layout.triggers[id].parent is some(parent) and (old @stack).has(parent) {
+    @stack.has(parent)
+  }
+
+  prove if @pointer is some(point) and (old self).card_at(point) == @layout.triggers[id].parent {
+    @card_at(point) == (old self).card_at(point)
+  }
+}
+
 fn Hover.close_all_but(edit self, held: [Text]) {
   proved require @stack.has_all_parents(held)
 

@@ -53,37 +53,47 @@ fn Hover.dismiss(edit self, id: Str, cause: Cause) {
     @warm_groups.get(group) == if is_cooled { none } else { (old @warm_groups).get(group) }
   }
 
-  // The focus may have gone already, with a nested card that was dismissed before this one.
+  first_cause = @dismissals.get(id)?.cause else cause
+  focus_loss = @focus_loss_on_closing(id)
+  @cool_group_of(id)
+  @close(id)
+  @dismissals[id] = Dismissal(first_cause, @presence_on_closed(id), focus_loss)
+}
+
+// The focus may be inside the card, or have gone already with a nested one that was dismissed.
+fn Hover.focus_loss_on_closing(self, id: Str) -> FocusLoss {
   has_focus = @focus != :trigger(id) and @cards_held_by(@focus).has(id)
   loses_focus = has_focus or @dismissals.any((other, earlier) => {
-    earlier.is_loss_shared and (other == id or @cards_held_by(:trigger(other)).has(id))
+    earlier.focus_loss is :shared and (other == id or @cards_held_by(:trigger(other)).has(id))
   })
 
-  awaits_focus = loses_focus or @dismissals.get(id)?.awaits_focus == true
-  @warm_groups.swap_remove(@layout.trigger(id).group)
-  @stack.close_where(card => card.id == id)
-  forget_closed_cards(@stack, edit @pins, edit @closing, edit @crossings)
-  prove if @layout.triggers[id].parent is some(parent) and (old @stack).has(parent) {
-    @stack.has(parent)
-  }
+  if loses_focus { :shared } else { @dismissals.get(id)?.focus_loss else :no_loss }
+}
 
-  prove if @pointer is some(point) and (old self).card_at(point) == @layout.triggers[id].parent {
-    @card_at(point) == (old self).card_at(point)
-  }
+// What's on a trigger whose card has just closed. If that uncovered the trigger, the pointer is on
+// it, since the next move there mustn't count as entering it.
+fn Hover.presence_on_closed(self, id: Str) -> Presence {
+  require @layout.triggers.has(id)
 
-  // If closing the card uncovers the trigger, the next move there mustn't count as entering it.
-  presence = @presence(id, has_arrived: @landed_on == id or @pointer_target() == :trigger(id))
-  first_cause = @dismissals.get(id)?.cause else cause
-  @dismissals[id] = Dismissal(first_cause, presence, awaits_focus, is_loss_shared: loses_focus)
+  Presence {
+    pointer: (@landed_on == id or @pointer_target() == :trigger(id))
+      and @is_pointer_in(@layout.trigger(id).area),
+    focus: @is_focus_on(id),
+  }
 }
 
 fn Hover.is_escaped(self, id: Str) -> Bool { @dismissals.get(id)?.cause == :escape }
 
-fn Hover.update_dismissals(edit self, has_landed: Bool) {
+// Whether an event moved the pointer. Only a move or a press takes it onto a trigger, or onto
+// something that covers it.
+type Motion = moved | resting
+
+// Ends each dismissal whose trigger has been entered again, or is gone.
+fn Hover.update_dismissals(edit self, motion: Motion) {
   claim every id: Text {
     @dismissals.get(id)
-      == if @layout.triggers.has(id) and (old @dismissals).get(id) is some(was) {
-        @updated_dismissal(id, was, has_landed)
+      == if @layout.triggers.get(id) is some(trigger) and (old @dismissals).get(id) is some(was) {
+        was.after(@sighting(id, trigger.area, motion))
       } else {
         none
       }
@@ -91,28 +101,22 @@ fn Hover.update_dismissals(edit self, has_landed: Bool) {
 
   var remaining = Map<Text, Dismissal>()
   for id, dismissal in @dismissals {
-    if @layout.triggers.has(id) and @updated_dismissal(id, dismissal, has_landed) is some(next) {
-      remaining[id] = next
-    }
+    trigger = @layout.triggers.get(id) else continue
+    if dismissal.after(@sighting(id, trigger.area, motion)) is some(next) { remaining[id] = next }
   }
 
   @dismissals = remaining
 }
 
-// Only a move or a press takes the pointer onto a trigger, or onto something that covers it.
-fn Hover.updated_dismissal(self, id: Str, was: Dismissal, has_landed: Bool) -> Dismissal? {
-  require @layout.triggers.has(id)
-
-  has_arrived = if has_landed { @landed_on == id } else { was.presence.pointer }
-  was.after(@presence(id, has_arrived), @focus is not none, @is_showing(:trigger(id)))
-}
-
-// A pointer that has arrived on a trigger stays while it's in the area, whatever opens over it.
-fn Hover.presence(self, id: Str, has_arrived: Bool) -> Presence {
-  require @layout.triggers.has(id)
-
-  Presence {
-    pointer: has_arrived and @pointer is some(point) and @layout.trigger(id).area.contains(point),
-    focus: @focus is some(:trigger(focused)) and focused == id,
+fn Hover.sighting(self, id: Str, area: Rect, motion: Motion) -> Sighting {
+  Sighting {
+    pointer: match motion {
+      :moved if @landed_on == id and @is_pointer_in(area) => :landed
+      :resting if @is_pointer_in(area) => :resting_in_area
+      else => :away
+    },
+    is_focused: @is_focus_on(id),
+    is_anything_focused: @focus is not none,
+    is_showing: @is_showing(:trigger(id)),
   }
 }

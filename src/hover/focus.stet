@@ -24,6 +24,20 @@ fn Hover.drop_hidden_focus(edit self) {
 
   if @focus is some(target) and not @is_showing(target) {
     @focus = none
-    @update_dismissals(has_landed: false)
+    @update_dismissals(:resting)
   }
 }
+
+// This can't wait for the next event, since the id may be registered again by then. An app that
+// does that may also restore the focus, which mustn't end a dismissal.
+fn Hover.drop_removed_focus(edit self) {
+  if @focus is some(target) and not @is_showing(target) {
+    if target is :trigger(id) and edit @dismissals.get(id) is some(dismissal) {
+      dismissal.lose_focus()
+    }
+
+    @focus = none
+  }
+}
+
+fn Hover.is_focus_on(self, id: Str) -> Bool { @focus is some(:trigger(focused)) and focused == id }

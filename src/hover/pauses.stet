@@ -116,6 +116,12 @@ fn Hover.update_warmth(edit self) {
   @warm_groups.retain((_, until) => @now <= until)
 }
 
+fn Hover.cool_group_of(edit self, id: Str) {
+  require @layout.triggers.has(id)
+
+  @warm_groups.swap_remove(@layout.trigger(id).group)
+}
+
 fn Hover.open_delay(self, group: Str) -> Delay {
   cold = @settings.open_delay
   if @warm_groups.has(group) { min(@settings.warm_delay, cold) } else { cold }

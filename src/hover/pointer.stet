@@ -36,3 +36,7 @@ fn Hover.move_pointer(edit self, point: Point) {
     @pause = Pause { id, group, since: @now, delay: @open_delay(group) }
   }
 }
+
+fn Hover.is_pointer_in(self, area: Rect) -> Bool {
+  @pointer is some(point) and area.contains(point)
+}
