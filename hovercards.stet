@@ -11,7 +11,7 @@ part src/hover/cards, src/hover/crossings, src/hover/dismissals, src/hover/focus
 part src/hover/pins, src/hover/pointer, src/hover/targets, src/hover/timers
 
 // What's proved of it.
-part src/terms, proofs/laws, proofs/lemmas
+part src/rules, src/terms, proofs/laws, proofs/lemmas
 
 must not panic
 
@@ -212,269 +212,52 @@ pub fn Hover.remove(edit self, id: Str) fails LayoutError {
 // Takes in an event, and then does whatever has come due. In that order, a caller that's late with
 // a :tick has the event judged against the cards that its user could really see.
 pub fn Hover.handle(edit self, at: Time, event: Event) -> View {
+  // Each of these rules is written out in src/rules.stet.
   claim result.open == @stack.cards.map(card => card.id)
   claim @now == max(old @now, at)
-  claim match event {
-    :pointer_moved(point) | :pressed(point) => identical(@pointer, some(point))
-    :pointer_left => @pointer is none
-    else => identical(@pointer, old @pointer)
-  }
+  claim @has_one_card_per_group(result.open)
+  claim @has_parents_first(result.open)
+  claim @follows_the_pointer(old self, event)
+  claim @forgets_what_has_left(old self, event)
 
-  // At most one card of each group is open.
-  claim every i in 0..result.open.size {
-    every j in 0..i {
-      @layout.triggers[result.open[i]].group != @layout.triggers[result.open[j]].group
-    }
-  }
+  claim @opens_only_with_cause(old self, event)
+  claim @opens_nothing_during_a_pass(old self, event)
+  claim @pauses_only_on_a_trigger(old self, event)
+  claim @begins_a_pause(old self, event)
+  claim @finishes_a_pause(old self, event)
+  claim @warms_only_open_groups(old self, event)
 
-  // A card's parent is open too, and under it.
-  claim every i, id in result.open {
-    if @layout.triggers[id].parent is some(parent) {
-      any j in 0..i { result.open[j] == parent }
-    }
-  }
+  claim @keeps_pointed_cards(old self, event)
+  claim @keeps_crossed_cards(old self, event)
+  claim @keeps_pinned_cards(old self, event)
+
+  claim @press_closes_the_rest(old self, event)
+  claim @press_dismisses_or_pins(old self, event)
+  claim @request_opens_and_pins(old self, event)
+  claim @request_leaves_the_focus(old self, event)
+  claim @request_closes_only_replaced_cards(old self, event)
+  claim @pins_only_with_cause(old self, event)
+
+  claim every id in result.open { not @dismissals.has(id) }
+  claim @escape_dismisses_the_top_card(old self, event)
+  claim @escape_leaves_a_way_back(old self, event)
+  claim @dismisses_only_with_cause(old self, event)
+  claim @ends_dismissals_only_with_cause(old self, event)
+  claim @moves_leave_and_enter(old self, event)
+  claim @resting_neither_leaves_nor_enters(old self, event)
+
+  claim @is_settled()
+  claim @is_next_check(result.next_check) and not @has_pause_to_finish(@now)
+  claim @pins_need_no_check(result.next_check)
+  claim @tick_puts_nothing_off(old self, event)
+  claim @early_tick_changes_no_card(old self, event)
 
   spec is_keyboard = event is :escape | :focus(_)
   spec is_press = event is :pressed(_)
-  spec landed = (old self).landing_trigger(event)
-  spec pressed = (old self).pressed_trigger(event)
-  spec asked = (old self).granted_request(event)
-  spec is_fast =
-    event is :pointer_moved(point) and (old @speedometer).pace(point, max(old @now, at)) is :fast
-
-  // A card opens only for the focus, for a request, or with the pointer on its trigger. Then either
-  // a pause has run its time and this is no fast move, or its group is warm and `warm_delay` is
-  // zero, or it's pinnable and has been pressed.
-  claim every card in @stack.cards {
-    is_called_for = event == :focus(card.id) or (old self).is_needed_for(asked, card.id)
-    if not (old @stack.cards).has(card) and not is_called_for {
-      has_paused = old @pause is some(pause)
-        and (pause.id == card.id and pause.group == card.group)
-        and @now - pause.since >= pause.delay
-      is_instant = event is :pointer_moved(_) and (old self).delay_at(card.group, @now) == 0s
-      is_pinning = pressed == card.id and @layout.is_pinnable(card.id)
-      @is_pointer_on(card.id)
-        and ((has_paused and not is_fast and not is_press) or is_instant or is_pinning)
-    }
-  }
-
-  // Nor does a pause open one until its delay has gone by since the pointer kept up a fast pass.
-  claim every card in @stack.cards {
-    is_called_for = event == :focus(card.id) or (old self).is_needed_for(asked, card.id)
-    if not (old @stack.cards).has(card) and not is_called_for and not is_press {
-      (event is :pointer_moved(_) and (old self).delay_at(card.group, @now) == 0s)
-        or (old @pause is some(pause) and not @was_passing_within(pause.delay))
-    }
-  }
-
-  // A pause begins with a move, and is shorter only in a warm group. It lasts only while the
-  // pointer is on its trigger, and makes no fast move.
-  claim if @pause is some(pause) {
-    is_new = event is :pointer_moved(_) and pause.since == @now
-    @is_pointer_on(pause.id)
-      and ((old @pause == pause and not is_fast)
-        or (is_new and pause.delay == (old self).delay_at(pause.group, @now)))
-  }
-
-  // Moving onto a trigger begins a pause, and so does a fast move on it, unless a pin has its
-  // group.
-  claim if event is :pointer_moved(point) and (old self).target_at(point) is some(:trigger(id)) {
-    group = @layout.triggers[id].group
-    is_new = (old self).pointer_target() != :trigger(id) or is_fast
-    is_barred = (old @dismissals).has(id) or (old self).is_group_pinned(group)
-    if is_new and not is_barred and not result.open.has(id) {
-      @pause == Pause { id, group, since: @now, delay: (old self).delay_at(group, @now) }
-    }
-  }
-
-  // A pause that isn't interrupted opens its card once it's due, and no crossing or pass holds it
-  // up. The focus moving into a card interrupts it only if the pause would go on to close that
-  // card. A request does only if it takes the group, covers the pointer or closes the trigger's
-  // parent.
-  claim if old @pause is some(pause) and (old self).is_pausing(pause) {
-    is_steady = not (is_keyboard or is_press or is_fast)
-      and (old self).target_at(@pointer) == :trigger(pause.id)
-    may_give_way = event is :focus_in_card(id) and (old self).is_card_within(id, pause.group)
-    if is_steady
-        and not may_give_way
-        and not (old self).is_interrupted_for(asked, pause)
-        and not (old self).is_group_pinned(pause.group)
-        and not result.open.has(pause.id) {
-      @pause == pause
-        and (@now - pause.since < pause.delay or @is_crossing() or @was_passing_within(pause.delay))
-    }
-  }
-
-  // Only a move or a press tells it anything about a pass.
-  claim event is :pointer_moved(_) | :pressed(_) or identical(@speedometer, old @speedometer)
-
-  claim if @pause is some(pause) { @is_pausing(pause) and not @is_group_pinned(pause.group) }
-
-  // Only the keyboard, or a press that dismisses it, can close the card that the pointer is on, or
-  // whose trigger it's on, unless a request replaces that card or puts another under the pointer.
-  claim every card in old @stack.cards {
-    is_displaced = (old self).is_replaced_for(asked, card.id) or (old self).is_covered_for(asked)
-    if not is_keyboard
-        and not is_displaced
-        and @is_held_by((old self).target_at(@pointer), card.id) {
-      result.open.has(card.id) or (pressed == card.id and (old self).is_dismissed_by_press(card.id))
-    }
-  }
-
-  // The same goes for a card that the pointer is on its way to, whether it moves on or waits.
-  claim every card in old @stack.cards {
-    if event is :pointer_moved(point) and (old self).is_on_course(card.id, point, @now) {
-      result.open.has(card.id)
-    }
-  }
-
-  claim every id, crossing in old @crossings {
-    is_waiting = event is :tick | :blur | :focus_in_card(_)
-      or (event is :requested(_) and not (old self).is_replaced_for(asked, id))
-    if is_waiting and crossing.is_under_way(@now) { result.open.has(id) }
-  }
-
-  // Escape leaves the pointer a corridor to each card around the one that it's on, or crossing to.
-  claim every id in result.open {
-    if event is :escape and (old self).crossing_after_escape(id, @now) is some(crossing) {
-      identical(@crossings.get(id), some(crossing))
-    }
-  }
-
-  // A press leaves no pause, and no card but those that the pointer holds there, or that it pins.
-  claim if is_press { @pause is none }
-  claim every id in result.open {
-    if event is :pressed(point) {
-      (old self).cards_held_by((old self).target_at(point)).has(id) or pressed == id
-    }
-  }
-
-  // It dismisses a plain tooltip or a pinned card, and cools the group. It pins any other pinnable
-  // card, unless Escape has dismissed that.
-  claim if pressed is some(id) and (old self).is_dismissed_by_press(id) {
-    @dismissals.has(id) and not @warm_groups.has(@layout.triggers[id].group)
-  }
-
-  claim if pressed is some(id) and @layout.is_pinnable(id) and not (old @pins).has(id) {
-    @pins.has(id) or ((old @dismissals).get(id)?.cause == :escape and @dismissals.has(id))
-  }
-
-  // A request opens its card and pins it, and the focus stays on whatever is still showing.
-  claim if asked is some(id) { result.open.has(id) and @pins.has(id) }
-  claim if event is :requested(_) {
-    @focus == if old @focus is some(target) and @is_showing(target) { some(target) } else { none }
-  }
-
-  // Unless a timer runs out with it, it closes only the cards that it replaces, and those in them.
-  claim every card in old @stack.cards {
-    if event is :requested(_) and (old self).has_no_pause_or_closing_due(@now) {
-      result.open.has(card.id) or (old self).is_replaced_for(asked, card.id)
-    }
-  }
-
-  // Nothing else pins a card, and only Escape and those presses dismiss one.
-  claim every id in @pins {
-    (old @pins).has(id) or (pressed == id and @layout.is_pinnable(id)) or asked == id
-  }
-
-  claim every id, _ in @dismissals {
-    (old @dismissals).has(id)
-      or event is :escape
-      or (pressed == id and (old self).is_dismissed_by_press(id))
-  }
-
-  // A pinned card stays, and stays pinned, unless there's a press, Escape finds it on top, the
-  // focus opens a card in a group that a pin holds, or a request replaces it or a card around it.
-  claim every id in old @pins {
-    is_escaped = event is :escape and (old @stack.cards).last()?.id == id
-    is_replaced = event is :focus(other)
-      and (old self).is_showing(:trigger(other))
-      and not (old @stack).has(other)
-      and not @dismissals.has(other)
-      and (old self).is_group_pinned(@layout.triggers[other].group)
-    is_press
-      or is_escaped
-      or is_replaced
-      or (old self).is_replaced_for(asked, id)
-      or (@pins.has(id) and result.open.has(id))
-  }
-
-  // Neither it nor its ancestors ask for a check.
-  claim every id in @pinned_cards() { not @closing.has(id) }
-  claim if @pause is none and (every card in @stack.cards { @pinned_cards().has(card.id) }) {
-    result.next_check is none
-  }
-
-  // An open card warms its group for `warm_period`, and nothing else does. A dismissal can cool it.
-  claim every group: Text {
-    may_cool = event is :escape
-      or (pressed is some(id) and @dismissals.has(id) and @layout.triggers[id].group == group)
-    @warm_groups.get(group) == (old self).warm_until(group, @now)
-      or (may_cool and not @warm_groups.has(group))
-  }
-
-  // Every card is held or about to close. The next check is still to come, and no timer is earlier.
-  claim @is_settled()
-  claim @is_next_check(result.next_check) and not @has_pause_to_finish(@now)
-
-  // A pointer or a focus that has left holds nothing until it's back.
-  claim if event is :pointer_left or (event is :tick | :blur and (old self).has_no_pointer()) {
-    @has_no_pointer()
-  }
-
-  claim if event is :blur or (event is :tick and old @focus is none) { @focus is none }
-  claim if event is :focus_in_card(id) and @layout.is_plain(id) { @focus is none }
-
-  // A tick doesn't put off a stall or a closing, and changes no card unless a timer has run out.
-  claim if event is :tick {
-    every id, crossing in @crossings { identical((old @crossings).get(id), some(crossing)) }
-  }
-
-  claim if event is :tick {
-    every id, deadline in old @closing { (@closing.get(id) else deadline) == deadline }
-  }
-
-  claim if event is :tick and (old self).needs_no_tick_until(@now) {
-    @stack.cards == old @stack.cards
-  }
-
-  // Escape dismisses the top card, and a dismissed card isn't shown.
-  claim if event is :escape and (old @stack.cards).last() is some(top) {
-    @dismissals.get(top.id)?.cause == :escape
-  }
-
-  claim every id in result.open { not @dismissals.has(id) }
-
-  // A dismissal ends only when its trigger, having been left, is entered, or when a press or a
-  // request undoes one by a press. Until then it keeps its cause. The pointer enters only by
-  // landing on the trigger.
-  claim every id, was in old @dismissals {
-    is_undone = was.cause is :press
-      and ((pressed == id and @layout.is_pinnable(id)) or (old self).is_needed_for(asked, id))
-    if @layout.triggers.has(id) and @dismissals.get(id)?.cause != was.cause and not is_undone {
-      pointer_entered = not was.presence.pointer and landed == id
-      focus_entered = not was.presence.focus and (event == :focus(id) or old @focus == :trigger(id))
-      was.was_left and (pointer_entered or focus_entered)
-    }
-  }
-
-  // A move onto anything else leaves the trigger, and a move back onto it then ends the dismissal.
-  claim every id, was in old @dismissals {
-    if event is :pointer_moved(_) and @dismissals.get(id) is some(kept) {
-      if landed == id {
-        was.presence.pointer or not was.was_left
-      } else {
-        not kept.presence.pointer and (if was.presence.pointer or was.was_left { kept.was_left })
-      }
-    }
-  }
-
-  // While the pointer rests, it neither leaves nor enters, whatever opens or closes over it.
-  claim every id, was in old @dismissals {
-    if event is not :pointer_moved(_) | :pressed(_) and @dismissals.get(id) is some(kept) {
-      kept.presence.pointer == (was.presence.pointer and @is_pointer_on(id))
-    }
-  }
+  spec landed = @landing_trigger(event)
+  spec pressed = @pressed_trigger(event)
+  spec asked = @granted_request(event)
+  spec is_fast = @is_fast_move(event, max(@now, at))
 
   // An input event is often stamped a little before a timer that was delivered ahead of it.
   @now = max(@now, at)

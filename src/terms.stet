@@ -25,6 +25,23 @@ spec fn trigger_of(target: Target?) -> Text? {
 
 spec fn Hover.is_dismissed_by_press(self, id: Str) -> Bool { @layout.is_plain(id) or @pins.has(id) }
 
+spec fn Hover.is_pressed_to_dismiss(self, event: Event, id: Str) -> Bool {
+  @pressed_trigger(event) == id and @is_dismissed_by_press(id)
+}
+
+spec fn Hover.is_pressed_to_pin(self, event: Event, id: Str) -> Bool {
+  @pressed_trigger(event) == id and @layout.is_pinnable(id)
+}
+
+spec fn Hover.is_fast_move(self, event: Event, at: Time) -> Bool {
+  event is :pointer_moved(point) and @speedometer.pace(point, at) is :fast
+}
+
+// Whether the focus or a request calls for this card.
+spec fn Hover.is_called_for(self, event: Event, id: Str) -> Bool {
+  event == :focus(id) or @is_needed_for(@granted_request(event), id)
+}
+
 // The pinnable card that this event asks for, unless Escape's dismissal of it, or of a card that
 // it's nested in, outlasts the event.
 spec fn Hover.granted_request(self, event: Event) -> Text? {
@@ -132,6 +149,49 @@ spec fn Hover.is_pausing(self, pause: Pause) -> Bool {
     and not @dismissals.has(pause.id)
 }
 
+// Whether this is a move, and a pause in this group needs no time.
+spec fn Hover.is_instant(self, event: Event, group: Str, at: Time) -> Bool {
+  event is :pointer_moved(_) and @delay_at(group, at) == 0s
+}
+
+// Whether this pause is one that carries on with no fast move, or that this move may begin.
+spec fn Hover.allows_pause(self, event: Event, pause: Pause, at: Time) -> Bool {
+  is_new = event is :pointer_moved(_) and pause.since == at
+  (@pause == pause and not @is_fast_move(event, at))
+    or (is_new and pause.delay == @delay_at(pause.group, at))
+}
+
+// The pause that has to begin if this is a move onto a trigger that isn't dismissed, or a fast move
+// on one.
+spec fn Hover.pause_begun_by(self, event: Event, at: Time) -> Pause? {
+  :pointer_moved(point) = event else return none
+  some(:trigger(id)) = @target_at(point) else return none
+  group = (try @layout.triggers.get(id)).group
+  is_new = @pointer_target() != :trigger(id) or @is_fast_move(event, at)
+  if not is_new or @dismissals.has(id) { return none }
+  Pause { id, group, since: at, delay: @delay_at(group, at) }
+}
+
+// Whether nothing in this event, which leaves the pointer here, interrupts a pause. The focus
+// moving into a card interrupts it only if the pause would go on to close that card.
+spec fn Hover.is_undisturbed(self, event: Event, pause: Pause, pointer: Point?, at: Time) -> Bool {
+  is_steady = not (event is :escape | :focus(_) | :pressed(_) or @is_fast_move(event, at))
+    and @target_at(pointer) == :trigger(pause.id)
+  may_give_way = event is :focus_in_card(id) and @is_card_within(id, pause.group)
+  @is_pausing(pause)
+    and is_steady
+    and not may_give_way
+    and not @is_interrupted_for(@granted_request(event), pause)
+}
+
+// Whether this event has cooled the group, as Escape or a press that dismisses a card may.
+spec fn Hover.has_cooled(self, before: Hover, event: Event, group: Str) -> Bool {
+  is_dismissed = before.pressed_trigger(event) is some(id)
+    and @dismissals.has(id)
+    and @layout.triggers.get(id)?.group == group
+  (event is :escape or is_dismissed) and not @warm_groups.has(group)
+}
+
 // Whether this card can take the focus, and is in the group or nested in a card that is.
 spec fn Hover.is_card_within(self, id: Str, group: Str) -> Bool {
   not @layout.is_plain(id)
@@ -162,6 +222,22 @@ spec fn Hover.is_held_by(self, target: Target?, id: Str) -> Bool {
     some(:trigger(other)) => other == id or @layout.triggers.get(other)?.parent == id
     none => false
   }
+}
+
+// Whether the pointer holds this card where the event leaves it, and the event has no say in that.
+spec fn Hover.is_pointed_at_through(self, event: Event, id: Str, pointer: Point?) -> Bool {
+  asked = @granted_request(event)
+  is_displaced = @is_replaced_for(asked, id) or @is_covered_for(asked)
+  @is_held_by(@target_at(pointer), id)
+    and not (event is :escape | :focus(_) or is_displaced or @is_pressed_to_dismiss(event, id))
+}
+
+// Whether the pointer moves along this card's corridor, or waits there through the event.
+spec fn Hover.is_crossed_to_through(self, event: Event, id: Str, at: Time) -> Bool {
+  is_waiting = event is :tick | :blur | :focus_in_card(_)
+    or (event is :requested(_) and not @is_replaced_for(@granted_request(event), id))
+  (is_waiting and @is_crossing_to(id, at))
+    or (event is :pointer_moved(point) and @is_on_course(id, point, at))
 }
 
 spec fn Hover.is_crossing_to(self, id: Str, at: Time) -> Bool {
