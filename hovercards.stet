@@ -7,11 +7,11 @@
 pub module
 
 // What Hover does, by subject.
-part src/hover/cards, src/hover/crossings, src/hover/dismissals, src/hover/focus, src/hover/pauses
-part src/hover/pins, src/hover/pointer, src/hover/targets, src/hover/timers
+part src/hover/cards, src/hover/crossings, src/hover/dismissals, src/hover/events, src/hover/focus
+part src/hover/pauses, src/hover/pins, src/hover/pointer, src/hover/targets, src/hover/timers
 
 // What's proved of it.
-part src/rules, src/terms, proofs/laws, proofs/lemmas
+part src/rules, src/terms, proofs/intake, proofs/laws, proofs/lemmas
 
 must not panic
 
@@ -252,204 +252,19 @@ pub fn Hover.handle(edit self, at: Time, event: Event) -> View {
   claim @tick_puts_nothing_off(old self, event)
   claim @early_tick_changes_no_card(old self, event)
 
-  spec is_keyboard = event is :escape | :focus(_)
-  spec is_press = event is :pressed(_)
-  spec landed = @landing_trigger(event)
-  spec pressed = @pressed_trigger(event)
-  spec asked = @granted_request(event)
-  spec is_fast = @is_fast_move(event, max(@now, at))
-
-  // An input event is often stamped a little before a timer that was delivered ahead of it.
-  @now = max(@now, at)
-  @update_warmth()
-  prove @pointer_target() == (old self).pointer_target()
-
+  @advance_clock(at)
   match event {
-    :pointer_moved(point) | :pressed(point) => @move_pointer(point)
-    :pointer_left => {
-      @pointer = none
-      @crossings.clear()
-    }
-    :focus(id) => @move_focus(:trigger(id))
-    :focus_in_card(id) => @move_focus(:card(id))
-    :blur => @focus = none
-    :escape => @dismiss_top_card()
-    :requested(_) | :tick => {}
-  }
-
-  // This comes before any card opens, so a dismissal sees each time that its trigger is hidden.
-  @update_dismissals(if event is :pointer_moved(_) | :pressed(_) { :moved } else { :resting })
-  spec updated = self
-
-  prove if event is :pressed(point) {
-    @pointer_target() == (old self).target_at(point)
-      and @pointed_cards() == (old self).cards_held_by((old self).target_at(point))
-  }
-
-  prove if event is :pointer_moved(_) | :pressed(_) { @landed_on == landed }
-  prove every id, was in old @dismissals {
-    if @dismissals.get(id) is some(kept) {
-      @layout.triggers.has(id)
-        and if event is :pointer_moved(_) | :pressed(_) {
-          kept.presence.pointer == (landed == id)
-            and (if landed == id { was.presence.pointer or not was.was_left })
-            and (if landed != id and (was.presence.pointer or was.was_left) { kept.was_left })
-        } else {
-          kept.presence.pointer == (was.presence.pointer and @is_pointer_on(id))
-        }
-    }
-  }
-
-  prove every card in @stack.cards {
-    if event is :escape and (old self).crossing_after_escape(card.id, @now) is some(crossing) {
-      identical(@crossings.get(card.id), some(crossing))
-    }
-  }
-
-  prove if is_press { pressed == trigger_of(@pointer_target()) } else { pressed is none }
-  prove if event is :escape and (old @stack.cards).last() is some(top) {
-    @dismissals.get(top.id)?.cause == :escape
-  }
-
-  prove every id, was in old @dismissals {
-    if @layout.triggers.has(id) {
-      pointer_entered = not was.presence.pointer and landed == id
-      focus_entered = not was.presence.focus and (event == :focus(id) or old @focus == :trigger(id))
-      @dismissals.get(id)?.cause == was.cause
-        or (was.was_left and (pointer_entered or focus_entered))
-    }
-  }
-
-  prove every group: Text {
-    @warm_groups.get(group) == (old self).warm_until(group, @now)
-      or (event is :escape and not @warm_groups.has(group))
-  }
-
-  prove event is :escape or (identical(@stack, old @stack) and identical(@pins, old @pins))
-
-  if event is :pressed(_) { @press() }
-  if event is :requested(id) {
-    @request(id)
-    prove every other: Text {
-      updated.is_replaced_for(asked, other) == (old self).is_replaced_for(asked, other)
-    }
-
-    prove updated.is_covered_for(asked) == (old self).is_covered_for(asked)
-    prove (old self).is_covered_for(asked) or @keeps_surface_of(old self)
-    prove if @pointer is some(point) and (old self).card_at(point) is some(under) {
-      every card in old @stack.cards {
-        if @is_held_by((old self).pointer_target(), card.id) and @stack.has(card.id) {
-          @stack.has(under)
-        }
-      }
-    }
-  }
-
-  if event is :focus(id) and @can_open(id) { @open(id) }
-  if event is :focus(_) | :focus_in_card(_) { @give_way_to_focus() }
-
-  prove if @pause is some(pause) {
-    is_new = event is :pointer_moved(_) and pause.since == @now
-    (old @pause == pause and not is_fast)
-      or (is_new and pause.delay == (old self).delay_at(pause.group, @now))
-  }
-
-  prove if not is_keyboard and not is_press and asked is none {
-    @pointer_target() == (old self).target_at(@pointer)
-  }
-
-  prove if event is :tick and (old self).needs_no_tick_until(@now) {
-    @is_settled() and not @has_pause_to_finish(@now)
-  } by {
-    stays_settled(old self, self)
-  }
-
-  // A pause that this move began is still there to be finished.
-  prove if event is :pointer_moved(point) and (old self).target_at(point) is some(:trigger(id)) {
-    group = @layout.triggers[id].group
-    if ((old self).pointer_target() != :trigger(id) or is_fast) and not (old @dismissals).has(id) {
-      @pause is some(pause)
-        and pause == Pause { id, group, since: @now, delay: (old self).delay_at(group, @now) }
-        and @is_pausing(pause)
-    }
-  }
-
-  spec ready = self
-  prove every id, was in updated.dismissals {
-    @dismissals.get(id)?.cause == was.cause
-      or (was.cause is :press and pressed == id and @layout.is_pinnable(id))
-      or (was.cause is :press and (old self).is_needed_for(asked, id))
-  }
-
-  prove if event is :focus_in_card(id) and @layout.is_plain(id) { @focus is none }
-
-  prove if not is_keyboard and not is_press and asked is none {
-    identical(@stack, old @stack) and identical(@pins, old @pins)
-  }
-
-  prove if not is_keyboard and not is_press and asked is none and @pause is some(pause) {
-    @is_group_pinned(pause.group) == (old self).is_group_pinned(pause.group)
-  }
-
-  prove if old @pause is some(pause) and (old self).is_pausing(pause) {
-    is_steady = not (is_keyboard or is_press or is_fast)
-      and (old self).target_at(@pointer) == :trigger(pause.id)
-    may_give_way = event is :focus_in_card(id) and (old self).is_card_within(id, pause.group)
-    if is_steady and not may_give_way and not (old self).is_interrupted_for(asked, pause) {
-      @pause == pause
-        and @is_pausing(pause)
-        and (if @is_group_pinned(pause.group) { (old self).is_group_pinned(pause.group) })
-    }
-  }
-
-  prove every card in old @stack.cards {
-    if event is :requested(_) and not (old self).is_replaced_for(asked, card.id) {
-      @stack.cards.has(card)
-        and (if (old @pins).has(card.id) { @pins.has(card.id) })
-        and identical(@crossings.get(card.id), (old @crossings).get(card.id))
-    }
-  }
-
-  prove every card in old @stack.cards {
-    is_waiting = event is :tick | :blur | :focus_in_card(_)
-      or (event is :requested(_) and not (old self).is_replaced_for(asked, card.id))
-    if is_waiting and (old self).is_crossing_to(card.id, @now) {
-      @stack.cards.has(card) and @is_crossing_to(card.id, @now)
-    }
-  }
-
-  prove if event is :escape {
-    @pause is none and identical(@crossings, updated.crossings) and identical(@stack, updated.stack)
+    :pointer_moved(point) => @on_move(point)
+    :pressed(point) => @on_press(point)
+    :pointer_left => @on_pointer_left()
+    :focus(id) => @on_focus(id)
+    :focus_in_card(id) => @on_focus_in_card(id)
+    :blur => @on_blur()
+    :escape => @on_escape()
+    :requested(id) => @on_request(id)
+    :tick => @on_tick()
   }
 
   @do_what_is_due()
-  prove every id: Text {
-    @dismissals.get(id)?.cause == ready.dismissals.get(id)?.cause
-  }
-
-  // The timers close no card that a pin, a crossing or the pointer holds.
-  prove every id in ready.pins { @stack.has(id) }
-  prove every card in ready.stack.cards {
-    if ready.is_crossing_to(card.id, @now) { @stack.has(card.id) }
-  }
-
-  prove every card in old @stack.cards {
-    is_displaced = (old self).is_replaced_for(asked, card.id) or (old self).is_covered_for(asked)
-    if not is_keyboard
-        and not is_press
-        and not is_displaced
-        and @is_held_by((old self).target_at(@pointer), card.id) {
-      @stack.has(card.id)
-    }
-  }
-
-  prove every card in old @stack.cards {
-    if event is :pressed(point) and @is_held_by((old self).target_at(point), card.id) {
-      @stack.has(card.id) or (pressed == card.id and (old self).is_dismissed_by_press(card.id))
-    }
-  }
-
-  prove every card in @stack.cards { @stack.cards.map(other => other.id).has(card.id) }
-
   View { open: @stack.cards.map(card => card.id), next_check: @next_check() }
 }

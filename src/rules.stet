@@ -27,6 +27,7 @@ spec fn Hover.has_parents_first(self, open: [Text]) -> Bool {
 spec fn Hover.follows_the_pointer(self, before: Hover, event: Event) -> Bool {
   match event {
     :pointer_moved(point) | :pressed(point) => identical(@pointer, some(point))
+      and identical(@speedometer, before.speedometer.after(point, @now))
     :pointer_left => @pointer is none and identical(@speedometer, before.speedometer)
     else => identical(@pointer, before.pointer) and identical(@speedometer, before.speedometer)
   }

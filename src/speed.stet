@@ -53,6 +53,12 @@ pub fn Speedometer.record(edit self, point: Point, at: Duration) -> Pace {
   pace
 }
 
+pub spec fn Speedometer.after(self, point: Point, at: Duration) -> Speedometer {
+  var next = self
+  _ = next.record(point, at)
+  next
+}
+
 // A pass goes on with each move that outruns `slow_speed` and gets farther from where it came,
 // which a tremor can't keep doing. It's over once the pointer has fallen behind by more than the
 // jitter.

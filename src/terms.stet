@@ -46,13 +46,18 @@ spec fn Hover.is_called_for(self, event: Event, id: Str) -> Bool {
 // it's nested in, outlasts the event.
 spec fn Hover.granted_request(self, event: Event) -> Text? {
   :requested(id) = event else return none
-  is_barred = any other in @layout.lineage(id) {
-    @dismissals.get(other) is some(dismissal)
-      and dismissal.cause is :escape
-      and dismissal.after(@sighting(other, @layout.triggers[other].area, :resting)) is not none
-  }
-
+  is_barred = any other in @layout.lineage(id) { @stays_escaped(other) }
   if @layout.is_pinnable(id) and not is_barred { id } else { none }
+}
+
+// Whether Escape has dismissed this card, and a tick wouldn't end that.
+spec fn Hover.stays_escaped(self, id: Str) -> Bool {
+  opaque
+
+  @dismissals.get(id) is some(dismissal)
+    and dismissal.cause is :escape
+    and @layout.triggers.get(id) is some(trigger)
+    and dismissal.after(@sighting(id, trigger.area, :resting)) is not none
 }
 
 // Whether this is the card that's asked for, or one that that's nested in.
@@ -134,6 +139,10 @@ spec fn Hover.is_focus_showing(self) -> Bool {
 spec fn Hover.warm_until(self, group: Str, at: Time) -> Duration? {
   if @stack.cards.any(card => card.group == group) { return at + @settings.warm_period }
   if @warm_groups.get(group) is some(until) and at <= until { until } else { none }
+}
+
+spec fn Hover.is_warmth_up_to_date(self) -> Bool {
+  every group: Text { @warm_groups.get(group) == @warm_until(group, @now) }
 }
 
 // The delay of a pause that begins with that event.

@@ -75,13 +75,22 @@ fn Hover.pin(edit self, id: Str) {
   @pins.add(id)
 }
 
-// It's all or nothing, since an outer card that opened by itself would replace its group's card,
-// only to close again.
-fn Hover.request(edit self, id: Str) {
-  if not @layout.is_pinnable(id) { return }
+// The card that's asked for and those that it's nested in, or none if the request is refused. It's
+// all or nothing, since an outer card that opened by itself would replace its group's card, only to
+// close again.
+fn Hover.lineage_to_open(self, id: Str) -> List<Text>? {
+  claim if result is some(lineage) {
+    @layout.is_pinnable(id)
+      and lineage == @layout.lineage(id)
+      and every other in lineage { not @is_escaped(other) }
+  } else {
+    not @layout.is_pinnable(id) or any other in @layout.lineage(id) { @is_escaped(other) }
+  }
+
+  if not @layout.is_pinnable(id) { return none }
 
   lineage = @layout.lineage(id)
-  if not lineage.any(other => @is_escaped(other)) { @open_lineage_and_pin(id, lineage) }
+  if lineage.any(other => @is_escaped(other)) { none } else { lineage }
 }
 
 // Opens a card, after those that it's nested in, and pins it.

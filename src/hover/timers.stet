@@ -1,5 +1,24 @@
-// Does what has come due, and works out when something next will.
+// Keeps the time, does what has come due, and works out when something next will.
 part of hovercards
+
+// An input event is often stamped a little before a timer that was delivered ahead of it, so the
+// clock never goes back.
+fn Hover.advance_clock(edit self, at: Time) {
+  claim @now == max(old @now, at)
+  claim @is_warmth_up_to_date()
+  claim every group: Text {
+    @warm_groups.get(group) == (old self).warm_until(group, @now)
+  }
+
+  claim @has_the_cards_of(old self)
+  claim every id: Text { @stays_escaped(id) == (old self).stays_escaped(id) }
+  claim every event: Event { @granted_request(event) == (old self).granted_request(event) }
+  claim if (old self).needs_no_tick_until(@now) { @is_settled() and not @has_pause_to_finish(@now) }
+
+  @now = max(@now, at)
+  @update_warmth()
+  proof if (old self).needs_no_tick_until(@now) { stays_settled(old self, self) }
+}
 
 fn Hover.do_what_is_due(edit self) {
   claim every card in @stack.cards {
@@ -38,9 +57,7 @@ fn Hover.do_what_is_due(edit self) {
   claim @keeps_dismissals_of(old self)
 
   claim every card in old @stack.cards {
-    is_pointed_at =
-      @is_held_by((old self).pointer_target(), card.id) or (old self).pointed_cards().has(card.id)
-    if is_pointed_at or (old self).is_crossing_to(card.id, @now) { @stack.has(card.id) }
+    if (old self).is_secured(card.id) { @stack.has(card.id) }
   }
 
   @finish_pause()
@@ -55,6 +72,7 @@ fn Hover.do_what_is_due(edit self) {
     }
   }
 
+  proof pins_hold_no_more(self, old self)
   @close_abandoned_cards()
   @drop_hidden_focus()
 }
