@@ -11,7 +11,7 @@ part src/hover/cards, src/hover/crossings, src/hover/dismissals, src/hover/event
 part src/hover/pauses, src/hover/pins, src/hover/pointer, src/hover/targets, src/hover/timers
 
 // What's proved of it.
-part src/rules, src/terms, proofs/intake, proofs/laws, proofs/lemmas
+part src/rules, src/terms, proofs/laws, proofs/lemmas, proofs/stages
 
 must not panic
 
@@ -253,6 +253,8 @@ pub fn Hover.handle(edit self, at: Time, event: Event) -> View {
   claim @early_tick_changes_no_card(old self, event)
 
   @advance_clock(at)
+  spec advanced = self
+
   match event {
     :pointer_moved(point) => @on_move(point)
     :pressed(point) => @on_press(point)
@@ -265,6 +267,9 @@ pub fn Hover.handle(edit self, at: Time, event: Event) -> View {
     :tick => @on_tick()
   }
 
+  spec ready = self
   @do_what_is_due()
+  proof stages_keep_the_rules(old self, advanced, ready, self, event)
+
   View { open: @stack.cards.map(card => card.id), next_check: @next_check() }
 }

@@ -5,60 +5,19 @@ part of hovercards
 // clock never goes back.
 fn Hover.advance_clock(edit self, at: Time) {
   claim @now == max(old @now, at)
+  claim @has_advanced_from(old self)
   claim @is_warmth_up_to_date()
-  claim every group: Text {
-    @warm_groups.get(group) == (old self).warm_until(group, @now)
-  }
-
-  claim @has_the_cards_of(old self)
-  claim every id: Text { @stays_escaped(id) == (old self).stays_escaped(id) }
-  claim every event: Event { @granted_request(event) == (old self).granted_request(event) }
-  claim if (old self).needs_no_tick_until(@now) { @is_settled() and not @has_pause_to_finish(@now) }
 
   @now = max(@now, at)
   @update_warmth()
+  prove every id: Text { @stays_escaped(id) == (old self).stays_escaped(id) }
   proof if (old self).needs_no_tick_until(@now) { stays_settled(old self, self) }
 }
 
 fn Hover.do_what_is_due(edit self) {
-  claim every card in @stack.cards {
-    (old @stack.cards).has(card)
-      or (old @pause is some(pause)
-        and (pause.id == card.id and pause.group == card.group)
-        and (@is_ripe(pause, @now) and @is_pointer_on(card.id)))
-  }
-
-  claim every id, crossing in @crossings { identical((old @crossings).get(id), some(crossing)) }
-  claim every id, crossing in old @crossings {
-    if old @pause is none and @stack.has(id) { identical(@crossings.get(id), some(crossing)) }
-  }
-
-  claim if (old self).has_no_pointer() { @has_no_pointer() }
-  claim if (old self).is_settled() and not (old self).has_pause_to_finish(@now) {
-    @stack.cards == old @stack.cards
-  }
-
-  claim if (old self).has_no_pause_or_closing_due(@now) { @stack.cards == old @stack.cards }
-  claim if old @focus is some(target) and @is_showing(target) { @focus == old @focus }
-  claim @is_settled()
-  claim every id, deadline in old @closing { (@closing.get(id) else deadline) == deadline }
-  claim if @pause is some(pause) {
-    old @pause == pause and @is_pausing(pause) and (not @is_ripe(pause, @now) or @is_crossing())
-  }
-
-  claim if @pause is some(pause) { not @is_group_pinned(pause.group) }
-  claim if old @pause is some(pause) and (old self).is_pausing(pause) {
-    @stack.has(pause.id) or @pause == pause or (old self).is_group_pinned(pause.group)
-  }
-
-  claim every id: Text { @pins.has(id) == (old @pins).has(id) }
+  claim @has_done_what_was_due(old self)
+  claim @is_settled() and @is_focus_showing()
   claim every id in @pinned_cards() { not @closing.has(id) }
-  claim @is_focus_showing() and (@focus is none or @focus == old @focus)
-  claim @keeps_dismissals_of(old self)
-
-  claim every card in old @stack.cards {
-    if (old self).is_secured(card.id) { @stack.has(card.id) }
-  }
 
   @finish_pause()
   spec finished = self
@@ -74,7 +33,15 @@ fn Hover.do_what_is_due(edit self) {
 
   proof pins_hold_no_more(self, old self)
   @close_abandoned_cards()
+  prove every card in old @stack.cards {
+    if (old self).is_secured(card.id) { @stack.has(card.id) }
+  }
+
   @drop_hidden_focus()
+  prove @has_finished_any_pause(old self)
+  prove @has_closed_only_abandoned_cards(old self)
+  prove @has_put_nothing_off(old self)
+  prove @keeps_dismissals_of(old self)
 }
 
 fn Hover.next_check(self) -> Duration? {
