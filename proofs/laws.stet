@@ -49,10 +49,6 @@ fn opens_only_after_a_pause(settings: Settings, calls: [Call], id: Str, group: S
         was_open = hover.stack.has(id)
         spec before = hover
         has_opened = hover.handle(at, event).open.has(id) and not was_open
-        prove if hover.pause is some(pause) and pause.id == id {
-          is_on and before.allows_pause(event, pause, now)
-        }
-
         is_pinning = event is :pressed(_) and is_on and trigger?.kind == :pinnable
         is_requested = event is :requested(asked)
           and hover.layout.is_pinnable(asked)

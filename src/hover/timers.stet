@@ -20,7 +20,6 @@ fn Hover.do_what_is_due(edit self) {
   claim every id in @pinned_cards() { not @closing.has(id) }
 
   @finish_pause()
-  spec finished = self
   prove every card in old @stack.cards {
     if @is_held_by((old self).pointer_target(), card.id) { (old self).pointed_cards().has(card.id) }
   }
