@@ -212,7 +212,7 @@ pub fn Hover.remove(edit self, id: Str) fails LayoutError {
 // Takes in an event, and then does whatever has come due. In that order, a caller that's late with
 // a :tick has the event judged against the cards that its user could really see.
 pub fn Hover.handle(edit self, at: Time, event: Event) -> View {
-  // Each of these rules is written out in src/rules.stet.
+  // These rules are written out in src/rules.stet, with the words that src/terms.stet defines.
   claim result.open == @stack.cards.map(card => card.id)
   claim @now == max(old @now, at)
   claim @has_one_card_per_group(result.open)
@@ -252,6 +252,7 @@ pub fn Hover.handle(edit self, at: Time, event: Event) -> View {
   claim @tick_puts_nothing_off(old self, event)
   claim @early_tick_changes_no_card(old self, event)
 
+  // The lines that begin with `spec` or `proof` are for proofs/stages.stet, and never run.
   @advance_clock(at)
   spec advanced = self
 

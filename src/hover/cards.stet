@@ -121,7 +121,10 @@ fn Hover.close_abandoned_cards(edit self) {
 
   // Those that are held stay, and the others close on time.
   claim every id in (old self).pointed_cards() { @stack.has(id) }
-  claim every id in (old self).pinned_cards() { @stack.has(id) }
+  claim every card in old @stack.cards {
+    if (old self).is_secured(card.id) { @stack.has(card.id) }
+  }
+
   claim if (old self).is_crossing() { @is_crossing() }
   claim every id: Text { @pins.has(id) == (old @pins).has(id) }
   claim every id in @pinned_cards() { (old self).pinned_cards().has(id) and not @closing.has(id) }

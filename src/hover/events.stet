@@ -13,15 +13,15 @@ fn Hover.on_move(edit self, point: Point) {
 }
 
 fn Hover.on_press(edit self, point: Point) {
-  claim @has_taken_in(old self, :pressed(point))
+  claim @has_taken_in(old self, :pressed(point)) by {
+    prove @has_secured_held_cards(old self, :pressed(point))
+  }
 
   @move_pointer(point)
   @update_dismissals(:moved)
   prove @pointer_target() == (old self).target_at(point)
     and @pointed_cards() == (old self).cards_held_by((old self).target_at(point))
-  prove @landed_on == (old self).landing_trigger(:pressed(point))
   @press()
-  prove @has_secured_held_cards(old self, :pressed(point))
 }
 
 fn Hover.on_pointer_left(edit self) {
@@ -64,29 +64,23 @@ fn Hover.on_escape(edit self) {
 }
 
 fn Hover.on_request(edit self, id: Text) {
-  spec asked = (old self).granted_request(:requested(id))
+  spec event = Event.requested(id)
+  spec asked = (old self).granted_request(event)
 
-  claim @has_taken_in(old self, :requested(id))
-  claim if asked is none { identical(self, (old self).after_tick()) }
+  claim if asked is none { identical(self, (old self).after_tick()) } else { @pins.has(id) }
+  claim @has_taken_in(old self, event) by {
+    prove (old self).is_covered_for(asked) or @keeps_surface_of(old self)
+    prove if old @pause is some(pause) and (old self).is_undisturbed(event, pause, @pointer, @now) {
+      @pointer_target() == :trigger(pause.id)
+    }
+
+    prove @has_the_right_pause(old self, event)
+    prove @has_secured_held_cards(old self, event)
+  }
 
   @on_tick()
-  lineage = @lineage_to_open(id) else {
-    prove asked is none
-    return
-  }
-
-  prove asked == id
-  spec ticked = self
-  @open_lineage_and_pin(id, lineage)
-  prove ticked.is_covered_for(id) or @keeps_surface_of(ticked)
-  prove (old self).is_covered_for(id) or @keeps_surface_of(old self)
-  prove if old @pause is some(pause)
-      and (old self).is_undisturbed(:requested(id), pause, @pointer, @now) {
-    @pointer_target() == :trigger(pause.id)
-  }
-
-  prove @has_the_right_pause(old self, :requested(id))
-  prove @has_secured_held_cards(old self, :requested(id))
+  prove asked == if @lineage_to_open(id) is none { none } else { some(id) }
+  if @lineage_to_open(id) is some(lineage) { @open_lineage_and_pin(id, lineage) }
 }
 
 // The layout may have changed.

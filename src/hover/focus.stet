@@ -8,8 +8,7 @@ fn Hover.move_focus(edit self, take target: Target) {
   @focus = if @is_showing(target) and not is_in_tooltip { target } else { none }
 }
 
-// The latest request wins, so a pause that began earlier mustn't go on to replace a card that the
-// focus holds.
+// The focus moved last, so a pause that began earlier mustn't replace a card that it holds.
 fn Hover.give_way_to_focus(edit self) {
   pause = @pause else return
   if @cards_held_by(@focus).any(id => @layout.trigger(id).group == pause.group) { @pause = none }

@@ -15,6 +15,13 @@ fn Pause.due_at(self) -> Duration? {
   if @is_due(at) { at } else { none }
 }
 
+fn Hover.start_pause(edit self, take id: Text) {
+  require @layout.triggers.has(id)
+
+  group = @layout.trigger(id).group
+  @pause = Pause { id, group, since: @now, delay: @open_delay(group) }
+}
+
 // A pause is ripe once its delay has also gone by since the pointer last kept up a fast pass. A
 // pass can take longer than the delay to leave the jitter, and so make no fast move in that time.
 fn Hover.is_ripe(self, pause: Pause, at: Time) -> Bool { @after_pass(pause).is_due(at) }

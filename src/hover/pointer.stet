@@ -32,8 +32,7 @@ fn Hover.move_pointer(edit self, point: Point) {
 
   @landed_on = id
   if previous != :trigger(id) or pace is :fast or (pace is :slow and @pause is none) {
-    group = @layout.trigger(id).group
-    @pause = Pause { id, group, since: @now, delay: @open_delay(group) }
+    @start_pause(id)
   }
 }
 

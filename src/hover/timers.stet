@@ -15,32 +15,27 @@ fn Hover.advance_clock(edit self, at: Time) {
 }
 
 fn Hover.do_what_is_due(edit self) {
-  claim @has_done_what_was_due(old self)
   claim @is_settled() and @is_focus_showing()
   claim every id in @pinned_cards() { not @closing.has(id) }
+  claim @has_done_what_was_due(old self) by {
+    prove @has_finished_any_pause(old self)
+    prove @has_closed_only_abandoned_cards(old self)
+    prove @has_put_nothing_off(old self)
+    prove @keeps_dismissals_of(old self)
+  }
 
   @finish_pause()
+  proof pins_hold_no_more(self, old self)
   prove every card in old @stack.cards {
     if @is_held_by((old self).pointer_target(), card.id) { (old self).pointed_cards().has(card.id) }
   }
 
   prove every card in old @stack.cards {
-    if (old self).is_crossing_to(card.id, @now) {
-      @is_crossing_to(card.id, @now) and @stack.cards.has(card)
-    }
+    if (old self).is_secured(card.id) { @is_secured(card.id) }
   }
 
-  proof pins_hold_no_more(self, old self)
   @close_abandoned_cards()
-  prove every card in old @stack.cards {
-    if (old self).is_secured(card.id) { @stack.has(card.id) }
-  }
-
   @drop_hidden_focus()
-  prove @has_finished_any_pause(old self)
-  prove @has_closed_only_abandoned_cards(old self)
-  prove @has_put_nothing_off(old self)
-  prove @keeps_dismissals_of(old self)
 }
 
 fn Hover.next_check(self) -> Duration? {
