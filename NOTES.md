@@ -38,7 +38,7 @@
 - A dismissal ends when its trigger is removed, unless the same id is registered again before the next event. Restoring the focus to it then doesn't reopen the card.
 
 ### Presses and requests
-- A press also counts as a move. The cards that it closes without being on their triggers aren't dismissed, and their groups stay warm.
+- A press also counts as a move. The other cards that it closes aren't dismissed, and their groups stay warm.
 - A pinned card and those around it ask for no check, and a pause that would replace one of them is dropped. A pin ends when its card closes.
 - A press on a pinned card, or on something nested in it, leaves it pinned.
 - A press on a pinnable trigger that Escape has dismissed still closes the other cards. A press on a plain trigger that's dismissed already has to be followed by leaving and entering, as the first was.

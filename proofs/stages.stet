@@ -62,6 +62,7 @@ spec fn Hover.has_advanced_from(self, before: Hover) -> Bool {
 
 // The second stage
 
+// `before` has its clock advanced, and `self` has taken in the event but done nothing that's due.
 spec fn Hover.has_taken_in(self, before: Hover, event: Event) -> Bool {
   opaque
 
@@ -121,6 +122,7 @@ spec fn Hover.has_the_right_pause(self, before: Hover, event: Event) -> Bool {
     })
 }
 
+// Whether this pause is under way, and no new pin holds its group.
 spec fn Hover.can_finish(self, before: Hover, pause: Pause) -> Bool {
   @pause == pause
     and @is_pausing(pause)
@@ -165,6 +167,7 @@ spec fn Hover.has_left_the_rest_alone(self, before: Hover, event: Event) -> Bool
     })
 }
 
+// What a refused request has to leave too.
 spec fn Hover.after_tick(self) -> Hover {
   var next = self
   next.on_tick()
